@@ -1,0 +1,209 @@
+// The switches, and every way that they can change. This module keeps the rules, whatever its
+// callers ask for. It knows nothing of time or of the services' health.
+import graph
+import json { Json }
+import ./features { Features }
+import ./problem { Problem }
+
+pub type Board {
+  pub readonly switches: Map<Text, Bool> = Map(),  // Checkout reads this one.
+  pub readonly features: Features = Map(),
+  // What has happened since the journal last took the entries.
+  pub readonly entries: List<Entry> = [],
+}
+  claim every name, _ in @switches { @features.has(name) }
+  claim every name, _ in @features { @switches.has(name) }
+
+  // A required feature is always on.
+  claim every name, feature in @features {
+    if feature.is_required { @switches.get(name) == true }
+  }
+
+  // A feature is never on while one that it needs is off.
+  claim every name, feature in @features {
+    if @switches.get(name) == true {
+      every need in feature.needs { @switches.get(need) == true }
+    }
+  }
+
+  // Whenever a switch is set, changed or removed, there's an entry that says so.
+  claim every method except [take_entries] {
+    every name: Text {
+      @switches.get(name) == (old @switches).get(name)
+        or is_explained(@entries, name, @switches.get(name))
+    }
+  }
+
+pub Board is Json { skip entries }
+
+pub data Entry { subject: Text, event: Event, reason: Text }
+pub type Event = on | off | removed
+
+spec fn is_explained(entries: [Entry], name: Str, position: Bool?) -> Bool {
+  event: Event = match position {
+    some(true) => :on
+    some(false) => :off
+    none => :removed
+  }
+
+  any entry in entries { entry.subject == name and entry.event == event }
+}
+
+pub fn Board.new() -> Board { Board {} }
+
+pub fn Board.is_on(self, name: Str) -> Bool { @switches.get(name) == true }
+
+// Returns whether the dimmer has to leave this feature's switch alone.
+pub fn Board.is_protected(self, name: Str) -> Bool {
+  @features.get(name) is some(feature) and feature.is_required
+}
+
+pub fn Board.take_entries(edit self) -> List<Entry> {
+  claim result == old @entries and identical(@switches, old @switches)
+
+  replace(edit @entries, [])
+}
+
+// Switches these features off, along with all that needs them.
+pub fn Board.dim(edit self, names: [Text], reason: Str) {
+  claim identical(@features, old @features)
+  claim every name: Text {
+    if @is_on(name) { (old self).is_on(name) }
+  }
+
+  claim if succeeds {
+    every name in names { not @is_on(name) }
+  }
+
+  going = with_dependents(@features, names)
+  for name in going {
+    if @is_on(name) and @is_protected(name) { fail Problem { message: "{name} has to stay on" } }
+  }
+
+  switches = switched_off(@switches, going)
+  @entries.append(explain(@switches, switches, name => {
+    if names.has(name) { reason } else { needs_reason(@features[name].needs, going) }
+  }))
+
+  @switches = switches
+}
+
+// Takes up a new table. A new feature starts on if it can, and any other stays as it was unless
+// the table's requirements and needs rule that out.
+pub fn Board.adopt(edit self, table: Features) {
+  require every _, feature in table {
+    every need in feature.needs { table.has(need) }
+  }
+
+  claim @features == table
+
+  if table == @features { return }
+
+  required = table.keys().filter(name => table[name].is_required)
+  essential = graph.reachable(required, name => table[name].needs)
+  staying_off =
+    table.keys().filter(name => @switches.get(name) == false and not essential.has(name))
+  off = with_dependents(table, staying_off)
+  for name, feature in table {
+    if feature.is_required and off.has(name) { panic("all that a required feature needs is on") }
+  }
+
+  switches = switched_off(all_on(table), off)
+  @entries.append(explain(@switches, switches, name => {
+    feature = table.get(name) else return "it has left the table"
+    if off.has(name) { return needs_reason(feature.needs, off) }
+    if not @switches.has(name) { return "it's new in the table" }
+    if feature.is_required {
+      "the table now requires it"
+    } else {
+      "a required feature now needs it"
+    }
+  }))
+
+  @switches = switches
+  @features = table
+}
+
+// Returns these features, and all that need one of them, directly or not.
+fn with_dependents(features: Features, names: [Text]) -> Set<Text> {
+  claim every name in names { result.has(name) }
+  claim every name, feature in features {
+    result.has(name) or every need in feature.needs { not result.has(need) }
+  }
+
+  var found = Set.of(names)
+  loop {
+    var more = List<Text>()
+    for name, feature in features {
+      if not found.has(name) and feature.needs.any(need => found.has(need)) { more.push(name) }
+    }
+
+    if more.is_empty() { return found }
+    found.extend(more)
+  }
+}
+
+fn all_on(features: Features) -> Map<Text, Bool> {
+  claim every name: Text {
+    result.get(name) == if features.has(name) { some(true) } else { none }
+  }
+
+  var switches = Map<Text, Bool>()
+  for name, _ in features { switches[name] = true }
+  switches
+}
+
+fn switched_off(switches: Map<Text, Bool>, going: Set<Text>) -> Map<Text, Bool> {
+  claim every name: Text { result.has(name) == switches.has(name) }
+  claim every name, is_on in switches { result.get(name) == (is_on and not going.has(name)) }
+
+  var after = Map<Text, Bool>()
+  for name, is_on in switches { after[name] = is_on and not going.has(name) }
+  after
+}
+
+// Returns an entry for each switch that differs.
+fn explain(
+  before: Map<Text, Bool>,
+  after: Map<Text, Bool>,
+  reason: fn(Str) -> Text,
+) -> List<Entry> {
+  claim every name: Text {
+    after.get(name) == before.get(name) or is_explained(result, name, after.get(name))
+  }
+
+  var entries = List<Entry>()
+  for name, is_on in after {
+    invariant every done, position in after {
+      _rest.has(done) or before.get(done) == position or is_explained(entries, done, position)
+    }
+
+    if before.get(name) != is_on {
+      entries.push(Entry {
+        subject: name,
+        event: if is_on { :on } else { :off },
+        reason: reason(name),
+      })
+    }
+  }
+
+  for name, _ in before {
+    invariant every done, position in after {
+      before.get(done) == position or is_explained(entries, done, position)
+    }
+
+    invariant every done, _ in before {
+      _rest.has(done) or after.has(done) or is_explained(entries, done, none)
+    }
+
+    if not after.has(name) {
+      entries.push(Entry { subject: name, event: :removed, reason: reason(name) })
+    }
+  }
+
+  entries
+}
+
+fn needs_reason(needs: [Text], off: Set<Text>) -> Text {
+  "it can't be on without {needs.filter(need => off.has(need)).join(" and ")}"
+}

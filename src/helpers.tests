@@ -1,0 +1,30 @@
+import ./board { Board }
+import ./features { Features }
+
+pub const header = "feature,kind,value,needs,load:catalog,load:stock\n"
+
+pub const shop_rows = """
+  basket,required,,,40,80
+  recommendations,optional,30,,25,
+  bundles,optional,10,recommendations,10,
+  reviews,optional,5,,25,
+  stock-badges,optional,20,,,20
+  """
+
+pub fn table_of(rows: Str) -> Features { features.parse(header + rows) }
+
+// Returns a board on which everything is on, with no entries.
+pub fn board_of(rows: Str) -> Board {
+  var board = Board.new()
+  board.adopt(table_of(rows))
+  _ = board.take_entries()
+  board
+}
+
+pub fn names_off(board: Board) -> Text {
+  board.features.keys().filter(name => not board.is_on(name)).join(" ")
+}
+
+pub fn told(edit board: Board) -> List<Text> {
+  board.take_entries().map(entry => "{entry.subject} {entry.event.name}: {entry.reason}")
+}
