@@ -2,11 +2,15 @@
 // callers ask for. It knows nothing of time or of the services' health.
 import graph
 import json { Json }
+import time
 import ./features { Features }
 import ./problem { Problem }
 
 pub type Board {
   pub readonly switches: Map<Text, Bool> = Map(),  // Checkout reads this one.
+  pub readonly trial: Text? = none,
+  // The waits that failed trials have lengthened.
+  pub readonly waits: Map<Text, time.Seconds> = Map(),
   pub readonly features: Features = Map(),
   // What has happened since the journal last took the entries.
   pub readonly entries: List<Entry> = [],
@@ -26,6 +30,28 @@ pub type Board {
     }
   }
 
+  // The feature on trial is on, and nothing stands in the way of switching it off again.
+  claim if @trial is some(tried) {
+    @switches.get(tried) == true and every name, feature in @features {
+      if name == tried { not feature.is_required }
+        and if @switches.get(name) == true { not feature.needs.has(tried) }
+    }
+  }
+
+  // A feature is only restored as the one trial.
+  claim every method except [adopt] {
+    every name: Text {
+      if @switches.get(name) == true and (old @switches).get(name) != true {
+        old @trial is none and @trial == name
+      }
+    }
+  }
+
+  // A trial stays the one trial until it passes or its feature goes off.
+  claim every method except [adopt, pass_trial] {
+    if old @trial is some(tried) and @switches.get(tried) == true { @trial == tried }
+  }
+
   // Whenever a switch is set, changed or removed, there's an entry that says so.
   claim every method except [take_entries] {
     every name: Text {
@@ -37,7 +63,7 @@ pub type Board {
 pub Board is Json { skip entries }
 
 pub data Entry { subject: Text, event: Event, reason: Text }
-pub type Event = on | off | removed
+pub type Event = on | off | removed | kept
 
 spec fn is_explained(entries: [Entry], name: Str, position: Bool?) -> Bool {
   event: Event = match position {
@@ -56,6 +82,26 @@ pub fn Board.is_on(self, name: Str) -> Bool { @switches.get(name) == true }
 // Returns whether the dimmer has to leave this feature's switch alone.
 pub fn Board.is_protected(self, name: Str) -> Bool {
   @features.get(name) is some(feature) and feature.is_required
+}
+
+// Returns how long this feature has to stay off before a trial.
+pub fn Board.wait(self, name: Str, first_wait: Duration) -> Duration {
+  claim result >= first_wait
+  claim if @waits.get(name) is some(lengthened) { result >= lengthened }
+
+  if @waits.get(name) is some(lengthened) and lengthened > first_wait {
+    lengthened
+  } else {
+    first_wait
+  }
+}
+
+pub fn Board.can_try(self, name: Str) -> Bool {
+  feature = @features.get(name) else return false
+  @trial is none
+    and not @is_on(name)
+    and not @is_protected(name)
+    and feature.needs.all(need => @is_on(need))
 }
 
 pub fn Board.take_entries(edit self) -> List<Entry> {
@@ -86,10 +132,47 @@ pub fn Board.dim(edit self, names: [Text], reason: Str) {
   }))
 
   @switches = switches
+  if @trial is some(tried) and going.has(tried) { @trial = none }
+}
+
+pub fn Board.start_trial(edit self, name: Str, reason: Str) {
+  claim succeeds == (old self).can_try(name)
+  claim if succeeds { @trial == name }
+
+  if not @can_try(name) { fail Problem { message: "{name} can't be tried now" } }
+  @switches[name] = true
+  @trial = name
+  @entries.push(Entry { subject: name, event: :on, reason })
+}
+
+pub fn Board.pass_trial(edit self, reason: Str) {
+  require @trial is not none
+  claim identical(@switches, old @switches)
+
+  tried = @trial.take() else panic("a trial is required")
+  @waits.swap_remove(tried)
+  @entries.push(Entry { subject: tried, event: :kept, reason })
+}
+
+// The wait doubles without a cap. It only gets long after trouble that has lasted about as long.
+pub fn Board.fail_trial(edit self, first_wait: Duration, reason: Str) {
+  require @trial is not none and first_wait > 0s
+  claim if old @trial is some(tried) {
+    was = (old self).wait(tried, first_wait)
+    not @is_on(tried) and (@wait(tried, first_wait) > was or was > 24h * 365_000)
+  }
+
+  tried = copy @trial else panic("a trial is required")
+  wait = @wait(tried, first_wait) * 2
+  @trial = none
+  @switches[tried] = false
+  @waits[tried] = wait
+  @entries.push(Entry { subject: tried, event: :off, reason: "{reason}; its wait is now {wait}" })
 }
 
 // Takes up a new table. A new feature starts on if it can, and any other stays as it was unless
-// the table's requirements and needs rule that out.
+// the table's requirements and needs rule that out. A trial is called off, since it was begun on
+// the old table's word.
 pub fn Board.adopt(edit self, table: Features) {
   require every _, feature in table {
     every need in feature.needs { table.has(need) }
@@ -101,8 +184,8 @@ pub fn Board.adopt(edit self, table: Features) {
 
   required = table.keys().filter(name => table[name].is_required)
   essential = graph.reachable(required, name => table[name].needs)
-  staying_off =
-    table.keys().filter(name => @switches.get(name) == false and not essential.has(name))
+  staying_off = table.keys()
+    .filter(name => (@switches.get(name) == false or @trial == name) and not essential.has(name))
   off = with_dependents(table, staying_off)
   for name, feature in table {
     if feature.is_required and off.has(name) { panic("all that a required feature needs is on") }
@@ -111,6 +194,10 @@ pub fn Board.adopt(edit self, table: Features) {
   switches = switched_off(all_on(table), off)
   @entries.append(explain(@switches, switches, name => {
     feature = table.get(name) else return "it has left the table"
+    if @trial == name {
+      return "its trial is called off, since the table has changed"
+    }
+
     if off.has(name) { return needs_reason(feature.needs, off) }
     if not @switches.has(name) { return "it's new in the table" }
     if feature.is_required {
@@ -121,6 +208,8 @@ pub fn Board.adopt(edit self, table: Features) {
   }))
 
   @switches = switches
+  @trial = none
+  @waits.retain((name, _) => table.has(name))
   @features = table
 }
 

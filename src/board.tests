@@ -44,3 +44,48 @@ test "a saved board reads back, unless it has been edited to break a rule" {
     expect json.try_decode<Board>(saved.replace("\"{name}\":true", "\"{name}\":false")) is none
   }
 }
+
+test "a trial waits for the feature's needs, and for the trial before it" {
+  var board = board_of(shop_rows)
+  board.dim(["recommendations", "reviews"], "slow")
+  expect board.start_trial(each("bundles", "basket", "stock-badges", "nothing"), "") fails Problem {
+    ..,
+  }
+
+  board.start_trial("recommendations", "")
+  expect not board.can_try("bundles") and not board.can_try("reviews")
+
+  board.pass_trial("")
+  expect board.can_try("bundles") and board.can_try("reviews")
+}
+
+test "each failed trial doubles that feature's wait, and a passed one resets it" {
+  var board = board_of(shop_rows)
+  board.dim(["reviews", "bundles"], "slow")
+  for wait in [2m, 4m, 8m] {
+    board.start_trial("reviews", "")
+    board.fail_trial(1m, "slow again")
+    expect board.wait("reviews", 1m) == wait and board.wait("bundles", 1m) == 1m
+  }
+
+  expect told(edit board).last() == "reviews off: slow again; its wait is now 480s"
+  board.start_trial("reviews", "")
+  board.pass_trial("")
+  expect board.wait("reviews", 1m) == 1m and names_off(board) == "bundles"
+}
+
+test "a trial that's cut short by something else doesn't lengthen the wait" {
+  var board = board_of(shop_rows)
+  board.dim(["bundles"], "slow")
+  board.start_trial("bundles", "")
+  board.adopt(table_of(shop_rows))
+  expect board.trial == "bundles"
+
+  if each(true, false) {
+    board.dim(["recommendations"], "slow")
+  } else {
+    board.adopt(table_of(shop_rows + "\nnew,optional,1,bundles,,"))
+  }
+
+  expect board.trial is none and not board.is_on("bundles") and board.waits.is_empty()
+}
