@@ -8,6 +8,7 @@ import ./problem { Problem }
 
 pub type Board {
   pub readonly switches: Map<Text, Bool> = Map(),  // Checkout reads this one.
+  pub readonly pinned: Set<Text> = Set(),
   pub readonly trial: Text? = none,
   // The waits that failed trials have lengthened.
   pub readonly waits: Map<Text, time.Seconds> = Map(),
@@ -32,14 +33,20 @@ pub type Board {
 
   // The feature on trial is on, and nothing stands in the way of switching it off again.
   claim if @trial is some(tried) {
-    @switches.get(tried) == true and every name, feature in @features {
+    @switches.get(tried) == true and not @pinned.has(tried) and every name, feature in @features {
       if name == tried { not feature.is_required }
         and if @switches.get(name) == true { not feature.needs.has(tried) }
     }
   }
 
-  // A feature is only restored as the one trial.
-  claim every method except [adopt] {
+  // Only a person changes a pin or a pinned switch.
+  claim every method except [pin, unpin] {
+    @pinned == old @pinned
+      and every name in @pinned { @switches.get(name) == (old @switches).get(name) }
+  }
+
+  // The dimmer only restores a feature as the one trial.
+  claim every method except [adopt, pin] {
     every name: Text {
       if @switches.get(name) == true and (old @switches).get(name) != true {
         old @trial is none and @trial == name
@@ -48,7 +55,7 @@ pub type Board {
   }
 
   // A trial stays the one trial until it passes or its feature goes off.
-  claim every method except [adopt, pass_trial] {
+  claim every method except [adopt, pin, pass_trial] {
     if old @trial is some(tried) and @switches.get(tried) == true { @trial == tried }
   }
 
@@ -63,7 +70,7 @@ pub type Board {
 pub Board is Json { skip entries }
 
 pub data Entry { subject: Text, event: Event, reason: Text }
-pub type Event = on | off | removed | kept
+pub type Event = on | off | removed | kept | pinned | unpinned
 
 spec fn is_explained(entries: [Entry], name: Str, position: Bool?) -> Bool {
   event: Event = match position {
@@ -81,7 +88,7 @@ pub fn Board.is_on(self, name: Str) -> Bool { @switches.get(name) == true }
 
 // Returns whether the dimmer has to leave this feature's switch alone.
 pub fn Board.is_protected(self, name: Str) -> Bool {
-  @features.get(name) is some(feature) and feature.is_required
+  @pinned.has(name) or (@features.get(name) is some(feature) and feature.is_required)
 }
 
 // Returns how long this feature has to stay off before a trial.
@@ -123,10 +130,20 @@ pub fn Board.dim(edit self, names: [Text], reason: Str) {
 
   going = with_dependents(@features, names)
   for name in going {
-    if @is_on(name) and @is_protected(name) { fail Problem { message: "{name} has to stay on" } }
+    if @is_on(name) and @is_protected(name) {
+      fail Problem { message: "{name} has to stay on, since it's required or pinned" }
+    }
+  }
+
+  prove every name, feature in @features {
+    if feature.is_required { not going.has(name) }
   }
 
   switches = switched_off(@switches, going)
+  prove every name, feature in @features {
+    if feature.is_required { switches.get(name) == true }
+  }
+
   @entries.append(explain(@switches, switches, name => {
     if names.has(name) { reason } else { needs_reason(@features[name].needs, going) }
   }))
@@ -170,15 +187,63 @@ pub fn Board.fail_trial(edit self, first_wait: Duration, reason: Str) {
   @entries.push(Entry { subject: tried, event: :off, reason: "{reason}; its wait is now {wait}" })
 }
 
-// Takes up a new table. A new feature starts on if it can, and any other stays as it was unless
-// the table's requirements and needs rule that out. A trial is called off, since it was begun on
-// the old table's word.
+// Sets a switch for a person. Pinning a feature off takes all that needs it off too, but pinning
+// one on restores nothing else.
+pub fn Board.pin(edit self, name: Str, is_on: Bool, reason: Str) {
+  claim if succeeds { @pinned.has(name) and @is_on(name) == is_on }
+  claim if fails { identical(self, old self) }
+  claim every other in old @pinned {
+    @pinned.has(other) and (other == name or @is_on(other) == (old self).is_on(other))
+  }
+
+  feature = @features.get(name) else fail Problem { message: "there's no feature named {name}" }
+  if feature.is_required {
+    fail Problem { message: "{name} is required, so it's always on" }
+  }
+
+  if is_on {
+    for need in feature.needs {
+      if not @is_on(need) or @trial == need {
+        fail Problem { message: "{name} needs {need}, which is off or on trial, so pin that first" }
+      }
+    }
+
+    if not @is_on(name) { @entries.push(Entry { subject: name, event: :on, reason }) }
+    @switches[name] = true
+    if @trial == name { @trial = none }
+  } else {
+    var released = copy self
+    released.pinned.swap_remove(name)
+    released.dim([name], reason)
+    self = released
+  }
+
+  @pinned.add(name)
+  @entries.push(Entry { subject: name, event: :pinned, reason })
+}
+
+// Hands a switch back to the dimmer as it stands.
+pub fn Board.unpin(edit self, name: Str, reason: Str) {
+  claim identical(@switches, old @switches)
+  claim every other: Text {
+    @pinned.has(other) == (other != name and (old @pinned).has(other))
+  }
+
+  if not @pinned.has(name) { fail Problem { message: "{name} isn't pinned" } }
+  @pinned.swap_remove(name)
+  @entries.push(Entry { subject: name, event: :unpinned, reason })
+}
+
+// Takes up a new table, unless that would move or remove a pinned switch.
+//
+// A new feature starts on if it can, and any other stays as it was unless the table's requirements
+// and needs rule that out. A trial is called off, since it was begun on the old table's word.
 pub fn Board.adopt(edit self, table: Features) {
   require every _, feature in table {
     every need in feature.needs { table.has(need) }
   }
 
-  claim @features == table
+  claim if succeeds { @features == table } else { identical(self, old self) }
 
   if table == @features { return }
 
@@ -192,6 +257,12 @@ pub fn Board.adopt(edit self, table: Features) {
   }
 
   switches = switched_off(all_on(table), off)
+  for name in @pinned {
+    if switches.get(name) != @switches.get(name) {
+      fail Problem { message: "the new table would change {name}'s switch, so unpin that first" }
+    }
+  }
+
   @entries.append(explain(@switches, switches, name => {
     feature = table.get(name) else return "it has left the table"
     if @trial == name {

@@ -10,7 +10,10 @@ test "a feature goes off with all that needs it, and each gets its own reason" {
 
 test "neither a required feature nor what it needs can be switched off" {
   var board = board_of("pay,required,,fraud,,\nfraud,optional,1,,,")
-  expect board.dim([each("pay", "fraud")], "slow") fails Problem { message: "pay has to stay on" }
+  expect board.dim([each("pay", "fraud")], "slow") fails Problem {
+    message: "pay has to stay on, since it's required or pinned",
+  }
+
   expect names_off(board) == "" and board.entries.is_empty()
 }
 
@@ -88,4 +91,58 @@ test "a trial that's cut short by something else doesn't lengthen the wait" {
   }
 
   expect board.trial is none and not board.is_on("bundles") and board.waits.is_empty()
+}
+
+test "a pin holds a switch against the dimmer, until it's taken out" {
+  var board = board_of(shop_rows)
+  board.pin("bundles", true, "")
+  board.pin("reviews", false, "")
+  expect board.dim([each("bundles", "recommendations")], "slow") fails Problem { .. }
+  expect not board.can_try("reviews")
+
+  board.unpin("reviews", "")
+  expect names_off(board) == "reviews" and board.can_try("reviews")
+  expect board.unpin("reviews", "") fails Problem { message: "reviews isn't pinned" }
+}
+
+test "pinning a feature off takes along what needs it, unless that's pinned on" {
+  var board = board_of(shop_rows)
+  board.pin("bundles", true, "")
+  expect board.pin("recommendations", false, "") fails Problem { .. }
+
+  board.unpin("bundles", "")
+  board.pin("recommendations", true, "")
+  _ = board.take_entries()
+  board.pin("recommendations", false, "asked")
+  expect told(edit board) == [
+    "recommendations off: asked",
+    "bundles off: it can't be on without recommendations",
+    "recommendations pinned: asked",
+  ]
+}
+
+test "a feature can't be pinned on while its need is off or on trial" {
+  var board = board_of(shop_rows)
+  board.dim(["recommendations"], "slow")
+  expect board.pin("bundles", true, "") fails Problem { .. }
+  board.start_trial("recommendations", "")
+  expect board.pin("bundles", true, "") fails Problem { .. }
+
+  board.pin("recommendations", true, "")
+  board.pin("bundles", true, "")
+  expect board.trial is none and names_off(board) == ""
+}
+
+test "a required or unknown feature can't be pinned" {
+  var board = board_of(shop_rows)
+  expect board.pin(each("basket", "nothing"), each(true, false), "") fails Problem { .. }
+}
+
+test "a table that would remove or move a pinned switch is refused" {
+  var board = board_of("a,optional,1,,,\nb,optional,1,,,")
+  board.pin("a", false, "")
+  board.pin("b", true, "")
+  rows =
+    each("b,optional,1,,,", "a,required,,,,\nb,optional,1,,,", "a,optional,1,,,\nb,optional,1,a,,")
+  expect board.adopt(table_of(rows)) fails Problem { .. }
 }
