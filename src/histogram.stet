@@ -1,0 +1,76 @@
+// Reads response time counts from a page of metrics in Prometheus's text format.
+import ./problem { Problem }
+
+// These are floats as they are on the page, where a large count may be written as 1.2e+07.
+pub data Counts { total: F64 = 0.0, slow: F64 = 0.0 }
+
+const max_count = 18_446_744_073_709_551_615.0  // A counter has 64 bits.
+
+// Returns how many responses there have been, and how many took longer than `slow_seconds`, over
+// all of the histogram's series. Returns none if the page has no such histogram.
+pub fn read(page: Str, metric: Str, slow_seconds: F64) -> Counts? {
+  if not page.is_empty() and not page.ends_with("\n") {
+    fail Problem { message: "its page isn't metrics, or was cut short" }
+  }
+
+  prefix = "{metric}_bucket"
+  var total = 0.0, fast = 0.0, series = 0, series_with_bound = 0, has_buckets = false
+  for line in page.lines() {
+    rest = line.trim().strip_prefix(prefix) else continue
+    labels = rest.trim_start().strip_prefix("\{") else continue
+    bucket = read_bucket(labels) else fail Problem { message: "a line of {prefix} is malformed" }
+    has_buckets = true
+    if bucket.bound == F64.infinity() {
+      total += bucket.count
+      series += 1
+    } else if bucket.bound == slow_seconds {
+      fast += bucket.count
+      series_with_bound += 1
+    }
+  }
+
+  if not has_buckets { return none }
+  if series == 0 or series != series_with_bound {
+    fail Problem {
+      message: "{metric} has to have buckets at {slow_seconds} and +Inf in each series",
+    }
+  }
+
+  if fast > total {
+    fail Problem { message: "the buckets of {metric} aren't cumulative" }
+  }
+
+  Counts { total, slow: total - fast }
+}
+
+data Bucket { bound: F64, count: F64 }
+
+// Reads what follows the opening brace, such as `route="/a",le="0.25"} 17`.
+fn read_bucket(text: Str) -> Bucket? {
+  var rest = text.trim_start(), bound: F64? = none
+  while not rest.starts_with("}") {
+    (name, after_name) = rest.cut('=')
+    (value, after_value) = try cut_quoted((try after_name).trim_start())
+    if name.trim() == "le" {
+      bound = if value == "+Inf" { F64.infinity() } else { try value.to_float() }
+    }
+
+    rest = after_value.trim_start().trim_prefix(",").trim_start()
+  }
+
+  count = try (try rest.trim_prefix("}").words().first()).to_float()
+  if not 0.0 <= count <= max_count { return none }
+  Bucket { bound: try bound, count }
+}
+
+// Returns what's between the quotes that `text` begins with, still escaped, and what follows them.
+fn cut_quoted(text: Str) -> (Str, Str)? {
+  inside = try text.strip_prefix("\"")
+  var is_escaped = false
+  for at, byte in inside.bytes {
+    if byte == '"' and not is_escaped { return (inside[..at], inside[at + 1..]) }
+    is_escaped = byte == '\\' and not is_escaped
+  }
+
+  none
+}
