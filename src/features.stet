@@ -1,6 +1,7 @@
 // The table of features: what each is worth, what it needs, and the load that it causes.
 import csv
 import graph
+import io
 import json { Json }
 import ./problem { Problem }
 
@@ -25,6 +26,11 @@ const load_prefix = "load:"
 // Names are separated by spaces in the table, and are printed in the journal as they are.
 pub fn is_name(text: Str) -> Bool {
   not text.is_empty() and not text.chars.any(c => c.is_space() or c.is_unsafe_to_print())
+}
+
+pub fn read(folder: Path) -> Features {
+  text = io.read_text("{folder}/features.csv")
+  parse(text) catch e { fail Problem { message: "features.csv: {e.message}" } }
 }
 
 pub fn parse(text: Str) -> Features {

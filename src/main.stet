@@ -1,7 +1,12 @@
 // dimmer [-C FOLDER] COMMAND
 import cli
+import client
 import io
-import ./features { Features }
+import settings
+import tasks
+import ./config { Config }
+import ./features
+import ./probe { Probe }
 import ./problem { Problem }
 import ./status
 import ./store
@@ -15,10 +20,10 @@ data Options {
 Options is cli.Cli { folder as "-C --folder FOLDER", command as "COMMAND" }
 
 type Command =
-  | check                                        // look for mistakes in the table
-  | status                                       // show every switch
+  | check  // look for mistakes in the files, and ask each service once
+  | status  // show every switch
   | pin(feature: Text, position: Position, Why)  // hold a feature on or off
-  | unpin(feature: Text, Why)                    // hand a feature back to the dimmer
+  | unpin(feature: Text, Why)  // hand a feature back to the dimmer
 
 type Position = on | off
 
@@ -32,13 +37,37 @@ fn Why.reason(self) -> Text {
   if @why is some(why) { "a person's choice ({why})" } else { "a person's choice" }
 }
 
-fn read_table(folder: Path) -> Features {
-  text = io.read_text("{folder}/features.csv")
-  features.parse(text) catch e { fail Problem { message: "features.csv: {e.message}" } }
+fn Options.folder_path(self) -> Path { @folder?.path() else "." }
+
+fn read_config() -> Config {
+  settings.load(() => {
+    folder = cli.given<Options>().folder_path()
+    settings.read_json<Config>("{folder}/dimmer.json")
+  })
 }
 
 fn check(folder: Path) {
-  Console.print("features.csv has {read_table(folder).size.with_noun("feature", "features")}")
+  setup = read_config()
+  table = features.read(folder)
+  setup.check_services_of(table)
+  probes = setup.services.map(service => Probe(service))
+  Console.print("features.csv has {table.size.with_noun("feature", "features")}")
+
+  answers = tasks.map(probes, each_probe => each_probe.ask(setup.poll))
+  for at, service in setup.services {
+    finding: Text = match answers[at] {
+      :counted(counts) => "{counts.slow} of {counts.total} responses have been slow"
+      :absent => "it has no histogram named {service.metric}"
+      :silent(why) => "it doesn't answer: {why}"
+      :unreadable(why) => "its counts can't be read: {why}"
+    }
+
+    Console.print("{service.name}: {finding}")
+  }
+
+  if not answers.all(answer => answer is :counted(_)) {
+    fail Problem { message: "not every service gave its counts" }
+  }
 }
 
 fn show_status(folder: Path) {
@@ -50,21 +79,26 @@ fn show_status(folder: Path) {
 // Uses the table that the dimmer last took up, so that a mistake in the file can't hold up a pin.
 fn pin(folder: Path, feature: Str, position: Position, why: Why) {
   store.change(folder, (edit board) => {
-    if board.features.is_empty() { board.adopt(read_table(folder)) }
+    if board.features.is_empty() { board.adopt(features.read(folder)) }
     board.pin(feature, position is :on, why.reason())
   })
 }
 
 fn main() -> u8 {
   options = cli.read<Options>("dimmer") catch e { return cli.report(e) }
-  folder: Path = options.folder?.path() else "."
-  match options.command {
-    :check => check(folder)
-    :status => show_status(folder)
-    :pin(feature, position, why) => pin(folder, feature, position, why)
-    :unpin(feature, why) => store.change(folder, (edit board) => board.unpin(feature, why.reason()))
-  } catch e {
-    return io.report(1, "dimmer: {e}")
+  folder = options.folder_path()
+
+  // The dimmer reports a service's trouble itself, and once, so the client needn't log each call.
+  with Http = client.new_pool(quiet: true) {
+    match options.command {
+      :check => check(folder)
+      :status => show_status(folder)
+      :pin(feature, position, why) => pin(folder, feature, position, why)
+      :unpin(feature, why) =>
+        store.change(folder, (edit board) => board.unpin(feature, why.reason()))
+    } catch e {
+      return io.report(1, "dimmer: {e}")
+    }
   }
 
   0

@@ -1,23 +1,36 @@
 // These tests run the real main on a simulated machine.
 import json
 import server/scenarios {
+  Behavior, FakeResponse, PeerRequest, Peers, peer_address, set_peer, set_peer_behavior,
   CommandResult, check_all_or_nothing, check_concurrent, read_file, remove_file, run_command,
   write_file,
 }
+import ./helpers
 
 with scenarios
 
-const shop_table = """
-  feature,kind,value,needs,load:catalog,load:stock
-  basket,required,,,40,80
-  recommendations,optional,30,,25,
-  bundles,optional,10,recommendations,10,
-  reviews,optional,5,,25,
-  stock-badges,optional,20,,,20
-  """
+shared type Shop {}
+
+Shop is Peers {
+  fn respond(edit self, _request: PeerRequest) -> FakeResponse {
+    FakeResponse { body: "seconds_bucket\{le=\"0.25\"} 1000\nseconds_bucket\{le=\"+Inf\"} 1000\n" }
+  }
+}
+
+with Peers = Shop {}
+
+const shop_table = helpers.header + helpers.shop_rows
+
+fn shop_config() -> Text {
+  services = ["catalog", "stock"].map(name => """
+    \{"name": "{name}", "url": "{peer_address(name)}/metrics", "metric": "seconds", "slow_seconds": 0.25}
+    """)
+  "\{\"services\": [{services.join(", ")}]}"
+}
 
 fn in_shop(scene: fn()) {
-  scenarios.run(main, autostart: false, files: [("features.csv", shop_table)], scene)
+  files: [(Str, [u8])] = [("features.csv", shop_table), ("dimmer.json", shop_config())]
+  scenarios.run(main, autostart: false, files: files, scene)
 }
 
 // Returns the journal's lines without their times, apart from those for the first table.
@@ -28,15 +41,61 @@ fn journal() -> List<Text> {
   })
 }
 
-test "check reads the table, and says what's wrong with it" {
+test "check asks every service at once" {
   in_shop(() => {
-    expect run_command("check") == CommandResult { stdout: "features.csv has 5 features\n" }
+    set_peer("catalog", :slow(4s))
+    set_peer("stock", :slow(4s))
+    began = Clock.monotonic()
+    expect run_command("check") == CommandResult {
+      stdout: """
+        features.csv has 5 features
+        catalog: 0 of 1000 responses have been slow
+        stock: 0 of 1000 responses have been slow
 
-    write_file("other/features.csv", "feature,kind,value,needs\na,optional,1,b\n")
-    expect run_command("-C other check") == CommandResult {
-      exit_code: 1,
-      stderr: "dimmer: features.csv: a needs b, which isn't in the table\n",
+        """,
     }
+
+    expect Clock.monotonic() - began < 5s
+  })
+}
+
+table Fault | behavior: Behavior                  | finding: Str {
+  hung      | Behavior { response: :stall }       | "it doesn't answer"
+  down      | Behavior { response: :down }        | "it doesn't answer"
+  busy      | Behavior { response: :status(503) } | "it doesn't answer: HTTP status 503"
+  moved     | Behavior { response: :status(404) } | "its counts can't be read: HTTP status 404"
+  html      | Behavior { body: "<html>" }         | "its counts can't be read: its page isn't metrics"
+  unused    | Behavior { body: "up 1\n" }         | "it has no histogram named seconds"
+}
+
+test "check tells a service that's silent from one that can't be read" (fault: Fault) {
+  in_shop(() => {
+    set_peer_behavior("stock", fault.behavior)
+    checked = run_command("check")
+    expect checked.exit_code == 1 and checked.stdout.contains("stock: {fault.finding}")
+  })
+}
+
+// Returns what check says of a folder whose settings have this mistake.
+fn complaint(correct: Str, mistaken: Str) -> Text {
+  write_file("other/features.csv", shop_table)
+  write_file("other/dimmer.json", shop_config().replace(correct, mistaken))
+  checked = run_command("-C other check")
+  expect checked.exit_code == 1 and checked.stdout == ""
+  checked.stderr
+}
+
+test "check says what's wrong with the files" {
+  in_shop(() => {
+    expect complaint(`"stock"`, `"stok"`).contains("a load on stock, which isn't in dimmer.json")
+    expect complaint(`"stock"`, `"catalog"`).contains("two services have the same name")
+    expect complaint("http:", "ftp:").contains("has to be an http or https address")
+    expect complaint(`"services"`, `"poll_seconds": 0, "services"`).contains("more than 0")
+    expect complaint(`"services"`, `"pol_seconds": 1, "services"`).contains("pol_seconds")
+
+    write_file("features.csv", "feature,kind,value,needs\na,optional,1,b\n")
+    expect run_command("check").stderr
+      == "dimmer: features.csv: a needs b, which isn't in the table\n"
   })
 }
 

@@ -1,0 +1,46 @@
+// Asks a service for its response time counts.
+import settings
+import web
+import ./config { Service }
+import ./histogram { Counts }
+import ./problem { Problem }
+
+pub data Probe { service: Service, url: Url }
+
+pub type Answer =
+  | counted(Counts)
+  // Many services don't list a histogram until they've had a request.
+  | absent
+  // The service may be too busy to answer.
+  | silent(Text)
+  // The fault is in a setting or in the page, and says nothing of the service's load.
+  | unreadable(Text)
+
+pub fn Probe.new(service: Service) -> Probe {
+  url = settings.parse_url(service.url)
+    else fail Problem { message: "the url of {service.name} has to be an http or https address" }
+  Probe { service, url }
+}
+
+pub fn Probe.ask(self, timeout: Duration) -> Answer {
+  sent = web.send(@url, web.Request { headers: [("accept", "text/plain")], timeout })
+  match sent {
+    :response(response) => @read(response)
+    :too_large(_, _) | :invalid(_) => :unreadable(sent.describe())
+    :not_sent(cause) if cause.is_lasting() or cause is :too_many => :unreadable(sent.describe())
+    :not_sent(_) | :truncated(_, _) | :lost(_) | :timed_out | :canceled(_) =>
+      :silent(sent.describe())
+  }
+}
+
+fn Probe.read(self, response: web.Response) -> Answer {
+  if response.status is 429 | 500..=599 { return :silent("HTTP status {response.status}") }
+  if response.status != 200 { return :unreadable("HTTP status {response.status}") }
+
+  page = response.body.utf8_lossy()
+  counts = histogram.read(page, @service.metric, @service.slow_seconds) catch e {
+    return :unreadable(e.message)
+  }
+
+  if counts is some(found) { :counted(found) } else { :absent }
+}
