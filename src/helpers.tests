@@ -1,4 +1,5 @@
 import ./board { Board }
+import ./config { Service }
 import ./features { Features }
 
 pub const header = "feature,kind,value,needs,load:catalog,load:stock\n"
@@ -28,3 +29,9 @@ pub fn names_off(board: Board) -> Text {
 pub fn told(edit board: Board) -> List<Text> {
   board.take_entries().map(entry => "{entry.subject} {entry.event.name}: {entry.reason}")
 }
+
+pub fn service_named(name: Str) -> Service {
+  Service { name, url: "http://service/metrics", metric: "seconds", slow_seconds: 0.25 }
+}
+
+pub fn at_second(second: Int) -> MonotonicTime { MonotonicTime.distant_past() + 1s * second }

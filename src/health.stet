@@ -1,0 +1,106 @@
+// Turns a service's answers into a verdict on its latest window.
+import ./config { Service }
+import ./histogram { Counts }
+import ./probe { Answer }
+
+pub type Verdict = healthy(Counts) | slow(Counts) | silent(Text) | absent | unreadable(Text)
+
+// The verdict rests only on what has happened from `since` on.
+pub data Reading { verdict: Verdict, since: MonotonicTime }
+
+pub fn Verdict.is_struggling(self) -> Bool { self is :slow(_) | :silent(_) }
+
+pub fn Verdict.describe(self, service: Service) -> Text {
+  match self {
+    :healthy(counts) => "{service.name} is healthy ({tally(counts, service)})"
+    :slow(counts) => "{service.name} is struggling ({tally(counts, service)})"
+    :silent(why) => "{service.name} has stopped answering ({why})"
+    :absent => "{service.name} can't be measured (it has no histogram named {service.metric})"
+    :unreadable(why) => "{service.name} can't be measured ({why})"
+  }
+}
+
+fn tally(counts: Counts, service: Service) -> Text {
+  limit = "the limit is {service.max_slow_percent}%"
+  "{counts.slow} of {counts.total} responses took over {service.slow_seconds}s, and {limit}"
+}
+
+pub type Gauge {
+  window: Duration,
+  latest: Sample? = none,
+  intervals: Deque<Interval> = Deque(),
+  // When the polls began to fail, and when they began to get no answer, if they still do.
+  failing_since: MonotonicTime? = none,
+  silent_since: MonotonicTime? = none,
+}
+
+data Sample { at: MonotonicTime, totals: Counts }
+
+// The responses between two samples.
+data Interval { start: MonotonicTime, counts: Counts }
+
+pub fn Gauge.new(window: Duration) -> Gauge { Gauge { window } }
+
+// Returns none until the counts, or the failures to get them, have gone on for a whole window.
+pub fn Gauge.record(edit self, service: Service, answer: Answer, now: MonotonicTime) -> Reading? {
+  @silent_since = if answer is :silent(_) { @silent_since else now } else { none }
+  match answer {
+    :counted(totals) => {
+      window = try @add_sample(totals, now)
+      Reading { verdict: judge(window.counts, service), since: window.start }
+    }
+    :absent => Reading { verdict: :absent, since: (try @add_sample(Counts {}, now)).start }
+    :silent(why) | :unreadable(why) => @add_failure(why, now)
+  }
+}
+
+// Returns the latest window, once there is one.
+fn Gauge.add_sample(edit self, totals: Counts, now: MonotonicTime) -> Interval? {
+  @failing_since = none
+  previous = try replace(edit @latest, Sample { at: now, totals })
+  @intervals.push_back(Interval { start: previous.at, counts: growth(previous.totals, totals) })
+  while @intervals.size > 1 and now - @intervals[1].start >= @window { _ = @intervals.pop_front() }
+
+  start = @intervals[0].start
+  if now - start < @window { return none }
+
+  var counts = Counts {}
+  for interval in @intervals {
+    counts.total += interval.counts.total
+    counts.slow += interval.counts.slow
+  }
+
+  Interval { start, counts }
+}
+
+fn Gauge.add_failure(edit self, why: Str, now: MonotonicTime) -> Reading? {
+  began = @failing_since else now
+  @failing_since = began
+  if now - began < @window { return none }
+
+  // The next counts would be compared with ones from before the outage.
+  @latest = none
+  @intervals.clear()
+
+  was_silent = @silent_since is some(at) and now - at >= @window
+  Reading {
+    verdict: if was_silent { :silent(why) } else { :unreadable(why) },
+    since: now - @window,
+  }
+}
+
+// Counts go down when a service restarts or drops a series. Nothing tells how many responses there
+// were then, so that interval counts none.
+fn growth(before: Counts, after: Counts) -> Counts {
+  added = Counts { total: after.total - before.total, slow: after.slow - before.slow }
+  if 0.0 <= added.slow <= added.total { added } else { Counts {} }
+}
+
+fn judge(counts: Counts, service: Service) -> Verdict {
+  responses = max(counts.total, F64(service.min_responses))
+  if counts.slow * 100.0 > responses * service.max_slow_percent {
+    :slow(counts)
+  } else {
+    :healthy(counts)
+  }
+}
