@@ -1,0 +1,181 @@
+// Decides when to dim and when to restore. It's given the time, and uses no ports.
+import ./board { Board }
+import ./config { Config, Service }
+import ./health { Reading }
+import ./relief { Relief }
+
+// What a run has seen. None of it is saved, so a new run measures afresh and begins each wait
+// again, and a jump in the date changes nothing.
+pub type Observations {
+  readings: Map<Text, Reading> = Map(),
+  switches: Map<Text, Sighting> = Map(),
+  // When a feature that leans on each service was last switched.
+  disturbed: Map<Text, MonotonicTime> = Map(),
+}
+
+// When a switch was first seen in the position that it has now.
+data Sighting { is_on: Bool, since: MonotonicTime }
+
+pub fn Observations.new() -> Observations { Observations {} }
+
+pub fn Observations.note_reading(edit self, service: Str, reading: Reading?) {
+  if reading is some(latest) { @readings[service] = latest } else { @readings.swap_remove(service) }
+}
+
+// Call this before each step. It times every switch, whether the dimmer or a person made it.
+pub fn Observations.note_switches(edit self, board: Board, now: MonotonicTime) {
+  @switches.retain((name, _) => board.features.has(name))
+  for name, feature in board.features {
+    is_on = board.is_on(name)
+    if @switches.get(name)?.is_on == is_on { continue }
+
+    @switches[name] = Sighting { is_on, since: now }
+    for service, _ in feature.loads { @disturbed[service] = now }
+  }
+}
+
+fn Observations.has_stood(self, name: Str, time: Duration, now: MonotonicTime) -> Bool {
+  @switches.get(name) is some(sighting) and now - sighting.since >= time
+}
+
+// Returns the service's reading if all of it was taken after the last switch had time to settle.
+fn Observations.settled_reading(self, service: Str, settle: Duration) -> Reading? {
+  reading = try @readings.get(service)
+  if @disturbed.get(service) is some(at) and reading.since - at < settle { return none }
+  reading
+}
+
+// Does the most urgent thing that's due, and returns false if there's none.
+pub fn step(edit board: Board, seen: Observations, setup: Config, now: MonotonicTime) -> Bool {
+  claim every name: Text {
+    if (old board).is_protected(name) { board.is_on(name) == (old board).is_on(name) }
+  }
+
+  // Nothing comes back before its wait is over, or while a service that it leans on is struggling.
+  claim every name, feature in (old board).features {
+    if board.is_on(name) and not (old board).is_on(name) {
+      seen.switches.get(name) is some(sighting)
+        and now - sighting.since >= (old board).wait(name, setup.first_wait)
+        and every service, _ in feature.loads {
+          seen.readings.get(service) is some(reading) and reading.verdict is :healthy(_) | :absent
+        }
+    }
+  }
+
+  // Apart from a trial, nothing is lost unless a service has struggled since its last switch
+  // settled.
+  claim every name: Text {
+    if (old board).is_on(name) and not board.is_on(name) and (old board).trial != name {
+      any service in setup.services { is_measured_struggling(seen, service.name, setup.settle) }
+    }
+  }
+
+  if judge_trial(board, seen, setup, now) is some(outcome) {
+    match outcome {
+      :passed(reason) => board.pass_trial(reason)
+      :failed(reason) => board.fail_trial(setup.first_wait, reason)
+    }
+  } else if plan_dimming(board, seen, setup) is some(dimming) {
+    board.dim(dimming.names, dimming.reason) catch e { panic("relief broke a rule: {e}") }
+  } else if next_trial(board, seen, setup, now) is some(name) {
+    wait = board.wait(name, setup.first_wait)
+    reason =
+      "on trial for {setup.trial}, after a wait of {wait}, since none of its services is struggling"
+    board.start_trial(name, reason) catch e { panic("next_trial broke a rule: {e}") }
+  } else {
+    return false
+  }
+
+  true
+}
+
+spec fn is_measured_struggling(seen: Observations, service: Str, settle: Duration) -> Bool {
+  seen.readings.get(service) is some(reading)
+    and reading.verdict is :slow(_) | :silent(_)
+    and if seen.disturbed.get(service) is some(at) { reading.since - at >= settle }
+}
+
+type Outcome = passed(Text) | failed(Text)
+
+// A trial fails at the first sign of a struggle. It passes only on a healthy reading of its effect.
+fn judge_trial(board: Board, seen: Observations, setup: Config, now: MonotonicTime) -> Outcome? {
+  claim if board.trial is none { result is none }
+
+  tried = try board.trial
+  services = setup.services.filter(service => board.features[tried].loads.has(service.name))
+  for service in services {
+    if seen.readings.get(service.name) is some(reading) and reading.verdict.is_struggling() {
+      return :failed("its trial failed, since {reading.verdict.describe(service)}")
+    }
+  }
+
+  if not seen.has_stood(tried, setup.trial, now) { return none }
+
+  var reason = "it passed its trial"
+  for service in services {
+    verdict = (try seen.settled_reading(service.name, setup.settle)).verdict
+    if verdict is not :healthy(_) {
+      return :failed("its trial failed, since {verdict.describe(service)}")
+    }
+
+    reason.add("; {verdict.describe(service)}")
+  }
+
+  :passed(reason)
+}
+
+data Dimming { names: List<Text>, reason: Text }
+
+fn plan_dimming(board: Board, seen: Observations, setup: Config) -> Dimming? {
+  claim if result is not none {
+    any service in setup.services { is_measured_struggling(seen, service.name, setup.settle) }
+  }
+
+  for service in setup.services {
+    reading = seen.settled_reading(service.name, setup.settle) else continue
+    if not reading.verdict.is_struggling() { continue }
+
+    chosen = relief.choose(board, service.name, service.relief_percent) else continue
+    reason = "{reading.verdict.describe(service)}; {justify(chosen, service)}"
+    return Dimming { names: chosen.names, reason }
+  }
+
+  none
+}
+
+fn justify(chosen: Relief, service: Service) -> Text {
+  effect = "a load of {chosen.load} out of {chosen.load_before} goes, for a value of {chosen.value}"
+  if chosen.load * 100 < chosen.load_before * service.relief_percent {
+    return "{effect}, and nothing else may go"
+  }
+
+  way = if chosen.is_cheapest { "the cheapest way" } else { "the cheapest way found" }
+  "{effect}, {way} to shed {service.relief_percent}%"
+}
+
+// Returns the most valuable feature that's ready.
+fn next_trial(board: Board, seen: Observations, setup: Config, now: MonotonicTime) -> Text? {
+  claim if result is some(name) {
+    board.can_try(name) and is_ready(board, name, seen, setup, now)
+  }
+
+  ready = board.features.keys()
+    .filter(name => board.can_try(name) and is_ready(board, name, seen, setup, now))
+  copy ready.min_by(name => (-Int(board.features[name].value), name[..]))
+}
+
+// A service with no histogram may only be unused, and then it takes a trial to measure it.
+fn is_ready(
+  board: Board,
+  name: Str,
+  seen: Observations,
+  setup: Config,
+  now: MonotonicTime,
+) -> Bool {
+  board.features.get(name) is some(feature)
+    and seen.has_stood(name, board.wait(name, setup.first_wait), now)
+    and feature.loads.all((service, _) => {
+      seen.settled_reading(service, setup.settle) is some(reading)
+        and reading.verdict is :healthy(_) | :absent
+    })
+}
