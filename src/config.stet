@@ -46,8 +46,9 @@ pub type Bound = F64 where it > 0.0, "has to be more than 0"
 pub type SlowPercent = F64 where 0.0 <= it < 100.0, "has to be at least 0 and less than 100"
 pub type ReliefPercent = Int where 1 <= it <= 100
 
-// A misspelled service would leave its features on, however much it struggled.
-pub fn Config.check_services_of(self, table: Features) {
+// Refuses a misspelled service, whose features would stay on however much it struggled.
+pub fn Config.read_table(self, folder: Path) -> Features {
+  table = features.read(folder)
   for name, feature in table {
     for service, _ in feature.loads {
       if not @services.any(known => known.name == service) {
@@ -55,4 +56,6 @@ pub fn Config.check_services_of(self, table: Features) {
       }
     }
   }
+
+  table
 }

@@ -5,10 +5,21 @@ import ./probe { Answer }
 
 pub type Verdict = healthy(Counts) | slow(Counts) | silent(Text) | absent | unreadable(Text)
 
+pub type Kind = healthy | slow | silent | unmeasured
+
 // The verdict rests only on what has happened from `since` on.
 pub data Reading { verdict: Verdict, since: MonotonicTime }
 
 pub fn Verdict.is_struggling(self) -> Bool { self is :slow(_) | :silent(_) }
+
+pub fn Verdict.kind(self) -> Kind {
+  match self {
+    :healthy(_) => :healthy
+    :slow(_) => :slow
+    :silent(_) => :silent
+    :absent | :unreadable(_) => :unmeasured
+  }
+}
 
 pub fn Verdict.describe(self, service: Service) -> Text {
   match self {

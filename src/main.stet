@@ -3,8 +3,10 @@ import cli
 import client
 import io
 import settings
+import sockets
 import tasks
 import ./config { Config }
+import ./daemon
 import ./features
 import ./probe { Probe }
 import ./problem { Problem }
@@ -20,6 +22,7 @@ data Options {
 Options is cli.Cli { folder as "-C --folder FOLDER", command as "COMMAND" }
 
 type Command =
+  | run  // watch the services and work the switches, until stopped
   | check  // look for mistakes in the files, and ask each service once
   | status  // show every switch
   | pin(feature: Text, position: Position, Why)  // hold a feature on or off
@@ -46,10 +49,16 @@ fn read_config() -> Config {
   })
 }
 
+fn run(folder: Path) {
+  setup = read_config()
+  table = setup.read_table(folder)
+  probes = setup.services.map(service => Probe(service))
+  _ = sockets.until_signal([:int, :term], 10s, () => daemon.run(folder, setup, probes, table))
+}
+
 fn check(folder: Path) {
   setup = read_config()
-  table = features.read(folder)
-  setup.check_services_of(table)
+  table = setup.read_table(folder)
   probes = setup.services.map(service => Probe(service))
   Console.print("features.csv has {table.size.with_noun("feature", "features")}")
 
@@ -91,6 +100,7 @@ fn main() -> u8 {
   // The dimmer reports a service's trouble itself, and once, so the client needn't log each call.
   with Http = client.new_pool(quiet: true) {
     match options.command {
+      :run => run(folder)
       :check => check(folder)
       :status => show_status(folder)
       :pin(feature, position, why) => pin(folder, feature, position, why)

@@ -1,19 +1,38 @@
 // These tests run the real main on a simulated machine.
 import json
 import server/scenarios {
-  Behavior, FakeResponse, PeerRequest, Peers, peer_address, set_peer, set_peer_behavior,
-  CommandResult, check_all_or_nothing, check_concurrent, read_file, remove_file, run_command,
-  write_file,
+  Behavior, FakeResponse, PeerRequest, Peers, peer_address, start_command, wait, move_clock,
+  set_disk_fault, set_peer, set_peer_behavior, CommandResult, check_all_or_nothing,
+  check_concurrent, read_file, remove_file, run_command, write_file,
 }
 import ./helpers
 
 with scenarios
 
-shared type Shop {}
+// The services. Each handles 1,000 requests between polls, and 300 of them are slow if the features
+// that are on put more load on it than it has capacity for.
+shared type Shop {
+  capacity: Map<Text, Int> = Map.of_pairs([("catalog", 100), ("stock", 100)]),
+  counts: Map<Text, (Int, Int)> = Map(),
+  off: Set<Text> = Set(),  // The features that checkout last saw switched off.
+}
 
 Shop is Peers {
-  fn respond(edit self, _request: PeerRequest) -> FakeResponse {
-    FakeResponse { body: "seconds_bucket\{le=\"0.25\"} 1000\nseconds_bucket\{le=\"+Inf\"} 1000\n" }
+  fn respond(edit self, request: PeerRequest) -> FakeResponse {
+    var load = 0
+    for name, feature in helpers.table_of(helpers.shop_rows) catch e { panic("{e}") } {
+      if not @off.has(name) { load += feature.loads.get(request.peer) else 0 }
+    }
+
+    edit counts = @counts.get_or_insert(request.peer, (0, 0))
+    counts = (counts.0 + if load > @capacity[request.peer] { 700 } else { 1000 }, counts.1 + 1000)
+    FakeResponse {
+      body: """
+        seconds_bucket\{le="0.25"} {counts.0}
+        seconds_bucket\{le="+Inf"} {counts.1}
+
+        """,
+    }
   }
 }
 
@@ -181,5 +200,91 @@ test "whatever fails, the journal tells of a switch once if it happened, and oth
     }
 
     expect journal() == expected + ["stock-badges unpinned: a person's choice"]
+  })
+}
+
+// ## The running dimmer
+
+// Lets time pass. Checkout reads its switches every five seconds, and never finds a rule broken.
+fn trade_for(time: Duration) {
+  for _ in 0..time.seconds() / 5 {
+    wait(5s)
+    saved = json.parse(read_file("state/switches.json") else continue)
+    switches = saved.at("switches").decode<Map<Text, Bool>>()
+    Peers.off = Set.of(switches.keys().filter(name => not switches[name]))
+    expect switches["basket"] and (switches["recommendations"] or not switches["bundles"])
+  }
+}
+
+fn events() -> Text { journal().map(line => line.cut(':').0).join(", ") }
+
+test "a rush costs the cheapest feature, which fails a trial and comes back afterward" {
+  in_shop(() => {
+    dimmer = start_command("run")
+    trade_for(2m)
+    expect events() == ""
+
+    Peers.capacity["catalog"] = 80
+    trade_for(15s)
+    expect events() == "reviews off"
+    trade_for(90s)
+    expect events() == "reviews off, reviews on, reviews off"
+
+    Peers.capacity["catalog"] = 100
+    trade_for(80s)
+    expect Peers.off.keys() == ["reviews"]
+    trade_for(3m)
+    expect events() == "reviews off, reviews on, reviews off, reviews on, reviews kept"
+
+    dimmer.signal(:term)
+    expect dimmer.wait_for_exit(1s) == 0
+    expect dimmer.stderr().count("catalog is struggling") == 2
+  })
+}
+
+test "a service that hangs loses its features, and holds up no other" {
+  in_shop(() => {
+    dimmer = start_command("run")
+    trade_for(1m)
+    set_peer("stock", :stall)
+    Peers.capacity["catalog"] = 80
+    trade_for(15s)
+    expect events() == "reviews off"
+    trade_for(30s)
+    expect events() == "reviews off, stock-badges off"
+    expect journal()[1].contains("stock has stopped answering")
+
+    dimmer.signal(:int)
+    expect dimmer.wait_for_exit(1s) == 0
+  })
+}
+
+test "the dimmer works around pins that are made while it runs" {
+  in_shop(() => {
+    _ = start_command("run")
+    expect run_command("pin bundles on").exit_code == 0
+    expect run_command("pin stock-badges off").exit_code == 0
+    Peers.capacity["catalog"] = 0
+    trade_for(5m)
+    expect Peers.off == Set.of(["reviews", "stock-badges"])
+
+    expect run_command("unpin bundles").exit_code == 0
+    trade_for(15s)
+    expect Peers.off == Set.of(["recommendations", "bundles", "reviews", "stock-badges"])
+  })
+}
+
+test "a second dimmer, or one with damaged switches, refuses to start" {
+  in_shop(() => {
+    first = start_command("run")
+    wait(1s)
+    expect run_command("run") == CommandResult {
+      exit_code: 1,
+      stderr: "dimmer: another dimmer is running in this folder\n",
+    }
+
+    first.signal(:kill)
+    write_file("state/switches.json", "")
+    expect run_command("run").stderr.contains("switches.json is damaged")
   })
 }

@@ -1,0 +1,99 @@
+// The running dimmer. Each service has a task that polls it, so that one that hangs holds up no
+// other. One more task acts on their readings.
+import io
+import system
+import tasks
+import ./config { Config }
+import ./features { Features }
+import ./health { Gauge, Reading }
+import ./policy { Observations }
+import ./probe { Probe }
+import ./problem { Problem }
+import ./store
+
+// Only the latest news is kept, so the pollers never wait, and a late step doesn't act on old news.
+type Noticeboard {
+  readings: Map<Text, Reading?> = Map(),
+  is_unread: Bool = true,
+  posted: tasks.Notify,
+}
+
+shared port News = Noticeboard { post_reading, mark_read, latest_readings }
+
+fn Noticeboard.post_reading(edit self, service: Str, reading: Reading?) {
+  @readings[service] = reading
+  @is_unread = true
+  @posted.wake_all()
+}
+
+// Returns whether there was anything new.
+fn Noticeboard.mark_read(edit self) -> Bool { replace(edit @is_unread, false) }
+
+fn Noticeboard.latest_readings(self) -> Map<Text, Reading?> { @readings }
+
+// Runs until the task is canceled.
+pub fn run(folder: Path, setup: Config, probes: [Probe], table: Features) {
+  io.make_folders("{folder}/state")
+  _lock = io.lock("{folder}/state/run.lock", 0s) catch io.Error { reason: :busy, .. } {
+    fail Problem { message: "another dimmer is running in this folder" }
+  }
+
+  _ = store.read(folder)  // A damaged file should stop the start, while somebody is watching.
+
+  posted = tasks.Notify.new()
+  with News = Noticeboard { posted } {
+    _ = tasks.all(
+      () => act_on_news(folder, setup, table, posted),
+      () => tasks.map(probes, each_probe => poll(each_probe, setup)),
+    )
+  }
+}
+
+fn poll(target: Probe, setup: Config) {
+  var gauge = Gauge(setup.window), logged: health.Kind? = none
+  loop {
+    next_poll = Clock.monotonic() + setup.poll
+    answer = target.ask(setup.poll)
+    if tasks.is_canceled() { return }
+
+    reading = gauge.record(target.service, answer, Clock.monotonic())
+    News.post_reading(target.service.name, reading)
+    if reading is some(latest) and latest.verdict.kind() != logged {
+      logged = latest.verdict.kind()
+      log(latest.verdict.describe(target.service))
+    }
+
+    if tasks.sleep(max(next_poll - Clock.monotonic(), 0s)) is not :woke { return }
+  }
+}
+
+// A step that can't be saved is decided afresh at the next news.
+fn act_on_news(folder: Path, setup: Config, table: Features, posted: tasks.Notify) {
+  var seen = Observations(), logged: Text? = none
+  while posted.wait_until(forever, () => News.mark_read()) {
+    trouble = catch_up(folder, setup, table, edit seen) catch e { some("{e}") }
+    if trouble != logged { log(trouble else "the trouble is over") }
+    logged = trouble
+  }
+}
+
+// Takes every step that's due. Returns why the table can't be taken up, if it can't, and then goes
+// by the table that the board already has.
+fn catch_up(folder: Path, setup: Config, table: Features, edit seen: Observations) -> Text? {
+  var refusal: Text? = none, has_acted = true
+  while has_acted and not tasks.is_canceled() {
+    // A signal lets the step finish, so that the journal is complete when the dimmer exits.
+    as_cleanup(() => store.change(folder, (edit board) => {
+      board.adopt(table) catch e { refusal = e.message }
+
+      now = Clock.monotonic()
+      for service, reading in News.latest_readings() { seen.note_reading(service, reading) }
+      seen.note_switches(board, now)
+      has_acted = policy.step(edit board, seen, setup, now)
+    }))
+  }
+
+  refusal
+}
+
+fn log(message: Str) { Log.line("{Clock.now()} {system.unquoted_line(message)}") }
