@@ -1,6 +1,8 @@
 // The running dimmer. Each service has a task that polls it, so that one that hangs holds up no
-// other. One more task acts on their readings.
+// other. Another watches the table for edits, and one more acts on what they all find.
+import error
 import io
+import settings
 import system
 import tasks
 import ./config { Config }
@@ -13,12 +15,19 @@ import ./store
 
 // Only the latest news is kept, so the pollers never wait, and a late step doesn't act on old news.
 type Noticeboard {
+  table: Features,
   readings: Map<Text, Reading?> = Map(),
   is_unread: Bool = true,
   posted: tasks.Notify,
 }
 
-shared port News = Noticeboard { post_reading, mark_read, latest_readings }
+shared port News = Noticeboard {
+  post_reading,
+  post_table,
+  mark_read,
+  latest_readings,
+  latest_table,
+}
 
 fn Noticeboard.post_reading(edit self, service: Str, reading: Reading?) {
   @readings[service] = reading
@@ -26,10 +35,15 @@ fn Noticeboard.post_reading(edit self, service: Str, reading: Reading?) {
   @posted.wake_all()
 }
 
+// The next reading wakes the task that acts.
+fn Noticeboard.post_table(edit self, take table: Features) { @table = table }
+
 // Returns whether there was anything new.
 fn Noticeboard.mark_read(edit self) -> Bool { replace(edit @is_unread, false) }
 
 fn Noticeboard.latest_readings(self) -> Map<Text, Reading?> { @readings }
+
+fn Noticeboard.latest_table(self) -> Features { @table }
 
 // Runs until the task is canceled.
 pub fn run(folder: Path, setup: Config, probes: [Probe], table: Features) {
@@ -41,9 +55,10 @@ pub fn run(folder: Path, setup: Config, probes: [Probe], table: Features) {
   _ = store.read(folder)  // A damaged file should stop the start, while somebody is watching.
 
   posted = tasks.Notify.new()
-  with News = Noticeboard { posted } {
+  with News = Noticeboard { table, posted } {
     _ = tasks.all(
-      () => act_on_news(folder, setup, table, posted),
+      () => act_on_news(folder, setup, posted),
+      () => watch_table(folder, setup),
       () => tasks.map(probes, each_probe => poll(each_probe, setup)),
     )
   }
@@ -67,11 +82,21 @@ fn poll(target: Probe, setup: Config) {
   }
 }
 
+// An edit with a mistake in it is logged, and the last good table stays in use.
+fn watch_table(folder: Path, setup: Config) {
+  settings.on_reload(
+    ["{folder}/features.csv"],
+    setup.poll,
+    _ => setup.read_table(folder) catch Problem(e) { fail error.other("{e}") },
+    table => News.post_table(table),
+  )
+}
+
 // A step that can't be saved is decided afresh at the next news.
-fn act_on_news(folder: Path, setup: Config, table: Features, posted: tasks.Notify) {
+fn act_on_news(folder: Path, setup: Config, posted: tasks.Notify) {
   var seen = Observations(), logged: Text? = none
   while posted.wait_until(forever, () => News.mark_read()) {
-    trouble = catch_up(folder, setup, table, edit seen) catch e { some("{e}") }
+    trouble = catch_up(folder, setup, edit seen) catch e { some("{e}") }
     if trouble != logged { log(trouble else "the trouble is over") }
     logged = trouble
   }
@@ -79,12 +104,12 @@ fn act_on_news(folder: Path, setup: Config, table: Features, posted: tasks.Notif
 
 // Takes every step that's due. Returns why the table can't be taken up, if it can't, and then goes
 // by the table that the board already has.
-fn catch_up(folder: Path, setup: Config, table: Features, edit seen: Observations) -> Text? {
+fn catch_up(folder: Path, setup: Config, edit seen: Observations) -> Text? {
   var refusal: Text? = none, has_acted = true
   while has_acted and not tasks.is_canceled() {
     // A signal lets the step finish, so that the journal is complete when the dimmer exits.
     as_cleanup(() => store.change(folder, (edit board) => {
-      board.adopt(table) catch e { refusal = e.message }
+      board.adopt(News.latest_table()) catch e { refusal = e.message }
 
       now = Clock.monotonic()
       for service, reading in News.latest_readings() { seen.note_reading(service, reading) }

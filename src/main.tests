@@ -288,3 +288,35 @@ test "a second dimmer, or one with damaged switches, refuses to start" {
     expect run_command("run").stderr.contains("switches.json is damaged")
   })
 }
+
+test "an edit to the table is taken up, unless it has a mistake" {
+  in_shop(() => {
+    dimmer = start_command("run")
+    Peers.capacity["catalog"] = 80
+    trade_for(1m)
+    write_file("features.csv", shop_table.replace("reviews,optional", "reviews,requierd"))
+    trade_for(15s)
+    expect events() == "reviews off" and dimmer.stderr().contains("kind has to be")
+
+    write_file("features.csv", shop_table.replace("reviews,optional", "reviews,required"))
+    trade_for(80s)
+    expect journal()[1] == "reviews on: the table now requires it"
+    expect Peers.off == Set.of(["recommendations", "bundles"])
+  })
+}
+
+test "a table that conflicts with a pin waits for the unpin, and the dimmer works meanwhile" {
+  in_shop(() => {
+    _ = run_command("pin reviews off")
+    write_file("features.csv", shop_table.replace("reviews,optional", "reviews,required"))
+    dimmer = start_command("run")
+    Peers.capacity["stock"] = 80
+    trade_for(1m)
+    expect Peers.off == Set.of(["reviews", "stock-badges"])
+    expect dimmer.stderr().count("so unpin that first") == 1
+
+    _ = run_command("unpin reviews")
+    trade_for(10s)
+    expect Peers.off.keys() == ["stock-badges"]
+  })
+}
