@@ -320,3 +320,96 @@ test "a table that conflicts with a pin waits for the unpin, and the dimmer work
     expect Peers.off.keys() == ["stock-badges"]
   })
 }
+
+// ## Failures
+
+test "a new run keeps the switches, the trial and the lengthened wait" {
+  in_shop(() => {
+    first = start_command("run")
+    Peers.capacity["catalog"] = 80
+    trade_for(150s)
+    expect events() == "reviews off, reviews on, reviews off"
+    first.signal(:kill)
+
+    second = start_command("run")
+    Peers.capacity["catalog"] = 100
+    trade_for(115s)
+    expect run_command("status").stdout.contains("dimmed, with its wait lengthened to 120s")
+    trade_for(1m)
+    second.signal(:kill)
+
+    _ = start_command("run")
+    trade_for(115s)
+    expect run_command("status").stdout.contains("on trial")
+    trade_for(15s)
+    expect events() == "reviews off, reviews on, reviews off, reviews on, reviews kept"
+  })
+}
+
+test "a jump in the date neither delays the dimming nor cuts a wait short" {
+  in_shop(() => {
+    jump = each(-24h, 24h)
+    _ = start_command("run")
+    trade_for(1m)
+    move_clock(jump)
+    Peers.capacity["catalog"] = 80
+    trade_for(15s)
+    move_clock(jump)
+    trade_for(45s)
+    expect events() == "reviews off"
+  })
+}
+
+test "the dimmer outlasts a full disk, and then makes the switch that was due" {
+  in_shop(() => {
+    dimmer = start_command("run")
+    trade_for(1m)
+    set_disk_fault(:full)
+    Peers.capacity["catalog"] = 80
+    trade_for(1m)
+    expect events() == "" and dimmer.stderr().count("switches.json") == 1
+
+    set_disk_fault(:ok)
+    trade_for(10s)
+    expect events() == "reviews off" and dimmer.stderr().contains("the trouble is over")
+  })
+}
+
+// Returns the switches as the journal tells them, and checks that it tells of no switch twice.
+fn switches_by_journal() -> Map<Text, Bool> {
+  var switches = Map<Text, Bool>()
+  for line in (read_file("state/journal.log") else "").lines() {
+    [_, name, event, _, ..] = line.words().list() else panic("the journal has a torn line")
+    if event is "on:" | "off:" {
+      expect switches.get(name) != (event == "on:")
+      switches[name] = event == "on:"
+    }
+  }
+
+  switches
+}
+
+test "whatever fails while the dimmer and a person both switch, the journal explains it all" {
+  set_time_limit(120s)
+  in_shop(() => {
+    quick = `"window_seconds": 5, "settle_seconds": 0, "services"`
+    write_file("dimmer.json", shop_config().replace(`"services"`, quick))
+    Peers.capacity["catalog"] = 0
+    dimmer = start_command("run")
+    wait(4s)
+    simulate(() => {
+      wait(1s)
+      _ = run_command("pin stock-badges off")
+      wait(15s)
+    })
+
+    dimmer.signal(:kill)
+    _ = start_command("run")
+    expect run_command("pin stock-badges off").exit_code == 0
+    trade_for(30s)
+    expect Peers.off == Set.of(["recommendations", "bundles", "reviews", "stock-badges"])
+
+    saved = json.parse(read_file("state/switches.json") else "")
+    expect switches_by_journal() == saved.at("switches").decode<Map<Text, Bool>>()
+  })
+}
