@@ -1,0 +1,90 @@
+#!/usr/bin/env python3
+"""Runs the built program on 5,000 features and 50 services, one with a page of 15 MB."""
+import json
+import os
+import random
+import subprocess
+import threading
+import time
+from http.server import BaseHTTPRequestHandler, ThreadingHTTPServer
+from pathlib import Path
+
+program, port = os.environ["PROGRAM"], int(os.environ["PORT"])
+services = [f"s{n}" for n in range(50)]
+began = time.monotonic()
+filler = b'other_seconds_bucket{route="/some/route",le="0.1"} 12345\n' * 260_000
+
+
+class Metrics(BaseHTTPRequestHandler):
+    def do_GET(self):
+        total = int((time.monotonic() - began) * 1000)
+        fast = total // 2 if self.path == "/s0" else total
+        page = f'time_bucket{{le="1"}} {fast}\ntime_bucket{{le="+Inf"}} {total}\n'.encode()
+        if self.path == "/s0":
+            page = filler + page
+        self.send_response(200)
+        self.send_header("Content-Length", str(len(page)))
+        self.end_headers()
+        self.wfile.write(page)
+
+    def log_message(self, *_):
+        pass
+
+
+class Server(ThreadingHTTPServer):
+    request_queue_size = 128
+
+
+threading.Thread(target=Server(("127.0.0.1", port), Metrics).serve_forever, daemon=True).start()
+
+# Every feature leans on s0 and one other service. The first thousand form one chain of needs, each
+# on the row below it, and the rest need one of those or nothing.
+rng = random.Random(1)
+needs, loads = {}, {}
+rows = ["feature,kind,value,needs," + ",".join(f"load:{name}" for name in services)]
+for n in range(5000):
+    name = f"f{n}"
+    needs[name] = f"f{n + 1}" if n < 999 else f"f{rng.randrange(1000)}" if n > 3000 else ""
+    loads[name] = rng.randint(1, 1000)
+    cells = [str(loads[name])] + [""] * 49
+    cells[rng.randint(1, 49)] = "1"
+    rows.append(f"{name},optional,{rng.randint(1, 1000)},{needs[name]},{','.join(cells)}")
+
+Path("features.csv").write_text("\n".join(rows) + "\n")
+Path("dimmer.json").write_text(json.dumps({
+    "services": [
+        {"name": name, "url": f"http://127.0.0.1:{port}/{name}", "metric": "time", "slow_seconds": 1}
+        for name in services
+    ],
+    "window_seconds": 4,
+    "settle_seconds": 0,
+}))
+
+
+def command(*arguments):
+    return subprocess.run([program, *arguments], check=True, capture_output=True, text=True).stdout
+
+
+def read_switches():
+    switches = json.loads(Path("state/switches.json").read_text())["switches"]
+    assert all(switches[need] for name, need in needs.items() if need and switches[name])
+    return switches
+
+
+command("check")
+command("pin", "f2000", "on")
+with subprocess.Popen([program, "run"], stderr=subprocess.DEVNULL) as dimmer:
+    try:
+        while all(read_switches().values()):
+            assert time.monotonic() - began < 90, "nothing was switched off"
+            time.sleep(0.2)
+    finally:
+        dimmer.terminate()
+
+assert dimmer.returncode == 0
+shed = sum(loads[name] for name, is_on in read_switches().items() if not is_on)
+assert shed * 5 >= sum(loads.values())
+
+command("pin", "f999", "off")
+assert not read_switches()["f0"] and read_switches()["f2000"]
+assert len(command("status").splitlines()) == 5000

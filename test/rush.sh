@@ -1,0 +1,62 @@
+#!/bin/sh
+# Takes the built program, $PROGRAM, through a rush in the example shop, with real sockets, files,
+# signals and time. It runs in an empty folder.
+set -eu
+
+# wait_for TEST...: waits up to a minute for the test to pass.
+wait_for() {
+  for _ in $(seq 300); do
+    if "$@" > /dev/null 2>&1; then return; fi
+    sleep 0.2
+  done
+  echo "still not true: $*"
+  cat log shop/state/journal.log
+  exit 1
+}
+
+journal_has() { grep -q "$1" shop/state/journal.log; }
+
+example=$(dirname "$0")/../example
+mkdir shop
+cp "$example/features.csv" "$example/shop.py" shop
+sed "s/9400/$PORT/" "$example/dimmer.json" > shop/dimmer.json
+
+python3 shop/shop.py "$PORT" &
+shop=$!
+trap 'kill $shop ${dimmer-}' EXIT
+wait_for "$PROGRAM" -C shop check
+
+"$PROGRAM" -C shop run 2> log &
+dimmer=$!
+touch shop/rush
+wait_for journal_has 'reviews off: catalog is struggling'
+wait_for journal_has 'reviews off: its trial failed.*its wait is now 10s'
+
+# Several people pin at once, while the dimmer runs.
+pins=
+for feature in recommendations bundles stock-badges; do
+  "$PROGRAM" -C shop pin $feature on --why 'a promotion' &
+  pins="$pins $!"
+done
+for pin in $pins; do wait "$pin"; done
+
+rm shop/rush
+wait_for journal_has 'reviews kept: it passed its trial'
+
+{ cat shop/features.csv; echo 'gift-wrap,optional,2,basket,,'; } > shop/edited
+mv shop/edited shop/features.csv
+wait_for journal_has 'gift-wrap on'
+
+kill -TERM $dimmer
+wait $dimmer
+unset dimmer
+
+"$PROGRAM" -C shop status > status
+diff - status <<'END'
+basket           on  required
+recommendations  on  pinned
+bundles          on  pinned
+reviews          on  optional
+stock-badges     on  pinned
+gift-wrap        on  optional
+END
