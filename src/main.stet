@@ -5,6 +5,7 @@ import io
 import settings
 import sockets
 import tasks
+import ./board { Board }
 import ./config { Config }
 import ./daemon
 import ./features
@@ -79,18 +80,29 @@ fn check(folder: Path) {
   }
 }
 
-fn show_status(folder: Path) {
+fn saved_board(folder: Path) -> Board {
   board = store.read(folder)
   if board.features.is_empty() { fail Problem { message: "there are no switches here yet" } }
-  io.write_stdout(status.report(board))
+  board
 }
 
 // Uses the table that the dimmer last took up, so that a mistake in the file can't hold up a pin.
 fn pin(folder: Path, feature: Str, position: Position, why: Why) {
+  first_table = if store.read(folder).features.is_empty() {
+    some(features.read(folder))
+  } else {
+    none
+  }
+
   store.change(folder, (edit board) => {
-    if board.features.is_empty() { board.adopt(features.read(folder)) }
+    if board.features.is_empty() and first_table is some(table) { board.adopt(table) }
     board.pin(feature, position is :on, why.reason())
   })
+}
+
+fn unpin(folder: Path, feature: Str, why: Why) {
+  _ = saved_board(folder)  // A change would create the folder, even if its name is mistyped.
+  store.change(folder, (edit board) => board.unpin(feature, why.reason()))
 }
 
 fn main() -> u8 {
@@ -102,10 +114,9 @@ fn main() -> u8 {
     match options.command {
       :run => run(folder)
       :check => check(folder)
-      :status => show_status(folder)
+      :status => io.write_stdout(status.report(saved_board(folder)))
       :pin(feature, position, why) => pin(folder, feature, position, why)
-      :unpin(feature, why) =>
-        store.change(folder, (edit board) => board.unpin(feature, why.reason()))
+      :unpin(feature, why) => unpin(folder, feature, why)
     } catch e {
       return io.report(1, "dimmer: {e}")
     }

@@ -16,6 +16,10 @@ wait_for() {
 
 journal_has() { grep -q "$1" shop/state/journal.log; }
 
+# A mistyped folder isn't created.
+if "$PROGRAM" -C shpo pin reviews off || "$PROGRAM" -C shpo unpin reviews; then exit 1; fi
+test ! -e shpo
+
 example=$(dirname "$0")/../example
 mkdir shop
 cp "$example/features.csv" "$example/shop.py" shop
