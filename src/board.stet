@@ -67,6 +67,11 @@ pub type Board {
     }
   }
 
+  // No entry is dropped before the journal takes it.
+  claim every method except [take_entries] {
+    every entry in old @entries { @entries.has(entry) }
+  }
+
 pub Board is Json { skip entries }
 
 pub data Entry { subject: Text, event: Event, reason: Text }

@@ -413,3 +413,15 @@ test "whatever fails while the dimmer and a person both switch, the journal expl
     expect switches_by_journal() == saved.at("switches").decode<Map<Text, Bool>>()
   })
 }
+
+test "a journal that can't be written doesn't stop the dimming, and its lines are kept" {
+  in_shop(() => {
+    write_file("state/journal.log/in-the-way", "")
+    dimmer = start_command("run")
+    Peers.capacity["catalog"] = 80
+    trade_for(1m)
+    expect Peers.off.keys() == ["reviews"]
+    expect dimmer.stderr().count("the journal has to catch up later") == 1
+    expect (read_file("state/switches.json") else "").contains("reviews off: catalog is struggling")
+  })
+}

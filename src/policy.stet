@@ -70,6 +70,13 @@ pub fn step(edit board: Board, seen: Observations, setup: Config, now: Monotonic
     }
   }
 
+  // A trial never goes on while a service that it leans on is struggling, and its wait gets longer.
+  claim if (old board).trial is some(tried)
+      and is_leaning_on_struggle(old board, tried, seen, setup) {
+    was = (old board).wait(tried, setup.first_wait)
+    not board.is_on(tried) and (board.wait(tried, setup.first_wait) > was or was > 24h * 365_000)
+  }
+
   if judge_trial(board, seen, setup, now) is some(outcome) {
     match outcome {
       :passed(reason) => board.pass_trial(reason)
@@ -95,11 +102,22 @@ spec fn is_measured_struggling(seen: Observations, service: Str, settle: Duratio
     and if seen.disturbed.get(service) is some(at) { reading.since - at >= settle }
 }
 
+spec fn is_leaning_on_struggle(board: Board, name: Str, seen: Observations, setup: Config) -> Bool {
+  board.features.get(name) is some(feature) and any service in setup.services {
+    feature.loads.has(service.name)
+      and seen.readings.get(service.name) is some(reading)
+      and reading.verdict is :slow(_) | :silent(_)
+  }
+}
+
 type Outcome = passed(Text) | failed(Text)
 
 // A trial fails at the first sign of a struggle. It passes only on a healthy reading of its effect.
 fn judge_trial(board: Board, seen: Observations, setup: Config, now: MonotonicTime) -> Outcome? {
   claim if board.trial is none { result is none }
+  claim if board.trial is some(tried) and is_leaning_on_struggle(board, tried, seen, setup) {
+    result is some(:failed(_))
+  }
 
   tried = try board.trial
   services = setup.services.filter(service => board.features[tried].loads.has(service.name))
