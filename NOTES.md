@@ -17,3 +17,32 @@
 5. I lose only the cheapest features that would relieve a struggling service, and no more until the
    effect has been measured.
 6. The journal explains every switch, even if the dimmer is killed or the power fails.
+
+## Other rules
+- A feature costs its own value and that of everything on that needs it, since those go with it. Of
+  two choices of equal value, the one with fewer features goes.
+- Whatever a required or pinned-on feature needs stays on too.
+- If all that may go is less than a step's relief, all of it goes.
+- A service is struggling once it has timed out, refused connections or answered 429 or 5xx for a
+  whole window. A page that can't be understood, or is over 16 MiB, costs no features and allows no
+  trial.
+- A service that lacks its histogram may only be unused, so a trial may begin. A trial that can't be
+  measured at its end fails.
+- When a service's counts go down, as at its restart, the responses of that one poll aren't counted.
+- The most valuable feature that's ready is tried first, and a tie goes by name. A struggle in a
+  service that it doesn't lean on doesn't delay it.
+- Passing a trial resets a feature's wait. A trial that's cut short by a pin, an edit to the table
+  or the loss of a need leaves the wait as it was.
+- Stopping the dimmer leaves the switches as they are. A new run keeps the pins, the trial and the
+  lengthened waits, but times each wait and the trial from its own start.
+- Pinning a feature off takes off what needs it, and is refused if that's required or pinned on.
+  Pinning one on is refused while a need is off or on trial. Unpinning doesn't move the switch.
+- Pins go by the table that the dimmer last took up, and work whether or not it's running.
+- A feature that's new in the table starts on, unless a need is off. One that becomes required is
+  switched on with its needs, without a trial. One that leaves the table leaves switches.json.
+- A table with a mistake, such as needs in a circle, stops the dimmer from starting. While it runs,
+  the mistake is logged and the last good table stays in use.
+- A table that would move or remove a pinned switch is logged, and waits until that's unpinned.
+- If the switches can't be saved, the dimmer logs it and tries again at each poll. If only the
+  journal can't be written, the switch is made, and its line waits in switches.json.
+- Only one dimmer runs in a folder.
