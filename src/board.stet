@@ -45,7 +45,10 @@ pub type Board {
       and every name in @pinned { @switches.get(name) == (old @switches).get(name) }
   }
 
-  // The dimmer only restores a feature as the one trial.
+  // Only an edit changes what's required, or what a feature needs.
+  claim every method except [adopt] { identical(@features, old @features) }
+
+  // The dimmer only restores a feature as the one trial. `adopt` and `pin` say what they restore.
   claim every method except [adopt, pin] {
     every name: Text {
       if @switches.get(name) == true and (old @switches).get(name) != true {
@@ -54,7 +57,11 @@ pub type Board {
     }
   }
 
-  // A trial stays the one trial until it passes or its feature goes off.
+  // Nothing else begins a trial, or hands one on to another feature.
+  claim every method except [start_trial] { @trial is none or @trial == old @trial }
+
+  // A trial stays the one trial until it passes or its feature goes off. `adopt` and `pin` each
+  // have one more way to end it.
   claim every method except [adopt, pin, pass_trial] {
     if old @trial is some(tried) and @switches.get(tried) == true { @trial == tried }
   }
@@ -124,7 +131,6 @@ pub fn Board.take_entries(edit self) -> List<Entry> {
 
 // Switches these features off, along with all that needs them.
 pub fn Board.dim(edit self, names: [Text], reason: Str) {
-  claim identical(@features, old @features)
   claim every name: Text {
     if @is_on(name) { (old self).is_on(name) }
   }
@@ -200,6 +206,15 @@ pub fn Board.pin(edit self, name: Str, is_on: Bool, reason: Str) {
   claim every other in old @pinned {
     @pinned.has(other) and (other == name or @is_on(other) == (old self).is_on(other))
   }
+
+  // No other feature is pinned, or comes on.
+  claim every other in @pinned { other == name or (old @pinned).has(other) }
+  claim every other: Text {
+    if other != name and @is_on(other) { (old self).is_on(other) }
+  }
+
+  // Another feature's trial goes on, unless that feature goes off.
+  claim if old @trial is some(tried) and tried != name and @is_on(tried) { @trial == tried }
 
   feature = @features.get(name) else fail Problem { message: "there's no feature named {name}" }
   if feature.is_required {

@@ -146,3 +146,15 @@ test "a table that would remove or move a pinned switch is refused" {
     each("b,optional,1,,,", "a,required,,,,\nb,optional,1,,,", "a,optional,1,,,\nb,optional,1,a,,")
   expect board.adopt(table_of(rows)) fails Problem { .. }
 }
+
+test "a pin leaves another feature's trial alone, unless it takes away a need" {
+  var board = board_of(shop_rows)
+  board.dim(["bundles", "reviews"], "slow")
+  board.start_trial("bundles", "")
+  board.pin(each("reviews", "stock-badges", "recommendations"), true, "")
+  board.pin("stock-badges", false, "")
+  expect board.trial == "bundles"
+
+  board.pin("recommendations", false, "")
+  expect board.trial is none and not board.is_on("bundles")
+}
