@@ -94,6 +94,24 @@ spec fn is_explained(entries: [Entry], name: Str, position: Bool?) -> Bool {
   any entry in entries { entry.subject == name and entry.event == event }
 }
 
+// Whether the feature is required, or a required one needs it, directly or not. That is, there's
+// no way to keep the required features and their needs without it.
+spec fn is_essential(table: Features, name: Str) -> Bool {
+  every kept: Set<Text> {
+    if keeps_required(table, kept) { kept.has(name) }
+  }
+}
+
+spec fn keeps_required(table: Features, kept: Set<Text>) -> Bool {
+  every name, feature in table {
+    if kept.has(name) {
+      every need in feature.needs { kept.has(need) }
+    } else {
+      not feature.is_required
+    }
+  }
+}
+
 pub fn Board.new() -> Board { Board {} }
 
 pub fn Board.is_on(self, name: Str) -> Bool { @switches.get(name) == true }
@@ -265,10 +283,22 @@ pub fn Board.adopt(edit self, table: Features) {
 
   claim if succeeds { @features == table } else { identical(self, old self) }
 
+  // The dimmer takes up its table before every step, so the same one mustn't disturb a trial.
+  claim if table == old @features { succeeds and identical(self, old self) }
+
+  // A feature that's off stays off, unless something required needs it.
+  claim every name: Text {
+    if (old @switches).get(name) == false and @is_on(name) { is_essential(table, name) }
+  }
+
+  // Nor is a feature left on without the rest of its trial.
+  claim if old @trial is some(tried) and @is_on(tried) {
+    @trial == tried or is_essential(table, tried)
+  }
+
   if table == @features { return }
 
-  required = table.keys().filter(name => table[name].is_required)
-  essential = graph.reachable(required, name => table[name].needs)
+  essential = essentials(table)
   staying_off = table.keys()
     .filter(name => (@switches.get(name) == false or @trial == name) and not essential.has(name))
   off = with_dependents(table, staying_off)
@@ -302,6 +332,49 @@ pub fn Board.adopt(edit self, table: Features) {
   @trial = none
   @waits.retain((name, _) => table.has(name))
   @features = table
+}
+
+// Returns the required features, and all that they need.
+fn essentials(table: Features) -> Set<Text> {
+  proved require every _, feature in table {
+    every need in feature.needs { table.has(need) }
+  }
+
+  claim every name in result { is_essential(table, name) }
+
+  required = table.keys().filter(name => table[name].is_required)
+  found = graph.reachable(required, name => table[name].needs)
+  spec trail = found.keys()
+  prove every name in required { table.get(name) is some(feature) and feature.is_required }
+  prove every name in trail { table.has(name) }
+  prove every at, name in trail {
+    required.has(name) or any earlier in 0..at { table[trail[earlier]].needs.has(name) }
+  }
+
+  prove every kept: Set<Text> {
+    if keeps_required(table, kept) {
+      every name in found.keys() { kept.has(name) }
+    }
+  } by {
+    keeps_trail(table, kept, found.keys())
+  }
+
+  found
+}
+
+// Whatever keeps the required features keeps a list in which each is required, or is needed by an
+// earlier one.
+proof fn keeps_trail(table: Features, kept: Set<Text>, trail: [Text]) {
+  require keeps_required(table, kept)
+  require every at, name in trail {
+    (table.get(name) is some(feature) and feature.is_required) or any earlier in 0..at {
+      table.get(trail[earlier]) is some(feature) and feature.needs.has(name)
+    }
+  }
+
+  claim every name in trail { kept.has(name) }
+
+  if trail.size > 0 { keeps_trail(table, kept, trail[..trail.size - 1]) }
 }
 
 // Returns these features, and all that need one of them, directly or not.

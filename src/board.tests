@@ -158,3 +158,14 @@ test "a pin leaves another feature's trial alone, unless it takes away a need" {
   board.pin("recommendations", false, "")
   expect board.trial is none and not board.is_on("bundles")
 }
+
+test "an edit restores what a required feature needs, however indirectly, and nothing else" {
+  rows = "a,optional,1,b,,\nb,optional,1,,,\nc,optional,1,b,,\n"
+  var board = board_of(rows)
+  board.dim(["b"], "slow")
+  board.adopt(table_of(rows + "extra,optional,1,a,,"))
+  expect names_off(board) == "a b c extra"
+
+  board.adopt(table_of(rows + "extra,required,,a,,"))
+  expect names_off(board) == "c"
+}
