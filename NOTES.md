@@ -32,7 +32,7 @@
 - The most valuable feature that's ready is tried first, and a tie goes by name. A struggle in a
   service that it doesn't lean on doesn't delay it.
 - Passing a trial resets a feature's wait. A trial that's cut short by a pin, an edit to the table
-  or the loss of a need leaves the wait as it was.
+  or the loss of a need leaves the wait as it was. So does all else, short of leaving the table.
 - Stopping the dimmer leaves the switches as they are. A new run keeps the pins, the trial and the
   lengthened waits, but times each wait and the trial from its own start.
 - Pinning a feature off takes off what needs it, and is refused if that's required or pinned on.

@@ -66,6 +66,18 @@ pub type Board {
     if old @trial is some(tried) and @switches.get(tried) == true { @trial == tried }
   }
 
+  // A feature's wait stays as it is for as long as it's in the table, until a trial is judged.
+  claim every method except [pass_trial, fail_trial] {
+    every name, _ in @features { @waits.get(name) == (old @waits).get(name) }
+  }
+
+  // And then only the wait of the feature on trial changes.
+  claim every method {
+    every name, _ in @features {
+      old @trial == name or @waits.get(name) == (old @waits).get(name)
+    }
+  }
+
   // Whenever a switch is set, changed or removed, there's an entry that says so.
   claim every method except [take_entries] {
     every name: Text {
@@ -125,6 +137,7 @@ pub fn Board.is_protected(self, name: Str) -> Bool {
 pub fn Board.wait(self, name: Str, first_wait: Duration) -> Duration {
   claim result >= first_wait
   claim if @waits.get(name) is some(lengthened) { result >= lengthened }
+  claim result == first_wait or result == @waits.get(name)
 
   if @waits.get(name) is some(lengthened) and lengthened > first_wait {
     lengthened
@@ -194,6 +207,7 @@ pub fn Board.start_trial(edit self, name: Str, reason: Str) {
 pub fn Board.pass_trial(edit self, reason: Str) {
   require @trial is not none
   claim identical(@switches, old @switches)
+  claim @trial is none and if old @trial is some(tried) { not @waits.has(tried) }
 
   tried = @trial.take() else panic("a trial is required")
   @waits.swap_remove(tried)
@@ -207,6 +221,8 @@ pub fn Board.fail_trial(edit self, first_wait: Duration, reason: Str) {
     was = (old self).wait(tried, first_wait)
     not @is_on(tried) and (@wait(tried, first_wait) > was or was > 24h * 365_000)
   }
+
+  claim if old @trial is some(tried) { @waits.get(tried) == (old self).wait(tried, first_wait) * 2 }
 
   tried = copy @trial else panic("a trial is required")
   wait = @wait(tried, first_wait) * 2

@@ -169,3 +169,22 @@ test "an edit restores what a required feature needs, however indirectly, and no
   board.adopt(table_of(rows + "extra,required,,a,,"))
   expect names_off(board) == "c"
 }
+
+test "a lengthened wait outlasts pins, edits, dimmings and other features' trials" {
+  var board = board_of(shop_rows)
+  board.dim(["reviews", "bundles"], "slow")
+  board.start_trial("reviews", "")
+  board.fail_trial(1m, "")
+
+  board.start_trial("bundles", "")
+  if each(true, false) { board.pass_trial("") } else { board.fail_trial(1m, "") }
+  board.pin("reviews", each(true, false), "")
+  board.unpin("reviews", "")
+  board.adopt(table_of(shop_rows.replace("reviews,optional", "reviews,required")))
+  board.adopt(table_of(shop_rows))
+  board.dim(["reviews"], "slow")
+  expect board.wait("reviews", 1m) == 2m
+
+  board.adopt(table_of("basket,required,,,40,80"))
+  expect board.waits.is_empty()
+}
