@@ -8,7 +8,8 @@ import tasks
 import ./config { Config }
 import ./features { Features }
 import ./health { Gauge, Reading }
-import ./policy { Observations }
+import ./observations { Observations }
+import ./policy
 import ./probe { Probe }
 import ./problem { Problem }
 import ./store

@@ -1,52 +1,12 @@
 // Decides when to dim and when to restore. It's given the time, and uses no ports.
 import ./board { Board }
 import ./config { Config, Service }
-import ./health { Reading }
+import ./observations { Observations }
 import ./relief { Relief }
-
-// What a run has seen. None of it is saved, so a new run measures afresh and begins each wait
-// again, and a jump in the date changes nothing.
-pub type Observations {
-  readings: Map<Text, Reading> = Map(),
-  switches: Map<Text, Sighting> = Map(),
-  // When a feature that leans on each service was last switched.
-  disturbed: Map<Text, MonotonicTime> = Map(),
-}
-
-// When a switch was first seen in the position that it has now.
-data Sighting { is_on: Bool, since: MonotonicTime }
-
-pub fn Observations.new() -> Observations { Observations {} }
-
-pub fn Observations.note_reading(edit self, service: Str, reading: Reading?) {
-  if reading is some(latest) { @readings[service] = latest } else { @readings.swap_remove(service) }
-}
-
-// Call this before each step. It times every switch, whether the dimmer or a person made it.
-pub fn Observations.note_switches(edit self, board: Board, now: MonotonicTime) {
-  @switches.retain((name, _) => board.features.has(name))
-  for name, feature in board.features {
-    is_on = board.is_on(name)
-    if @switches.get(name)?.is_on == is_on { continue }
-
-    @switches[name] = Sighting { is_on, since: now }
-    for service, _ in feature.loads { @disturbed[service] = now }
-  }
-}
-
-fn Observations.has_stood(self, name: Str, time: Duration, now: MonotonicTime) -> Bool {
-  @switches.get(name) is some(sighting) and now - sighting.since >= time
-}
-
-// Returns the service's reading if all of it was taken after the last switch had time to settle.
-fn Observations.settled_reading(self, service: Str, settle: Duration) -> Reading? {
-  reading = try @readings.get(service)
-  if @disturbed.get(service) is some(at) and reading.since - at < settle { return none }
-  reading
-}
 
 // Does the most urgent thing that's due, and returns false if there's none.
 pub fn step(edit board: Board, seen: Observations, setup: Config, now: MonotonicTime) -> Bool {
+  proved require seen.has_noted(board)
   claim every name: Text {
     if (old board).is_protected(name) { board.is_on(name) == (old board).is_on(name) }
   }

@@ -1,5 +1,5 @@
-import ./health { Verdict }
-import ./helpers { at_second, board_of, service_named, shop_rows }
+import ./health { Reading, Verdict }
+import ./helpers { at_second, board_of, service_named, shop_rows, table_of }
 import ./histogram { Counts }
 
 const healthy = Verdict.healthy(Counts { total: 600.0, slow: 0.0 })
@@ -98,4 +98,19 @@ test "a person's switch is measured too" {
   rig.board.pin("reviews", false, "")
   _ = rig.board.take_entries()
   expect rig.run(150, slow) == "150 recommendations off, 150 bundles off"
+}
+
+test "a feature's leaving the table is measured too" {
+  var rig = Rig([])
+  _ = rig.run(100, healthy)
+  rig.board.adopt(table_of(shop_rows.replace("reviews,optional,5,,25,\n", "")))
+  expect rig.run(150, slow) == "105 reviews removed, 150 recommendations off, 150 bundles off"
+}
+
+test "a switch is measured at a service that a later edit says it leans on" {
+  var rig = Rig([])
+  _ = rig.run(100, healthy)
+  expect rig.run(105, slow) == "105 reviews off"
+  rig.board.adopt(table_of(shop_rows.replace("5,,25,", "5,,25,50")))
+  expect rig.run(150, healthy, slow) == "150 stock-badges off"
 }

@@ -1,0 +1,121 @@
+// What a run has seen: each service's latest reading, and when each switch was made.
+//
+// None of it is saved, so a new run measures afresh and begins each wait again, and a jump in the
+// date changes nothing.
+import ./board { Board }
+import ./features { Load }
+import ./health { Reading }
+
+pub type Observations {
+  pub readonly readings: Map<Text, Reading> = Map(),
+  pub readonly switches: Map<Text, Sighting> = Map(),
+  // When a feature that leans on each service was last switched.
+  pub readonly disturbed: Map<Text, MonotonicTime> = Map(),
+}
+  // A service is never taken as undisturbed since before a switch of a feature that leans on it.
+  claim every _, sighting in @switches {
+    every service, _ in sighting.loads { is_disturbed_since(@disturbed, service, sighting.since) }
+  }
+
+  // No disturbance is forgotten, or moved back.
+  claim every method {
+    every service, at in old @disturbed { is_disturbed_since(@disturbed, service, at) }
+  }
+
+  claim every method except [note_switches] {
+    identical(@switches, old @switches) and identical(@disturbed, old @disturbed)
+  }
+
+// When a switch was first seen in the position that it has now, and what its feature leans on.
+pub data Sighting { is_on: Bool, since: MonotonicTime, loads: Map<Text, Load> }
+
+pub spec fn is_disturbed_since(
+  disturbed: Map<Text, MonotonicTime>,
+  service: Str,
+  time: MonotonicTime,
+) -> Bool {
+  disturbed.get(service) is some(at) and at >= time
+}
+
+// Whether every switch has been noted as it stands.
+pub spec fn Observations.has_noted(self, board: Board) -> Bool {
+  every name, feature in board.features {
+    @switches.get(name) is some(sighting)
+      and sighting.is_on == board.is_on(name)
+      and identical(sighting.loads, feature.loads)
+  }
+}
+
+pub fn Observations.new() -> Observations {
+  claim result.readings.is_empty() and result.switches.is_empty()
+
+  Observations {}
+}
+
+pub fn Observations.note_reading(edit self, service: Str, reading: Reading?) {
+  claim identical(@readings.get(service), reading)
+  claim every other: Text {
+    other == service or identical(@readings.get(other), (old @readings).get(other))
+  }
+
+  if reading is some(latest) { @readings[service] = latest } else { @readings.swap_remove(service) }
+}
+
+// Times every switch, whether the dimmer, a person or an edit made it.
+pub fn Observations.note_switches(edit self, board: Board, now: MonotonicTime) {
+  claim @has_noted(board) and identical(@readings, old @readings)
+
+  // A switch that's new or has moved is timed from now, and any other keeps its time.
+  claim every name, sighting in @switches {
+    board.features.has(name)
+      and sighting.since
+        == if (old @switches).get(name) is some(was) and was.is_on == board.is_on(name) {
+          was.since
+        } else {
+          now
+        }
+  }
+
+  // One that has moved or left the table also disturbs the services that it used to lean on.
+  claim every name, was in old @switches {
+    if board.switches.get(name) != was.is_on {
+      every service, _ in was.loads { is_disturbed_since(@disturbed, service, now) }
+    }
+  }
+
+  var switches = Map<Text, Sighting>(), disturbed = copy @disturbed
+  for name, was in @switches {
+    if board.switches.get(name) != was.is_on { disturb(edit disturbed, was.loads, now) }
+  }
+
+  for name, feature in board.features {
+    is_on = board.is_on(name)
+    since = if @switches.get(name) is some(was) and was.is_on == is_on { was.since } else { now }
+    switches[name] = Sighting { is_on, since, loads: feature.loads }
+
+    // An edit may have added a service since the switch was made.
+    disturb(edit disturbed, feature.loads, since)
+  }
+
+  (@switches, @disturbed) = (switches, disturbed)
+}
+
+fn disturb(edit disturbed: Map<Text, MonotonicTime>, loads: Map<Text, Load>, time: MonotonicTime) {
+  claim every service, _ in loads { is_disturbed_since(disturbed, service, time) }
+  claim every service, at in old disturbed { is_disturbed_since(disturbed, service, at) }
+
+  for service, _ in loads {
+    disturbed[service] = max(disturbed.get(service) else time, time)
+  }
+}
+
+pub fn Observations.has_stood(self, name: Str, time: Duration, now: MonotonicTime) -> Bool {
+  @switches.get(name) is some(sighting) and now - sighting.since >= time
+}
+
+// Returns the service's reading if all of it was taken after the last switch had time to settle.
+pub fn Observations.settled_reading(self, service: Str, settle: Duration) -> Reading? {
+  reading = try @readings.get(service)
+  if @disturbed.get(service) is some(at) and reading.since - at < settle { return none }
+  reading
+}
