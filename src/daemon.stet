@@ -112,6 +112,9 @@ fn catch_up(folder: Path, setup: Config, edit seen: Observations) -> Text? {
     as_cleanup(() => store.change(folder, (edit board) => {
       board.adopt(News.latest_table()) catch e { refusal = e.message }
 
+      // A switch is only timed once it's saved, so if the table made any, go round again.
+      if not board.entries.is_empty() { return }
+
       now = Clock.monotonic()
       for service, reading in News.latest_readings() { seen.note_reading(service, reading) }
       seen.note_switches(board, now)

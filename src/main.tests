@@ -375,6 +375,24 @@ test "the dimmer outlasts a full disk, and then makes the switch that was due" {
   })
 }
 
+test "a switch that a full disk held up is measured from when it was saved" {
+  in_shop(() => {
+    _ = run_command("pin stock-badges off")
+    _ = start_command("run")
+    trade_for(1m)
+    write_file("features.csv", shop_table.replace("5,,25,", "5,stock-badges,25,"))
+    set_disk_fault(:full)
+    Peers.capacity["catalog"] = 80
+    trade_for(2m)
+    expect Peers.off.keys() == ["stock-badges"]
+
+    // Without the reviews there's room enough, so nothing else has to go.
+    set_disk_fault(:ok)
+    trade_for(2m)
+    expect events() == "stock-badges off, stock-badges pinned, reviews off"
+  })
+}
+
 // Returns the switches as the journal tells them, and checks that it tells of no switch twice.
 fn switches_by_journal() -> Map<Text, Bool> {
   var switches = Map<Text, Bool>()
