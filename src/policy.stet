@@ -1,6 +1,7 @@
 // Decides when to dim and when to restore. It's given the time, and uses no ports.
 import ./board { Board }
 import ./config { Config, Service }
+import ./health { Reading }
 import ./observations { Observations }
 import ./relief { Relief }
 
@@ -37,6 +38,19 @@ pub fn step(edit board: Board, seen: Observations, setup: Config, now: Monotonic
     not board.is_on(tried) and (board.wait(tried, setup.first_wait) > was or was > 24h * 365_000)
   }
 
+  // A trial passes when it has earned that, and never before.
+  claim if (old board).trial is some(tried) {
+    (board.is_on(tried) and board.trial != tried)
+      == has_earned_pass(old board, tried, seen, setup, now)
+  }
+
+  // Nothing but that pass shortens a feature's wait.
+  claim every name, _ in (old board).features {
+    if board.wait(name, setup.first_wait) < (old board).wait(name, setup.first_wait) {
+      (old board).trial == name and has_earned_pass(old board, name, seen, setup, now)
+    }
+  }
+
   if judge_trial(board, seen, setup, now) is some(outcome) {
     match outcome {
       :passed(reason) => board.pass_trial(reason)
@@ -59,7 +73,17 @@ pub fn step(edit board: Board, seen: Observations, setup: Config, now: Monotonic
 spec fn is_measured_struggling(seen: Observations, service: Str, settle: Duration) -> Bool {
   seen.readings.get(service) is some(reading)
     and reading.verdict is :slow(_) | :silent(_)
-    and if seen.disturbed.get(service) is some(at) { reading.since - at >= settle }
+    and is_settled(seen, service, reading, settle)
+}
+
+spec fn is_measured_healthy(seen: Observations, service: Str, settle: Duration) -> Bool {
+  seen.readings.get(service) is some(reading)
+    and reading.verdict is :healthy(_)
+    and is_settled(seen, service, reading, settle)
+}
+
+spec fn is_settled(seen: Observations, service: Str, reading: Reading, settle: Duration) -> Bool {
+  if seen.disturbed.get(service) is some(at) { reading.since - at >= settle }
 }
 
 spec fn is_leaning_on_struggle(board: Board, name: Str, seen: Observations, setup: Config) -> Bool {
@@ -70,11 +94,37 @@ spec fn is_leaning_on_struggle(board: Board, name: Str, seen: Observations, setu
   }
 }
 
+// The feature has been on for a trial's length, and each service that it leans on has been healthy
+// in a window that began once that switch, and any later one, had settled.
+spec fn has_earned_pass(
+  board: Board,
+  name: Str,
+  seen: Observations,
+  setup: Config,
+  now: MonotonicTime,
+) -> Bool {
+  board.features.get(name) is some(feature)
+    and seen.switches.get(name) is some(sighting)
+    and sighting.is_on
+    and now - sighting.since >= setup.trial
+    and every service, _ in feature.loads {
+      setup.services.any(polled => polled.name == service)
+        and is_measured_healthy(seen, service, setup.settle)
+        and seen.readings.get(service) is some(reading)
+        and reading.since - sighting.since >= setup.settle
+    }
+}
+
 type Outcome = passed(Text) | failed(Text)
 
 // A trial fails at the first sign of a struggle. It passes only on a healthy reading of its effect.
 fn judge_trial(board: Board, seen: Observations, setup: Config, now: MonotonicTime) -> Outcome? {
+  proved require seen.has_noted(board)
   claim if board.trial is none { result is none }
+  claim if board.trial is some(tried) {
+    (result is some(:passed(_))) == has_earned_pass(board, tried, seen, setup, now)
+  }
+
   claim if board.trial is some(tried) and is_leaning_on_struggle(board, tried, seen, setup) {
     result is some(:failed(_))
   }
@@ -89,8 +139,17 @@ fn judge_trial(board: Board, seen: Observations, setup: Config, now: MonotonicTi
 
   if not seen.has_stood(tried, setup.trial, now) { return none }
 
+  // The table may be an earlier run's, if a pin is holding up the new one.
+  for name, _ in board.features[tried].loads {
+    if not setup.services.any(service => service.name == name) {
+      return :failed("its trial failed, since {name} isn't in dimmer.json")
+    }
+  }
+
   var reason = "it passed its trial"
-  for service in services {
+  for at, service in services {
+    invariant every done in services[..at] { is_measured_healthy(seen, done.name, setup.settle) }
+
     verdict = (try seen.settled_reading(service.name, setup.settle)).verdict
     if verdict is not :healthy(_) {
       return :failed("its trial failed, since {verdict.describe(service)}")
@@ -98,6 +157,15 @@ fn judge_trial(board: Board, seen: Observations, setup: Config, now: MonotonicTi
 
     reason.add("; {verdict.describe(service)}")
   }
+
+  prove every name, _ in board.features[tried].loads {
+    is_measured_healthy(seen, name, setup.settle)
+  }
+
+  prove seen.switches.get(tried) is some(sighting)
+    and every name, _ in board.features[tried].loads {
+      observations.is_disturbed_since(seen.disturbed, name, sighting.since)
+    }
 
   :passed(reason)
 }

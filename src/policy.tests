@@ -6,19 +6,28 @@ const healthy = Verdict.healthy(Counts { total: 600.0, slow: 0.0 })
 const slow = Verdict.slow(Counts { total: 600.0, slow: 90.0 })
 
 // A dimmer with the default settings, whose switches were first seen at second 0.
-type Rig { board: Board, seen: Observations, second: Int = 0, reasons: List<Text> = [] }
+type Rig {
+  board: Board,
+  seen: Observations,
+  setup: Config,
+  second: Int = 0,
+  reasons: List<Text> = [],
+}
 
 fn Rig.new(off: [Text]) -> Rig {
   var board = board_of(shop_rows), seen = Observations()
   board.dim(off, "")
   _ = board.take_entries()
   seen.note_switches(board, at_second(0))
-  Rig { board, seen }
+  Rig {
+    board,
+    seen,
+    setup: Config { services: [service_named("catalog"), service_named("stock")] },
+  }
 }
 
 // Gives these verdicts every five seconds up to `end`, and returns what happened and when.
 fn Rig.run(edit self, end: Int, catalog: Verdict, stock: Verdict = healthy) -> Text {
-  setup = Config { services: [service_named("catalog"), service_named("stock")] }
   var events = List<Text>()
   while @second < end {
     @second += 5
@@ -27,7 +36,7 @@ fn Rig.run(edit self, end: Int, catalog: Verdict, stock: Verdict = healthy) -> T
     @seen.note_reading("stock", Reading { verdict: stock, since: now - 30s })
     loop {
       @seen.note_switches(@board, now)
-      if not step(edit @board, @seen, setup, now) { break }
+      if not step(edit @board, @seen, @setup, now) { break }
     }
 
     for entry in @board.take_entries() {
@@ -113,4 +122,18 @@ test "a switch is measured at a service that a later edit says it leans on" {
   expect rig.run(105, slow) == "105 reviews off"
   rig.board.adopt(table_of(shop_rows.replace("5,,25,", "5,,25,50")))
   expect rig.run(150, healthy, slow) == "150 stock-badges off"
+}
+
+test "a trial that's shorter than its measuring waits for a settled window" {
+  var rig = Rig(["reviews"])
+  rig.setup.trial = 5s
+  expect rig.run(600, healthy) == "60 reviews on, 105 reviews kept"
+}
+
+// A new run goes by the saved table for as long as a pin holds up the new one.
+test "a trial fails if it leans on a service that's no longer polled" {
+  var rig = Rig(["reviews"])
+  expect rig.run(60, healthy) == "60 reviews on"
+  rig.setup.services = [service_named("stock")]
+  expect rig.run(180, healthy) == "180 reviews off"
 }
