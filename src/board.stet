@@ -124,6 +124,15 @@ spec fn keeps_required(table: Features, kept: Set<Text>) -> Bool {
   }
 }
 
+pub spec fn went_off(before: Board, after: Board, name: Str) -> Bool {
+  before.is_on(name) and not after.is_on(name)
+}
+
+pub spec fn lost_a_need(before: Board, after: Board, name: Str) -> Bool {
+  before.features.get(name) is some(feature)
+    and any need in feature.needs { went_off(before, after, need) }
+}
+
 pub fn Board.new() -> Board { Board {} }
 
 pub fn Board.is_on(self, name: Str) -> Bool { @switches.get(name) == true }
@@ -168,6 +177,12 @@ pub fn Board.dim(edit self, names: [Text], reason: Str) {
 
   claim if succeeds {
     every name in names { not @is_on(name) }
+  }
+
+  // Nothing goes but these, and what loses a need.
+  claim if names.is_empty() { @switches == old @switches }
+  claim every name: Text {
+    if went_off(old self, self, name) { names.has(name) or lost_a_need(old self, self, name) }
   }
 
   going = with_dependents(@features, names)
@@ -247,6 +262,11 @@ pub fn Board.pin(edit self, name: Str, is_on: Bool, reason: Str) {
     if other != name and @is_on(other) { (old self).is_on(other) }
   }
 
+  // No other goes off, unless it loses a need.
+  claim every other: Text {
+    if other != name and went_off(old self, self, other) { lost_a_need(old self, self, other) }
+  }
+
   // Another feature's trial goes on, unless that feature goes off.
   claim if old @trial is some(tried) and tried != name and @is_on(tried) { @trial == tried }
 
@@ -310,6 +330,13 @@ pub fn Board.adopt(edit self, table: Features) {
   // Nor is a feature left on without the rest of its trial.
   claim if old @trial is some(tried) and @is_on(tried) {
     @trial == tried or is_essential(table, tried)
+  }
+
+  // Apart from the trial, a feature that's on or new only ends up off for want of a need.
+  claim every name, feature in @features {
+    if not @is_on(name) and (old @switches).get(name) != false and old @trial != name {
+      any need in feature.needs { not @is_on(need) }
+    }
   }
 
   if table == @features { return }
@@ -400,16 +427,27 @@ fn with_dependents(features: Features, names: [Text]) -> Set<Text> {
     result.has(name) or every need in feature.needs { not result.has(need) }
   }
 
+  claim if names.is_empty() { result.is_empty() }
+  claim every name in result { names.has(name) or needs_any(features, name, result) }
+
   var found = Set.of(names)
   loop {
+    invariant every name in found { names.has(name) or needs_any(features, name, found) }
+
     var more = List<Text>()
     for name, feature in features {
+      invariant every added in more { needs_any(features, added, found) }
+
       if not found.has(name) and feature.needs.any(need => found.has(need)) { more.push(name) }
     }
 
     if more.is_empty() { return found }
     found.extend(more)
   }
+}
+
+spec fn needs_any(features: Features, name: Str, others: Set<Text>) -> Bool {
+  features.get(name) is some(feature) and any need in feature.needs { others.has(need) }
 }
 
 fn all_on(features: Features) -> Map<Text, Bool> {
