@@ -137,6 +137,10 @@ pub fn Board.new() -> Board { Board {} }
 
 pub fn Board.is_on(self, name: Str) -> Bool { @switches.get(name) == true }
 
+pub spec fn Board.leans_on(self, name: Str, service: Str) -> Bool {
+  @features.get(name) is some(feature) and feature.loads.has(service)
+}
+
 // Returns whether the dimmer has to leave this feature's switch alone.
 pub fn Board.is_protected(self, name: Str) -> Bool {
   @pinned.has(name) or (@features.get(name) is some(feature) and feature.is_required)
@@ -180,9 +184,10 @@ pub fn Board.dim(edit self, names: [Text], reason: Str) {
   }
 
   // Nothing goes but these, and what loses a need.
-  claim if names.is_empty() { @switches == old @switches }
   claim every name: Text {
-    if went_off(old self, self, name) { names.has(name) or lost_a_need(old self, self, name) }
+    if went_off(old self, self, name) {
+      not names.is_empty() and (names.has(name) or lost_a_need(old self, self, name))
+    }
   }
 
   going = with_dependents(@features, names)

@@ -46,6 +46,13 @@ pub spec fn Observations.has_noted(self, board: Board) -> Bool {
   }
 }
 
+// Whether a feature that leans on the service has been switched or removed since it was noted.
+pub spec fn Observations.has_switch_to_note(self, board: Board, service: Str) -> Bool {
+  any name, was in @switches {
+    board.switches.get(name) != was.is_on and was.loads.has(service)
+  }
+}
+
 pub fn Observations.new() -> Observations {
   claim result.readings.is_empty() and result.switches.is_empty()
 
@@ -77,9 +84,9 @@ pub fn Observations.note_switches(edit self, board: Board, now: MonotonicTime) {
   }
 
   // One that has moved or left the table also disturbs the services that it used to lean on.
-  claim every name, was in old @switches {
-    if board.switches.get(name) != was.is_on {
-      every service, _ in was.loads { is_disturbed_since(@disturbed, service, now) }
+  claim every service: Text {
+    if (old self).has_switch_to_note(board, service) {
+      is_disturbed_since(@disturbed, service, now)
     }
   }
 

@@ -1,5 +1,5 @@
 // Decides when to dim and when to restore. It's given the time, and uses no ports.
-import ./board { Board }
+import ./board { Board, lost_a_need, went_off }
 import ./config { Config, Service }
 import ./health { Reading }
 import ./observations { Observations }
@@ -23,11 +23,16 @@ pub fn step(edit board: Board, seen: Observations, setup: Config, now: Monotonic
     }
   }
 
-  // Apart from a trial, nothing is lost unless a service has struggled since its last switch
-  // settled.
+  // Apart from a trial, features are only lost for the relief of one service, which has struggled
+  // since its last switch settled. That service is then disturbed by the next `note_switches`,
+  // which has to come before another step.
   claim every name: Text {
-    if (old board).is_on(name) and not board.is_on(name) and (old board).trial != name {
-      any service in setup.services { is_measured_struggling(seen, service.name, setup.settle) }
+    if went_off(old board, board, name) and (old board).trial != name {
+      any service in setup.services {
+        is_measured_struggling(seen, service.name, setup.settle)
+          and is_relief(old board, board, service.name)
+          and seen.has_switch_to_note(board, service.name)
+      }
     }
   }
 
@@ -58,6 +63,16 @@ pub fn step(edit board: Board, seen: Observations, setup: Config, now: Monotonic
     }
   } else if plan_dimming(board, seen, setup) is some(dimming) {
     board.dim(dimming.names, dimming.reason) catch e { panic("relief broke a rule: {e}") }
+    prove every service in setup.services {
+      if not dimming.names.is_empty() and all_lean_on(old board, dimming.names, service.name) {
+        is_relief(old board, board, service.name) and seen.has_switch_to_note(board, service.name)
+      }
+    } by {
+      prove went_off(old board, board, dimming.names[0])
+      prove seen.switches.get(dimming.names[0]) is some(was)
+        and was.is_on
+        and was.loads.has(service.name)
+    }
   } else if next_trial(board, seen, setup, now) is some(name) {
     wait = board.wait(name, setup.first_wait)
     reason =
@@ -68,6 +83,15 @@ pub fn step(edit board: Board, seen: Observations, setup: Config, now: Monotonic
   }
 
   true
+}
+
+// Each feature that went off leans on the service, or needs another that went off.
+spec fn is_relief(before: Board, after: Board, service: Str) -> Bool {
+  every name: Text {
+    if went_off(before, after, name) {
+      before.leans_on(name, service) or lost_a_need(before, after, name)
+    }
+  }
 }
 
 spec fn is_measured_struggling(seen: Observations, service: Str, settle: Duration) -> Bool {
@@ -172,9 +196,16 @@ fn judge_trial(board: Board, seen: Observations, setup: Config, now: MonotonicTi
 
 data Dimming { names: List<Text>, reason: Text }
 
+spec fn all_lean_on(board: Board, names: [Text], service: Str) -> Bool {
+  every name in names { board.is_on(name) and board.leans_on(name, service) }
+}
+
 fn plan_dimming(board: Board, seen: Observations, setup: Config) -> Dimming? {
-  claim if result is not none {
-    any service in setup.services { is_measured_struggling(seen, service.name, setup.settle) }
+  claim if result is some(dimming) {
+    any service in setup.services {
+      is_measured_struggling(seen, service.name, setup.settle)
+        and all_lean_on(board, dimming.names, service.name)
+    }
   }
 
   for service in setup.services {

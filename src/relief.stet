@@ -33,6 +33,10 @@ pub fn choose(
   percent: ReliefPercent,
   max_steps: Int = max_search_steps,
 ) -> Relief? {
+  claim if result is some(chosen) {
+    every name in chosen.names { board.is_on(name) and board.leans_on(name, service) }
+  }
+
   items = items_of(board, service)
   candidates = candidates_of(board, items)
   if candidates.is_empty() { return none }
@@ -56,6 +60,10 @@ pub fn choose(
 }
 
 fn items_of(board: Board, service: Str) -> List<Item> {
+  claim every item in result {
+    board.is_on(item.name) and if item.load > 0 { board.leans_on(item.name, service) }
+  }
+
   board.features.filter_map((name, feature) => {
     if not board.is_on(name) { return none }
     price = i128(feature.value) * (board.features.size + 1) + 1
