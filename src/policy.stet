@@ -12,15 +12,18 @@ pub fn step(edit board: Board, seen: Observations, setup: Config, now: Monotonic
     if (old board).is_protected(name) { board.is_on(name) == (old board).is_on(name) }
   }
 
-  // Nothing comes back before its wait is over, or while a service that it leans on is struggling.
-  claim every name, feature in (old board).features {
+  // A feature only comes back as the one trial, when that's due, and before any less valuable one.
+  claim every name: Text {
     if board.is_on(name) and not (old board).is_on(name) {
-      seen.switches.get(name) is some(sighting)
-        and now - sighting.since >= (old board).wait(name, setup.first_wait)
-        and every service, _ in feature.loads {
-          seen.readings.get(service) is some(reading) and reading.verdict is :healthy(_) | :absent
-        }
+      (old board).trial is none
+        and board.trial == name
+        and is_first_due(old board, name, seen, setup, now)
     }
+  }
+
+  // A trial that's due is only put off by a more urgent step.
+  claim if not result {
+    identical(board, old board) and every name: Text { not is_due(board, name, seen, setup, now) }
   }
 
   // Apart from a trial, features are only lost for the relief of one service, which has struggled
@@ -39,8 +42,7 @@ pub fn step(edit board: Board, seen: Observations, setup: Config, now: Monotonic
   // A trial never goes on while a service that it leans on is struggling, and its wait gets longer.
   claim if (old board).trial is some(tried)
       and is_leaning_on_struggle(old board, tried, seen, setup) {
-    was = (old board).wait(tried, setup.first_wait)
-    not board.is_on(tried) and (board.wait(tried, setup.first_wait) > was or was > 24h * 365_000)
+    not board.is_on(tried) and waits_longer(old board, board, tried, setup)
   }
 
   // A trial passes when it has earned that, and never before.
@@ -49,11 +51,26 @@ pub fn step(edit board: Board, seen: Observations, setup: Config, now: Monotonic
       == has_earned_pass(old board, tried, seen, setup, now)
   }
 
-  // Nothing but that pass shortens a feature's wait.
+  // Its feature only goes off by a failure, which lengthens its wait, or along with a need.
+  claim if (old board).trial is some(tried) and not board.is_on(tried) {
+    (has_earned_failure(old board, tried, seen, setup, now)
+        and waits_longer(old board, board, tried, setup))
+      or any service in setup.services {
+        is_measured_struggling(seen, service.name, setup.settle)
+          and is_relief(old board, board, service.name)
+      }
+  }
+
+  // Nothing but a pass shortens a feature's wait, and nothing but a failure lengthens it.
   claim every name, _ in (old board).features {
-    if board.wait(name, setup.first_wait) < (old board).wait(name, setup.first_wait) {
-      (old board).trial == name and has_earned_pass(old board, name, seen, setup, now)
-    }
+    (was, wait) = ((old board).wait(name, setup.first_wait), board.wait(name, setup.first_wait))
+    wait == was
+      or ((old board).trial == name
+        and if wait < was {
+          has_earned_pass(old board, name, seen, setup, now)
+        } else {
+          has_earned_failure(old board, name, seen, setup, now)
+        })
   }
 
   if judge_trial(board, seen, setup, now) is some(outcome) {
@@ -83,6 +100,11 @@ pub fn step(edit board: Board, seen: Observations, setup: Config, now: Monotonic
   }
 
   true
+}
+
+spec fn waits_longer(before: Board, after: Board, name: Str, setup: Config) -> Bool {
+  was = before.wait(name, setup.first_wait)
+  after.wait(name, setup.first_wait) > was or was > 24h * 365_000
 }
 
 // Each feature that went off leans on the service, or needs another that went off.
@@ -139,6 +161,57 @@ spec fn has_earned_pass(
     }
 }
 
+// A service that the feature leans on is struggling, or can't be shown healthy at the trial's end.
+spec fn has_earned_failure(
+  board: Board,
+  name: Str,
+  seen: Observations,
+  setup: Config,
+  now: MonotonicTime,
+) -> Bool {
+  is_leaning_on_struggle(board, name, seen, setup)
+    or (seen.switches.get(name) is some(sighting)
+      and now - sighting.since >= setup.trial
+      and not has_earned_pass(board, name, seen, setup, now))
+}
+
+// The feature is free to come back, it has been off for its whole wait, and each service that it
+// leans on has a settled reading with no sign of trouble.
+spec fn is_due(
+  board: Board,
+  name: Str,
+  seen: Observations,
+  setup: Config,
+  now: MonotonicTime,
+) -> Bool {
+  board.features.get(name) is some(feature)
+    and board.trial is none
+    and not board.pinned.has(name)
+    and every need in feature.needs { board.is_on(need) }
+    and seen.switches.get(name) is some(sighting)
+    and not sighting.is_on
+    and now - sighting.since >= board.wait(name, setup.first_wait)
+    and every service, _ in feature.loads {
+      seen.readings.get(service) is some(reading)
+        and reading.verdict is :healthy(_) | :absent
+        and is_settled(seen, service, reading, setup.settle)
+    }
+}
+
+spec fn is_first_due(
+  board: Board,
+  name: Str,
+  seen: Observations,
+  setup: Config,
+  now: MonotonicTime,
+) -> Bool {
+  board.features.get(name) is some(feature)
+    and is_due(board, name, seen, setup, now)
+    and every other, rival in board.features {
+      if is_due(board, other, seen, setup, now) { rival.value <= feature.value }
+    }
+}
+
 type Outcome = passed(Text) | failed(Text)
 
 // A trial fails at the first sign of a struggle. It passes only on a healthy reading of its effect.
@@ -147,6 +220,7 @@ fn judge_trial(board: Board, seen: Observations, setup: Config, now: MonotonicTi
   claim if board.trial is none { result is none }
   claim if board.trial is some(tried) {
     (result is some(:passed(_))) == has_earned_pass(board, tried, seen, setup, now)
+      and if result is some(:failed(_)) { has_earned_failure(board, tried, seen, setup, now) }
   }
 
   claim if board.trial is some(tried) and is_leaning_on_struggle(board, tried, seen, setup) {
@@ -232,8 +306,11 @@ fn justify(chosen: Relief, service: Service) -> Text {
 
 // Returns the most valuable feature that's ready.
 fn next_trial(board: Board, seen: Observations, setup: Config, now: MonotonicTime) -> Text? {
+  proved require seen.has_noted(board)
   claim if result is some(name) {
-    board.can_try(name) and is_ready(board, name, seen, setup, now)
+    board.can_try(name) and is_first_due(board, name, seen, setup, now)
+  } else {
+    every name: Text { not is_due(board, name, seen, setup, now) }
   }
 
   ready = board.features.keys()
