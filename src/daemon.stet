@@ -5,6 +5,7 @@ import io
 import settings
 import system
 import tasks
+import ./board { Board }
 import ./config { Config }
 import ./features { Features }
 import ./health { Gauge, Reading }
@@ -48,6 +49,10 @@ fn Noticeboard.latest_table(self) -> Features { @table }
 
 // Runs until the task is canceled.
 pub fn run(folder: Path, setup: Config, probes: [Probe], table: Features) {
+  // Pins are for people.
+  claim Board.pin never called
+  claim Board.unpin never called
+
   io.make_folders("{folder}/state")
   _lock = io.lock("{folder}/state/run.lock", 0s) catch io.Error { reason: :busy, .. } {
     fail Problem { message: "another dimmer is running in this folder" }
@@ -106,6 +111,13 @@ fn act_on_news(folder: Path, setup: Config, posted: tasks.Notify) {
 // Takes every step that's due. Returns why the table can't be taken up, if it can't, and then goes
 // by the table that the board already has.
 fn catch_up(folder: Path, setup: Config, edit seen: Observations) -> Text? {
+  // Switches are timed, and steps are decided, by the clock, and with no switch still to be saved.
+  claim before Observations.note_switches(_, board, now) {
+    last Clock.monotonic returned time and now == time and board.entries.is_empty()
+  }
+
+  claim before policy.step(_, _, _, now) { last Clock.monotonic returned time and now == time }
+
   var refusal: Text? = none, has_acted = true
   while has_acted and not tasks.is_canceled() {
     // A signal lets the step finish, so that the journal is complete when the dimmer exits.
