@@ -40,6 +40,8 @@
 - Pins go by the table that the dimmer last took up, and work whether or not it's running.
 - A feature that's new in the table starts on, unless a need is off. One that becomes required is
   switched on with its needs, without a trial. One that leaves the table leaves switches.json.
+- An edit to the table calls off the trial. Its feature goes off, unless something required now
+  needs it, and the journal says which.
 - A table with a mistake, such as needs in a circle, stops the dimmer from starting. While it runs,
   the mistake is logged and the last good table stays in use.
 - A table that would move or remove a pinned switch is logged, and waits until that's unpinned.

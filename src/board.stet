@@ -78,23 +78,45 @@ pub type Board {
     }
   }
 
-  // Whenever a switch is set, changed or removed, there's an entry that says so.
+  // Whenever a switch is set, changed or removed, there's a new entry that says so.
   claim every method except [take_entries] {
     every name: Text {
       @switches.get(name) == (old @switches).get(name)
-        or is_explained(@entries, name, @switches.get(name))
+        or is_explained(added(old @entries, @entries), name, @switches.get(name))
     }
   }
 
-  // No entry is dropped before the journal takes it.
+  // No entry tells of a switch that didn't happen.
   claim every method except [take_entries] {
-    every entry in old @entries { @entries.has(entry) }
+    every entry in added(old @entries, @entries) { is_true(entry, old @switches, @switches) }
   }
+
+  // No trial ends without an entry.
+  claim every method except [take_entries] {
+    if old @trial is some(tried) and @trial != tried {
+      any entry in added(old @entries, @entries) { entry.subject == tried }
+    }
+  }
+
+  // No entry is dropped or moved before the journal takes it.
+  claim every method except [take_entries] { (old @entries).is_prefix_of(@entries) }
 
 pub Board is Json { skip entries }
 
 pub data Entry { subject: Text, event: Event, reason: Text }
 pub type Event = on | off | removed | kept | pinned | unpinned
+
+spec fn added(before: [Entry], after: [Entry]) -> [Entry] { after[min(before.size, after.size)..] }
+
+spec fn is_true(entry: Entry, before: Map<Text, Bool>, after: Map<Text, Bool>) -> Bool {
+  (was, position) = (before.get(entry.subject), after.get(entry.subject))
+  match entry.event {
+    :on => position == true and was != true
+    :off => position == false and was != false
+    :removed => position is none and was is not none
+    :kept | :pinned | :unpinned => true
+  }
+}
 
 spec fn is_explained(entries: [Entry], name: Str, position: Bool?) -> Bool {
   event: Event = match position {
@@ -355,6 +377,14 @@ pub fn Board.adopt(edit self, table: Features) {
   }
 
   switches = switched_off(all_on(table), off)
+
+  // The proof of what ends up off is slow without this.
+  prove every name, feature in table {
+    if switches.get(name) != true and @switches.get(name) != false and @trial != name {
+      any need in feature.needs { switches.get(need) != true }
+    }
+  }
+
   for name in @pinned {
     if switches.get(name) != @switches.get(name) {
       fail Problem { message: "the new table would change {name}'s switch, so unpin that first" }
@@ -375,6 +405,11 @@ pub fn Board.adopt(edit self, table: Features) {
       "a required feature now needs it"
     }
   }))
+
+  if @trial is some(tried) and switches.get(tried) == true {
+    reason = "its trial is called off, since the table now requires it, or something that needs it"
+    @entries.push(Entry { subject: tried, event: :kept, reason })
+  }
 
   @switches = switches
   @trial = none
@@ -483,6 +518,8 @@ fn explain(
   claim every name: Text {
     after.get(name) == before.get(name) or is_explained(result, name, after.get(name))
   }
+
+  claim every entry in result { is_true(entry, before, after) }
 
   var entries = List<Entry>()
   for name, is_on in after {

@@ -188,3 +188,15 @@ test "a lengthened wait outlasts pins, edits, dimmings and other features' trial
   board.adopt(table_of("basket,required,,,40,80"))
   expect board.waits.is_empty()
 }
+
+test "an edit that makes a trial's feature essential keeps it on, and the journal says so" {
+  var board = board_of("a,optional,1,,,\nb,optional,1,,,")
+  board.dim(["a"], "slow")
+  board.start_trial("a", "")
+  _ = board.take_entries()
+  board.adopt(table_of(each("a,required,,,,\nb,optional,1,,,", "a,optional,1,,,\nb,required,,a,,")))
+  expect board.trial is none and names_off(board) == ""
+  expect told(edit board) == [
+    "a kept: its trial is called off, since the table now requires it, or something that needs it",
+  ]
+}
