@@ -54,6 +54,16 @@ pub fn Gauge.new(window: Duration) -> Gauge { Gauge { window } }
 
 // Returns none until the counts, or the failures to get them, have gone on for a whole window.
 pub fn Gauge.record(edit self, service: Service, answer: Answer, now: MonotonicTime) -> Reading? {
+  // A reading covers a whole window, and only a service that answered is healthy or slow.
+  claim if result is some(reading) {
+    now - reading.since >= old @window and match reading.verdict {
+      :healthy(_) | :slow(_) => answer is :counted(_)
+      :silent(_) => answer is :silent(_)
+      :absent => answer is :absent
+      :unreadable(_) => answer is :silent(_) | :unreadable(_)
+    }
+  }
+
   @silent_since = if answer is :silent(_) { @silent_since else now } else { none }
   match answer {
     :counted(totals) => {

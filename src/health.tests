@@ -62,3 +62,45 @@ test "a histogram that appears counts from nothing" {
   expect verdict_after([:absent, :absent, :absent]) == :absent
   expect verdict_after([:absent, :absent, counted(100, 50)]) is some(:slow(_))
 }
+
+type Few = Int where 0 <= it <= 20
+
+// What a service does before a poll, and what the poll finds.
+data Poll { seconds: Few, fast: Few, slow: Few, reply: Reply }
+type Reply = counts | more_counts | nothing | nonsense
+
+// The claims on settling take a reading's `since` on trust.
+test "a reading tells of all that happened from its start on, and of nothing before" (
+  polls: List<Poll>,
+) {
+  service = Service { ..service_named("catalog"), min_responses: 30, max_slow_percent: 50.0 }
+  var gauge = Gauge(20s), second = 0, past = List<(MonotonicTime, Poll)>()
+  for poll in polls {
+    second += poll.seconds + 1
+    past.push((at_second(second), poll))
+    answer: Answer = match poll.reply {
+      :counts | :more_counts =>
+        counted(past.sum(((_, p)) => Int(p.fast) + p.slow), past.sum(((_, p)) => Int(p.slow)))
+      :nothing => :silent("down")
+      :nonsense => :unreadable("404")
+    }
+
+    reading = gauge.record(service, answer, at_second(second))
+    is_counting = past.all(((_, p)) => p.reply is :counts | :more_counts)
+    if is_counting {
+      expect (reading is none) == (at_second(second) - past[0].0 < 20s)
+    }
+
+    Reading { verdict, since } = reading else continue
+    within = past.filter(((at, _)) => at > since).map(((_, p)) => p)
+    (fast, slow) = (within.sum(p => Int(p.fast)), within.sum(p => Int(p.slow)))
+    counts = Counts { total: F64(fast + slow), slow: F64(slow) }
+    match verdict {
+      :healthy(told) => expect told == counts and (slow <= fast or slow <= 15)
+      :slow(told) => expect told == counts and slow > fast and slow > 15
+      :silent(_) => expect within.all(p => p.reply is :nothing)
+      :unreadable(_) => expect within.all(p => p.reply is :nothing | :nonsense)
+      :absent => panic("the histogram is always there")
+    }
+  }
+}
