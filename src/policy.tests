@@ -1,3 +1,5 @@
+import ./board { Entry }
+import ./features { Features }
 import ./health { Reading, Verdict }
 import ./helpers { at_second, board_of, service_named, shop_rows, table_of }
 import ./histogram { Counts }
@@ -26,20 +28,23 @@ fn Rig.new(off: [Text]) -> Rig {
   }
 }
 
-// Gives these verdicts every five seconds up to `end`, and returns what happened and when.
+// Gives these verdicts five seconds later, and returns the entries since the last poll.
+fn Rig.poll(edit self, catalog: Verdict, stock: Verdict) -> List<Entry> {
+  @second += 5
+  now = at_second(@second)
+  @seen.note_reading("catalog", Reading { verdict: catalog, since: now - @setup.window })
+  @seen.note_reading("stock", Reading { verdict: stock, since: now - @setup.window })
+  loop {
+    @seen.note_switches(@board, now)
+    if not step(edit @board, @seen, @setup, now) { return @board.take_entries() }
+  }
+}
+
+// Polls up to `end`, and returns what happened and when.
 fn Rig.run(edit self, end: Int, catalog: Verdict, stock: Verdict = healthy) -> Text {
   var events = List<Text>()
   while @second < end {
-    @second += 5
-    now = at_second(@second)
-    @seen.note_reading("catalog", Reading { verdict: catalog, since: now - 30s })
-    @seen.note_reading("stock", Reading { verdict: stock, since: now - 30s })
-    loop {
-      @seen.note_switches(@board, now)
-      if not step(edit @board, @seen, @setup, now) { break }
-    }
-
-    for entry in @board.take_entries() {
+    for entry in @poll(catalog, stock) {
       events.push("{@second} {entry.subject} {entry.event.name}")
       @reasons.push(entry.reason)
     }
@@ -66,6 +71,15 @@ test "the journal gives the counts, the load and the value" {
     "catalog is struggling (90 of 600 responses took over 0.25s, and the limit is 5%); "
       + "a load of 25 out of 100 goes, for a value of 5, the cheapest way to shed 20%",
   ]
+}
+
+test "the journal says when all that may go is less than a step's relief" {
+  var rig = Rig([])
+  rig.setup.services[1].relief_percent = 21
+  _ = rig.run(45, healthy, slow)
+  expect rig.reasons[0].ends_with(
+    "a load of 20 out of 100 goes, for a value of 20, and nothing else may go"
+  )
 }
 
 test "two services are relieved at once" {
@@ -136,4 +150,151 @@ test "a trial fails if it leans on a service that's no longer polled" {
   expect rig.run(60, healthy) == "60 reviews on"
   rig.setup.services = [service_named("stock")]
   expect rig.run(180, healthy) == "180 reviews off"
+}
+
+// ## Whole histories
+// The claims are each about one step. These tests time a whole history by its journal alone.
+
+table Subject     | feature: Str {
+  recommendations | "recommendations"
+  bundles         | "bundles"
+  reviews         | "reviews"
+  badges          | "stock-badges"
+}
+
+// Each is the shop's table, with one replacement.
+table Edit      | was: Str                    | now: Str {
+  undo          | "basket"                    | "basket"
+  remove        | "reviews,optional,5,,25,\n" | ""
+  add_load      | "5,,25,"                    | "5,,25,50"
+  add_need      | "5,,25,"                    | "5,stock-badges,25,"
+  make_required | "bundles,optional"          | "bundles,required"
+}
+
+type Polls = Int where 1 <= it <= 12
+type Condition = calm | catalog_slow | stock_slow | both_slow | unreadable
+
+type Happening =
+  | polls(Polls, Condition)
+  | pin(Subject, Bool)
+  | unpin(Subject)
+  | edit_table(Edit)
+  | restart
+
+type History = List<Happening> where it.size <= 24
+
+// What somebody who reads the journal knows.
+type Auditor {
+  switched: Map<Text, Int> = Map(),  // The second of each feature's last switch.
+  // The same, of any that leaned on each service.
+  disturbed: Map<Text, Int> = Map(),
+  failures: Map<Text, Int> = Map(),  // How many trials each has failed since it passed one.
+  trial: Text? = none,
+}
+
+fn Auditor.note(edit self, entry: Entry, table: Features, second: Int) {
+  if @trial == entry.subject { @trial = none }
+  if entry.event is :removed { @failures.swap_remove(entry.subject) }
+  if entry.event is not :on | :off | :removed { return }
+
+  @switched[entry.subject] = second
+  feature = table.get(entry.subject) else return
+  for service, _ in feature.loads { @disturbed[service] = second }
+}
+
+// The history's timings are 5s to settle, a window of 10s, a first wait of 10s and a trial of 20s.
+fn Auditor.is_measured(self, service: Str, table: Features, second: Int) -> Bool {
+  second - (@disturbed.get(service) else 0) >= 15
+    and table.all(
+      (name, feature) => not feature.loads.has(service)
+        or second - (@switched.get(name) else 0) >= 15
+    )
+}
+
+// Checks the entries that the dimmer itself made at one poll.
+fn Auditor.audit(edit self, entries: [Entry], table: Features, second: Int) {
+  var step_reason = ""
+  for entry in entries {
+    name = entry.subject
+    stood = second - (@switched.get(name) else 0)
+    if entry.event is :on {
+      expect @trial is none and stood >= 10 * 2.pow(@failures.get(name) else 0)
+    } else if entry.event is :kept {
+      expect @trial == name and stood >= 20
+      expect table[name].loads.all((service, _) => @is_measured(service, table, second))
+      @failures.swap_remove(name)
+    } else if entry.reason.starts_with("its trial failed") {
+      expect @trial == name
+      @failures.increment(name)
+    } else if entry.reason.cut_text(" is struggling") is (service, some(_))
+        and entry.reason != step_reason {
+      expect table[name].loads.has(service) and @is_measured(service, table, second)
+      step_reason = entry.reason
+    }
+
+    @note(entry, table, second)
+    if entry.event is :on { @trial = name }
+  }
+}
+
+// Returns the dimmer as a history leaves it, having audited every poll.
+fn audited(history: History) -> Rig {
+  var rig = Rig(["reviews", "stock-badges"]), auditor = Auditor {}
+  rig.setup = Config { ..rig.setup, settle: 5s, window: 10s, first_wait: 10s, trial: 20s }
+  var catalog = healthy, stock = healthy
+  for happening in history {
+    table_before = copy rig.board.features
+    var polls = 1
+    match happening {
+      :polls(count, condition) => {
+        polls = count
+        (catalog, stock) = match condition {
+          :calm => (healthy, healthy)
+          :catalog_slow => (slow, healthy)
+          :stock_slow => (healthy, slow)
+          :both_slow => (slow, slow)
+          :unreadable => (Verdict.unreadable("404"), healthy)
+        }
+      }
+      :pin(subject, is_on) => rig.board.pin(subject.feature, is_on, "") catch _ {}
+      :unpin(subject) => rig.board.unpin(subject.feature, "") catch _ {}
+      :edit_table(change) => rig.board.adopt(
+        table_of(shop_rows.replace(change.was, change.now))
+      ) catch _ {}
+      :restart => rig.seen = Observations()
+    }
+
+    for entry in rig.board.take_entries() { auditor.note(entry, table_before, rig.second) }
+    for _ in 0..polls {
+      entries = rig.poll(catalog, stock)
+      auditor.audit(entries, rig.board.features, rig.second)
+    }
+  }
+
+  rig
+}
+
+test "whatever has happened, a long calm brings back all that's free to come" (history: History) {
+  var rig = audited(history)
+  longest = rig.board.waits.values().max() else 10s
+  _ = rig.run(rig.second + longest.seconds() + 150, healthy)
+
+  board = rig.board
+  expect board.trial is none
+  for name, feature in board.features {
+    expect board.is_on(name)
+      or board.pinned.has(name)
+      or feature.needs.any(need => not board.is_on(need))
+  }
+}
+
+test "whatever has happened, a long struggle takes all that's free to go" (history: History) {
+  var rig = audited(history)
+  _ = rig.run(rig.second + 100, slow, slow)
+
+  board = rig.board
+  for name, feature in board.features {
+    is_needed = board.features.any((other, its) => board.is_on(other) and its.needs.has(name))
+    expect not board.is_on(name) or feature.is_required or board.pinned.has(name) or is_needed
+  }
 }
