@@ -259,6 +259,31 @@ test "a service that hangs loses its features, and holds up no other" {
   })
 }
 
+test "a page that can't be read costs no features, and allows no trial" {
+  in_shop(() => {
+    _ = run_command("pin stock-badges off")
+    _ = run_command("unpin stock-badges")
+    set_peer_behavior("catalog", Fault.html.behavior)
+    set_peer_behavior("stock", Fault.moved.behavior)
+    dimmer = start_command("run")
+    trade_for(3m)
+    expect events() == "stock-badges off, stock-badges pinned, stock-badges unpinned"
+    expect dimmer.stderr().count("can't be measured") == 2
+  })
+}
+
+test "a service that has gone quiet isn't judged by its last reading" {
+  in_shop(() => {
+    _ = run_command("pin reviews off")
+    _ = run_command("unpin reviews")
+    _ = start_command("run")
+    trade_for(50s)
+    set_peer("catalog", :down)
+    trade_for(25s)
+    expect events() == "reviews off, reviews pinned, reviews unpinned"
+  })
+}
+
 test "the dimmer works around pins that are made while it runs" {
   in_shop(() => {
     _ = start_command("run")

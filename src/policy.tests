@@ -94,6 +94,18 @@ test "features come back one at a time, the most valuable first and after their 
       + "180 bundles on, 300 bundles kept, 300 reviews on, 420 reviews kept"
 }
 
+test "of two features of equal value, the first by name is tried first" {
+  var rig = Rig(["reviews", "bundles"])
+  rig.board.adopt(table_of("reviews,optional,5,,25,\nbundles,optional,5,,10,"))
+  _ = rig.board.take_entries()
+  expect rig.run(60, healthy) == "60 bundles on"
+}
+
+test "the journal doesn't call a choice the cheapest if the search stopped early" {
+  chosen = Relief { names: ["reviews"], value: 5, load: 25, load_before: 100, is_cheapest: false }
+  expect justify(chosen, service_named("catalog")).ends_with("the cheapest way found to shed 20%")
+}
+
 test "a trial fails at once, costs nothing else, and doubles the wait" {
   var rig = Rig(["reviews"])
   expect rig.run(60, healthy) == "60 reviews on"

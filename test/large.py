@@ -1,5 +1,6 @@
 #!/usr/bin/env python3
 """Runs the built program on 5,000 features and 50 services, one with a page of 15 MB."""
+import contextlib
 import json
 import os
 import random
@@ -20,12 +21,12 @@ class Metrics(BaseHTTPRequestHandler):
         total = int((time.monotonic() - began) * 1000)
         fast = total // 2 if self.path == "/s0" else total
         page = f'time_bucket{{le="1"}} {fast}\ntime_bucket{{le="+Inf"}} {total}\n'.encode()
-        if self.path == "/s0":
-            page = filler + page
+        page = filler * {"/s0": 1, "/huge": 2}.get(self.path, 0) + page
         self.send_response(200)
         self.send_header("Content-Length", str(len(page)))
         self.end_headers()
-        self.wfile.write(page)
+        with contextlib.suppress(ConnectionError):  # The dimmer hangs up on the huge page.
+            self.wfile.write(page)
 
     def log_message(self, *_):
         pass
@@ -88,3 +89,8 @@ assert shed * 5 >= sum(loads.values())
 command("pin", "f999", "off")
 assert not read_switches()["f0"] and read_switches()["f2000"]
 assert len(command("status").splitlines()) == 5000
+
+# A page over 16 MiB says nothing of the load, so it mustn't be taken for a service's silence.
+Path("dimmer.json").write_text(Path("dimmer.json").read_text().replace('/s0"', '/huge"'))
+checked = subprocess.run([program, "check"], capture_output=True, text=True)
+assert checked.returncode == 1 and "s0: its counts can't be read" in checked.stdout, checked.stdout

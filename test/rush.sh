@@ -64,3 +64,15 @@ reviews          on  optional
 stock-badges     on  pinned
 gift-wrap        on  optional
 END
+
+# A line that can't be written waits, and reaches the journal with the next change.
+rm shop/state/journal.log
+mkdir shop/state/journal.log
+if "$PROGRAM" -C shop unpin bundles; then exit 1; fi
+rmdir shop/state/journal.log
+"$PROGRAM" -C shop unpin stock-badges
+cut -d ' ' -f 2- shop/state/journal.log > told
+diff - told <<'END'
+bundles unpinned: a person's choice
+stock-badges unpinned: a person's choice
+END
