@@ -438,26 +438,9 @@ fn essentials(table: Features) -> Set<Text> {
     if keeps_required(table, kept) {
       every name in found.keys() { kept.has(name) }
     }
-  } by {
-    keeps_trail(table, kept, found.keys())
   }
 
   found
-}
-
-// Whatever keeps the required features keeps a list in which each is required, or is needed by an
-// earlier one.
-proof fn keeps_trail(table: Features, kept: Set<Text>, trail: [Text]) {
-  require keeps_required(table, kept)
-  require every at, name in trail {
-    (table.get(name) is some(feature) and feature.is_required) or any earlier in 0..at {
-      table.get(trail[earlier]) is some(feature) and feature.needs.has(name)
-    }
-  }
-
-  claim every name in trail { kept.has(name) }
-
-  if trail.size > 0 { keeps_trail(table, kept, trail[..trail.size - 1]) }
 }
 
 // Returns these features, and all that need one of them, directly or not.
