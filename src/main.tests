@@ -277,9 +277,9 @@ test "a service that has gone quiet isn't judged by its last reading" {
     _ = run_command("pin reviews off")
     _ = run_command("unpin reviews")
     _ = start_command("run")
-    trade_for(50s)
+    trade_for(55s)  // The catalog has a settled, healthy reading, and the wait is nearly over.
     set_peer("catalog", :down)
-    trade_for(25s)
+    trade_for(20s)
     expect events() == "reviews off, reviews pinned, reviews unpinned"
   })
 }
