@@ -427,6 +427,8 @@ fn essentials(table: Features) -> Set<Text> {
 
   required = table.keys().filter(name => table[name].is_required)
   found = graph.reachable(required, name => table[name].needs)
+
+  // Each is required, or is needed by one that was found earlier.
   spec trail = found.keys()
   prove every name in required { table.get(name) is some(feature) and feature.is_required }
   prove every name in trail { table.has(name) }

@@ -15,11 +15,13 @@ import ./problem { Problem }
 import ./status
 import ./store
 
-// No command goes round the rules that `policy.step` claims, or writes the switches for itself.
+// No command goes round the rules that `policy.step` claims, loses the journal's entries, or
+// writes the switches for itself.
 claim never uses Board.start_trial except [policy.step]
 claim never uses Board.pass_trial except [policy.step]
 claim never uses Board.fail_trial except [policy.step]
 claim never uses Board.dim except [policy.step, Board.pin]
+claim never uses Board.take_entries except [store.change]
 claim never uses files except [files.read, io.make_folders, io.lock, store.change]
 
 // Keeps checkout responsive by switching off optional features that lean on a struggling service.

@@ -8,6 +8,7 @@ import ./relief { Relief }
 // Does the most urgent thing that's due, and returns false if there's none.
 pub fn step(edit board: Board, seen: Observations, setup: Config, now: MonotonicTime) -> Bool {
   proved require seen.has_noted(board)
+  claim identical(board.features, (old board).features)
   claim every name: Text {
     if (old board).is_protected(name) { board.is_on(name) == (old board).is_on(name) }
   }
