@@ -8,15 +8,21 @@
   table's load off the service, and another step follows if that wasn't enough.
 - **Is a service that doesn't answer struggling?** Taken as yes, since the retailer would sooner
   lose features than orders. So a fault between the dimmer and a sound service costs features too.
+- **Is a feature that leaves the table and returns the same feature?** Taken as no. It starts on,
+  without a trial, and its lengthened wait is gone, even if its row was deleted by mistake.
 
 ## Rules that must always hold
 1. The dimmer never switches a required feature, or one that I pinned.
 2. A feature is never on while one that it needs is off.
-3. Only one restoration is on trial at a time, and the dimmer restores nothing without a trial.
-4. A failed trial lengthens that feature's wait, and no trial begins before the wait is over.
+3. Only one restoration is on trial at a time, and the dimmer restores nothing without a trial. A
+   trial passes only after its whole length, on healthy readings from after its switch had settled.
+4. A failed trial lengthens that feature's wait until it passes one or leaves the table, and no
+   trial begins before the wait is over.
 5. I lose only the cheapest features that would relieve a struggling service, and no more until the
    effect has been measured.
 6. The journal explains every switch, even if the dimmer is killed or the power fails.
+7. A pin turns on only the feature that I name, and an edit leaves a dimmed feature off unless
+   something required needs it. Neither otherwise leaves a feature on with its trial unfinished.
 
 ## Other rules
 - A feature costs its own value and that of everything on that needs it, since those go with it. Of
@@ -27,12 +33,14 @@
   whole window. A page that can't be understood, or is over 16 MiB, costs no features and allows no
   trial.
 - A service that lacks its histogram may only be unused, so a trial may begin. A trial that can't be
-  measured at its end fails.
+  measured at its end fails, as does one whose service has left dimmer.json.
+- Any switch makes a feature's services wait to be measured, from when it's saved. That includes a
+  pin, and a feature's joining or leaving the table.
 - When a service's counts go down, as at its restart, the responses of that one poll aren't counted.
 - The most valuable feature that's ready is tried first, and a tie goes by name. A struggle in a
   service that it doesn't lean on doesn't delay it.
 - Passing a trial resets a feature's wait. A trial that's cut short by a pin, an edit to the table
-  or the loss of a need leaves the wait as it was. So does all else, short of leaving the table.
+  or the loss of a need leaves the wait as it was.
 - Stopping the dimmer leaves the switches as they are. A new run keeps the pins, the trial and the
   lengthened waits, but times each wait and the trial from its own start.
 - Pinning a feature off takes off what needs it, and is refused if that's required or pinned on.
