@@ -54,6 +54,8 @@ pub fn Gauge.new(window: Duration) -> Gauge { Gauge { window } }
 
 // Returns none until the counts, or the failures to get them, have gone on for a whole window.
 pub fn Gauge.record(edit self, service: Service, answer: Answer, now: MonotonicTime) -> Reading? {
+  claim @window == old @window
+
   // A reading covers a whole window, and only a service that answered is healthy or slow.
   claim if result is some(reading) {
     now - reading.since >= old @window and match reading.verdict {

@@ -90,12 +90,24 @@ pub fn Observations.note_switches(edit self, board: Board, now: MonotonicTime) {
     }
   }
 
+  // Nothing but a switch disturbs a service, or the dimmer could be kept from ever acting.
+  claim every service, at in @disturbed {
+    (old self).carries_over(board, now, service, at) or was_switched(@switches, service, at)
+  }
+
   var switches = Map<Text, Sighting>(), disturbed = copy @disturbed
   for name, was in @switches {
+    invariant every service, at in disturbed { @carries_over(board, now, service, at) }
+
     if board.switches.get(name) != was.is_on { disturb(edit disturbed, was.loads, now) }
   }
 
   for name, feature in board.features {
+    invariant every done, _ in switches { not _rest.has(done) }
+    invariant every service, at in disturbed {
+      @carries_over(board, now, service, at) or was_switched(switches, service, at)
+    }
+
     is_on = board.is_on(name)
     since = if @switches.get(name) is some(was) and was.is_on == is_on { was.since } else { now }
     switches[name] = Sighting { is_on, since, loads: feature.loads }
@@ -107,9 +119,27 @@ pub fn Observations.note_switches(edit self, board: Board, now: MonotonicTime) {
   (@switches, @disturbed) = (switches, disturbed)
 }
 
+// Whether a disturbance at this time was known already, or comes of a noted switch that has moved.
+spec fn Observations.carries_over(
+  self,
+  board: Board,
+  now: MonotonicTime,
+  service: Str,
+  at: MonotonicTime,
+) -> Bool {
+  @disturbed.get(service) == at or (at == now and @has_switch_to_note(board, service))
+}
+
+spec fn was_switched(switches: Map<Text, Sighting>, service: Str, at: MonotonicTime) -> Bool {
+  any _, sighting in switches { sighting.since == at and sighting.loads.has(service) }
+}
+
 fn disturb(edit disturbed: Map<Text, MonotonicTime>, loads: Map<Text, Load>, time: MonotonicTime) {
   claim every service, _ in loads { is_disturbed_since(disturbed, service, time) }
   claim every service, at in old disturbed { is_disturbed_since(disturbed, service, at) }
+  claim every service, at in disturbed {
+    (old disturbed).get(service) == at or (at == time and loads.has(service))
+  }
 
   for service, _ in loads {
     disturbed[service] = max(disturbed.get(service) else time, time)
