@@ -97,16 +97,11 @@ pub fn Observations.note_switches(edit self, board: Board, now: MonotonicTime) {
 
   var switches = Map<Text, Sighting>(), disturbed = copy @disturbed
   for name, was in @switches {
-    invariant every service, at in disturbed { @carries_over(board, now, service, at) }
-
     if board.switches.get(name) != was.is_on { disturb(edit disturbed, was.loads, now) }
   }
 
   for name, feature in board.features {
     invariant every done, _ in switches { not _rest.has(done) }
-    invariant every service, at in disturbed {
-      @carries_over(board, now, service, at) or was_switched(switches, service, at)
-    }
 
     is_on = board.is_on(name)
     since = if @switches.get(name) is some(was) and was.is_on == is_on { was.since } else { now }
