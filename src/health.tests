@@ -63,6 +63,16 @@ test "a histogram that appears counts from nothing" {
   expect verdict_after([:absent, :absent, counted(100, 50)]) is some(:slow(_))
 }
 
+test "a page that lacks the histogram once neither makes up a struggle nor hides one" {
+  expect verdict_after([counted(9000, 900), :absent, counted(9100, 900)])
+    == :healthy(Counts { total: 100.0, slow: 0.0 })
+  expect verdict_after([counted(9000, 0), :absent, counted(9100, 90)])
+    == :slow(Counts { total: 100.0, slow: 90.0 })
+
+  // The verdict `:absent` would let a trial begin.
+  expect verdict_after([counted(0, 0), counted(100, 90), :absent]) is none
+}
+
 type Few = Int where 0 <= it <= 20
 
 // What a service does before a poll, and what the poll finds.
