@@ -77,7 +77,7 @@ type Few = Int where 0 <= it <= 20
 
 // What a service does before a poll, and what the poll finds.
 data Poll { seconds: Few, fast: Few, slow: Few, reply: Reply }
-type Reply = counts | more_counts | nothing | nonsense
+type Reply = counts | more_counts | nothing | nonsense | no_histogram
 
 // The claims on settling take a reading's `since` on trust.
 test "a reading tells of all that happened from its start on, and of nothing before" (
@@ -93,6 +93,7 @@ test "a reading tells of all that happened from its start on, and of nothing bef
         counted(past.sum(((_, p)) => Int(p.fast) + p.slow), past.sum(((_, p)) => Int(p.slow)))
       :nothing => :silent("down")
       :nonsense => :unreadable("404")
+      :no_histogram => :absent
     }
 
     reading = gauge.record(service, answer, at_second(second))
@@ -109,8 +110,8 @@ test "a reading tells of all that happened from its start on, and of nothing bef
       :healthy(told) => expect told == counts and (slow <= fast or slow <= 15)
       :slow(told) => expect told == counts and slow > fast and slow > 15
       :silent(_) => expect within.all(p => p.reply is :nothing)
-      :unreadable(_) => expect within.all(p => p.reply is :nothing | :nonsense)
-      :absent => panic("the histogram is always there")
+      :unreadable(_) => expect within.all(p => p.reply is not :counts | :more_counts)
+      :absent => expect within.all(p => p.reply is :no_histogram)
     }
   }
 }
