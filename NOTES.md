@@ -32,8 +32,9 @@
 - A service is struggling once it has timed out, refused connections or answered 429 or 5xx for a
   whole window. A page that can't be understood, or is over 16 MiB, costs no features and allows no
   trial.
-- A service that lacks its histogram may only be unused, so a trial may begin. A trial that can't be
-  measured at its end fails, as does one whose service has left dimmer.json.
+- A service that has lacked its histogram for a whole window may only be unused, so a trial may
+  begin. Its measuring starts when the histogram appears. A shorter lack counts as missed polls.
+- A trial that can't be measured at its end fails, as does one whose service has left dimmer.json.
 - Any switch makes a feature's services wait to be measured, from when it's saved. That includes a
   pin, and a feature's joining or leaving the table.
 - When a service's counts go down, as at its restart, the responses of that one poll aren't counted.

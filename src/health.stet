@@ -40,9 +40,10 @@ pub type Gauge {
   window: Duration,
   latest: Sample? = none,
   intervals: Deque<Interval> = Deque(),
-  // When the polls began to fail, and when they began to get no answer, if they still do.
+  // When the polls began to get no counts, no answer and no histogram, if they still do.
   failing_since: MonotonicTime? = none,
   silent_since: MonotonicTime? = none,
+  absent_since: MonotonicTime? = none,
 }
 
 data Sample { at: MonotonicTime, totals: Counts }
@@ -62,17 +63,19 @@ pub fn Gauge.record(edit self, service: Service, answer: Answer, now: MonotonicT
       :healthy(_) | :slow(_) => answer is :counted(_)
       :silent(_) => answer is :silent(_)
       :absent => answer is :absent
-      :unreadable(_) => answer is :silent(_) | :unreadable(_)
+      :unreadable(_) => answer is not :counted(_)
     }
   }
 
   @silent_since = if answer is :silent(_) { @silent_since else now } else { none }
+  @absent_since = if answer is :absent { @absent_since else now } else { none }
   match answer {
     :counted(totals) => {
       window = try @add_sample(totals, now)
       Reading { verdict: judge(window.counts, service), since: window.start }
     }
-    :absent => Reading { verdict: :absent, since: (try @add_sample(Counts {}, now)).start }
+    // The counts may be back at the next poll, so a page without them doesn't say that they're 0.
+    :absent => @add_failure("it has no histogram named {service.metric}", now)
     :silent(why) | :unreadable(why) => @add_failure(why, now)
   }
 }
@@ -105,11 +108,15 @@ fn Gauge.add_failure(edit self, why: Str, now: MonotonicTime) -> Reading? {
   @latest = none
   @intervals.clear()
 
-  was_silent = @silent_since is some(at) and now - at >= @window
-  Reading {
-    verdict: if was_silent { :silent(why) } else { :unreadable(why) },
-    since: now - @window,
+  verdict: Verdict = if @silent_since is some(at) and now - at >= @window {
+    :silent(why)
+  } else if @absent_since is some(at) and now - at >= @window {
+    :absent
+  } else {
+    :unreadable(why)
   }
+
+  Reading { verdict, since: now - @window }
 }
 
 // Counts go down when a service restarts or drops a series. Nothing tells how many responses there

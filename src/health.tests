@@ -58,9 +58,12 @@ test "measuring starts again after an outage" {
   expect verdict_after([counted(0, 0), silent, silent, silent, counted(100, 100)]) is none
 }
 
-test "a histogram that appears counts from nothing" {
-  expect verdict_after([:absent, :absent, :absent]) == :absent
-  expect verdict_after([:absent, :absent, counted(100, 50)]) is some(:slow(_))
+test "a histogram that appears is measured from then on" {
+  unused: List<Answer> = [:absent, :absent, :absent]
+  expect verdict_after(unused) == :absent
+  expect verdict_after(unused + [counted(100, 50)]) is none
+  expect verdict_after(unused + [counted(100, 50), counted(100, 50), counted(200, 100)])
+    == :slow(Counts { total: 100.0, slow: 50.0 })
 }
 
 test "a page that lacks the histogram once neither makes up a struggle nor hides one" {
