@@ -39,6 +39,12 @@ test "a restart of the service neither hides a struggle nor makes one up" {
     is some(:healthy(_))
 }
 
+test "a service that keeps crashing isn't healthy for want of counts" {
+  down = Answer.silent("down")
+  expect verdict_after([counted(9000, 0), each(down, counted(1000, 900)), counted(100, 90)])
+    is not some(:healthy(_))
+}
+
 test "a missed poll gives no verdict, and loses no counts" {
   missed = Answer.silent("timed out")
   expect verdict_after([counted(0, 0), counted(0, 0), counted(0, 0), missed]) is none
