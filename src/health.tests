@@ -124,3 +124,25 @@ test "a reading tells of all that happened from its start on, and of nothing bef
     }
   }
 }
+
+data Stretch { seconds: Few, is_missed: Bool, loses_counts: Bool }
+
+test "a service is healthy only if at least half of its window's responses were counted" (
+  stretches: List<Stretch>,
+) {
+  // The service gives one fast response each second.
+  var gauge = Gauge(20s), second = 0, total = 1_000_000_000, has_lost = false
+  for stretch in stretches {
+    second += stretch.seconds + 1
+    total += stretch.seconds + 1
+    if stretch.loses_counts { (total, has_lost) = (total - 1000, true) }
+
+    answer: Answer = if stretch.is_missed { :silent("down") } else { counted(total, 0) }
+    reading = gauge.record(service_named("catalog"), answer, at_second(second)) else continue
+    if reading.verdict is :healthy(told) {
+      expect told.total * 2.0 >= (at_second(second) - reading.since).float_seconds()
+    } else {
+      expect has_lost or answer is :silent(_)
+    }
+  }
+}
