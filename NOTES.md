@@ -37,7 +37,8 @@
 - A trial that can't be measured at its end fails, as does one whose service has left dimmer.json.
 - Any switch makes a feature's services wait to be measured, from when it's saved. That includes a
   pin, and a feature's joining or leaving the table.
-- When a service's counts go down, as at its restart, the responses of that one poll aren't counted.
+- When a service's counts go down, as at its restart, the responses since its last counts aren't
+  counted. If that's over half of a window, the service can be judged struggling, but not healthy.
 - The most valuable feature that's ready is tried first, and a tie goes by name. A struggle in a
   service that it doesn't lean on doesn't delay it.
 - Passing a trial resets a feature's wait. A trial that's cut short by a pin, an edit to the table

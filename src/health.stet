@@ -3,7 +3,13 @@ import ./config { Service }
 import ./histogram { Counts }
 import ./probe { Answer }
 
-pub type Verdict = healthy(Counts) | slow(Counts) | silent(Text) | absent | unreadable(Text)
+pub type Verdict =
+  | healthy(Counts)
+  | slow(Counts)
+  | uncounted  // Most of the window's responses are unknown, and the rest show no struggle.
+  | silent(Text)
+  | absent
+  | unreadable(Text)
 
 pub type Kind = healthy | slow | silent | unmeasured
 
@@ -17,7 +23,7 @@ pub fn Verdict.kind(self) -> Kind {
     :healthy(_) => :healthy
     :slow(_) => :slow
     :silent(_) => :silent
-    :absent | :unreadable(_) => :unmeasured
+    :uncounted | :absent | :unreadable(_) => :unmeasured
   }
 }
 
@@ -25,6 +31,7 @@ pub fn Verdict.describe(self, service: Service) -> Text {
   match self {
     :healthy(counts) => "{service.name} is healthy ({tally(counts, service)})"
     :slow(counts) => "{service.name} is struggling ({tally(counts, service)})"
+    :uncounted => "{service.name} can't be measured (its counts went down, as at a restart)"
     :silent(why) => "{service.name} has stopped answering ({why})"
     :absent => "{service.name} can't be measured (it has no histogram named {service.metric})"
     :unreadable(why) => "{service.name} can't be measured ({why})"
@@ -48,8 +55,8 @@ pub type Gauge {
 
 data Sample { at: MonotonicTime, totals: Counts }
 
-// The responses between two samples.
-data Interval { start: MonotonicTime, counts: Counts }
+// The responses between two samples, and how much of that time they're known for.
+data Interval { start: MonotonicTime, counts: Counts = Counts {}, known: Duration = 0s }
 
 pub fn Gauge.new(window: Duration) -> Gauge { Gauge { window } }
 
@@ -60,7 +67,7 @@ pub fn Gauge.record(edit self, service: Service, answer: Answer, now: MonotonicT
   // A reading covers a whole window, and only a service that answered is healthy or slow.
   claim if result is some(reading) {
     now - reading.since >= old @window and match reading.verdict {
-      :healthy(_) | :slow(_) => answer is :counted(_)
+      :healthy(_) | :slow(_) | :uncounted => answer is :counted(_)
       :silent(_) => answer is :silent(_)
       :absent => answer is :absent
       :unreadable(_) => answer is not :counted(_)
@@ -72,7 +79,7 @@ pub fn Gauge.record(edit self, service: Service, answer: Answer, now: MonotonicT
   match answer {
     :counted(totals) => {
       window = try @add_sample(totals, now)
-      Reading { verdict: judge(window.counts, service), since: window.start }
+      Reading { verdict: judge(window, service, now), since: window.start }
     }
     // The counts may be back at the next poll, so a page without them doesn't say that they're 0.
     :absent => @add_failure("it has no histogram named {service.metric}", now)
@@ -83,20 +90,21 @@ pub fn Gauge.record(edit self, service: Service, answer: Answer, now: MonotonicT
 // Returns the latest window, once there is one.
 fn Gauge.add_sample(edit self, totals: Counts, now: MonotonicTime) -> Interval? {
   @failing_since = none
-  previous = try replace(edit @latest, Sample { at: now, totals })
-  @intervals.push_back(Interval { start: previous.at, counts: growth(previous.totals, totals) })
+  sample = Sample { at: now, totals }
+  previous = try replace(edit @latest, sample)
+  @intervals.push_back(between(previous, sample))
   while @intervals.size > 1 and now - @intervals[1].start >= @window { _ = @intervals.pop_front() }
 
-  start = @intervals[0].start
-  if now - start < @window { return none }
+  var window = Interval { start: @intervals[0].start }
+  if now - window.start < @window { return none }
 
-  var counts = Counts {}
   for interval in @intervals {
-    counts.total += interval.counts.total
-    counts.slow += interval.counts.slow
+    window.counts.total += interval.counts.total
+    window.counts.slow += interval.counts.slow
+    window.known += interval.known
   }
 
-  Interval { start, counts }
+  window
 }
 
 fn Gauge.add_failure(edit self, why: Str, now: MonotonicTime) -> Reading? {
@@ -121,16 +129,23 @@ fn Gauge.add_failure(edit self, why: Str, now: MonotonicTime) -> Reading? {
 
 // Counts go down when a service restarts or drops a series. Nothing tells how many responses there
 // were then, so that interval counts none.
-fn growth(before: Counts, after: Counts) -> Counts {
-  added = Counts { total: after.total - before.total, slow: after.slow - before.slow }
-  if 0.0 <= added.slow <= added.total { added } else { Counts {} }
+fn between(before: Sample, after: Sample) -> Interval {
+  counts = Counts {
+    total: after.totals.total - before.totals.total,
+    slow: after.totals.slow - before.totals.slow,
+  }
+
+  if not 0.0 <= counts.slow <= counts.total { return Interval { start: before.at } }
+  Interval { start: before.at, counts, known: after.at - before.at }
 }
 
-fn judge(counts: Counts, service: Service) -> Verdict {
-  responses = max(counts.total, F64(service.min_responses))
-  if counts.slow * 100.0 > responses * service.max_slow_percent {
-    :slow(counts)
+fn judge(window: Interval, service: Service, now: MonotonicTime) -> Verdict {
+  responses = max(window.counts.total, F64(service.min_responses))
+  if window.counts.slow * 100.0 > responses * service.max_slow_percent {
+    :slow(window.counts)
+  } else if window.known * 2 < now - window.start {
+    :uncounted
   } else {
-    :healthy(counts)
+    :healthy(window.counts)
   }
 }
