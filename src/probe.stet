@@ -23,7 +23,14 @@ pub fn Probe.new(service: Service) -> Probe {
 }
 
 pub fn Probe.ask(self, timeout: Duration) -> Answer {
-  sent = web.send(@url, web.Request { headers: [("accept", "text/plain")], timeout })
+  // Small servers often end a page just by closing the connection, even over TLS.
+  request = web.Request {
+    headers: [("accept", "text/plain")],
+    timeout,
+    allow_close_delimited: true,
+  }
+
+  sent = web.send(@url, request)
   match sent {
     :response(response) => @read(response)
     :too_large(_, _) | :invalid(_) => :unreadable(sent.describe())
