@@ -84,6 +84,7 @@ table Fault | behavior: Behavior                  | finding: Str {
   busy      | Behavior { response: :status(503) } | "it doesn't answer: HTTP status 503"
   moved     | Behavior { response: :status(404) } | "its counts can't be read: HTTP status 404"
   html      | Behavior { body: "<html>" }         | "its counts can't be read: its page isn't metrics"
+  sign_in   | Behavior { body: "<html>\n" }       | "its counts can't be read: its page isn't metrics"
   unused    | Behavior { body: "up 1\n" }         | "it has no histogram named seconds"
 }
 
@@ -264,7 +265,7 @@ test "a page that can't be read costs no features, and allows no trial" {
     _ = run_command("pin stock-badges off")
     _ = run_command("unpin stock-badges")
     set_peer_behavior("catalog", Fault.html.behavior)
-    set_peer_behavior("stock", Fault.moved.behavior)
+    set_peer_behavior("stock", each(Fault.moved, Fault.sign_in).behavior)
     dimmer = start_command("run")
     trade_for(3m)
     expect events() == "stock-badges off, stock-badges pinned, stock-badges unpinned"
