@@ -42,3 +42,52 @@ test "a damaged page never gives impossible counts" (position: u8, inserted: Tex
   found = read(page[..at] + inserted + page[at + 1..], "time", 0.25) catch _ { none }
   if found is some(counted) { expect 0.0 <= counted.slow <= counted.total }
 }
+
+type OtherLine = blank | comment(Text) | sample(label: Text?, Value, timestamp: Int?)
+
+table Value | written: Str {
+  whole     | "17"
+  large     | "-1.2e+06"
+  infinite  | "+Inf"
+  bottom    | "-Inf"
+  unknown   | "NaN"
+  exemplar  | `3 # {trace="x"} 0.7`
+}
+
+table Foreign | written: Str {
+  html        | "<h1>Back in</h1> 5"
+  json        | `{"status": "ok"}`
+  word        | "OK"
+  status      | "503 1"
+  sentence    | "Wait 5 minutes"
+  style       | "body \{ margin: 0 }"
+  unclosed    | `up{job="a" 1`
+}
+
+fn OtherLine.written(self) -> Text {
+  match self {
+    :blank => ""
+    :comment(words) => "# {escaped(words)}"
+    :sample(label, value, timestamp) => {
+      labels: Text = if label is some(text) { "\{a=\"{escaped(text)}\"}" } else { "" }
+      stamp: Text = if timestamp is some(time) { " {time}" } else { "" }
+      "job:up_1{labels} {value.written}{stamp}"
+    }
+  }
+}
+
+fn escaped(text: Str) -> Text {
+  text.replace(`\`, `\\`).replace(`"`, `\"`).replace("\n", `\n`)
+}
+
+test "a page only lacks the histogram if all of its lines are metrics" (
+  others: List<OtherLine>,
+  foreign: Foreign,
+  position: u8,
+) {
+  var lines = others.map(line => line.written())
+  expect read(lines.join("\n") + "\n", "time", 0.25) is none
+
+  lines.insert(Int(position) % (lines.size + 1), foreign.written)
+  expect read(lines.join("\n") + "\n", "time", 0.25) fails Problem { .. }
+}
