@@ -5,9 +5,10 @@ import ./problem { Problem }
 pub data Counts { total: F64 = 0.0, slow: F64 = 0.0 }
 
 const max_count = 18_446_744_073_709_551_615.0  // A counter has 64 bits.
+const name_chars = ascii_set_where(c => c is 'a'..='z' | 'A'..='Z' | '0'..='9' | '_' | ':')
 
 // Returns how many responses there have been, and how many took longer than `slow_seconds`, over
-// all of the histogram's series. Returns none if the page has no such histogram.
+// all of the histogram's series. Returns none for a page of metrics that has no such histogram.
 pub fn read(page: Str, metric: Str, slow_seconds: F64) -> Counts? {
   if not page.is_empty() and not page.ends_with("\n") {
     fail Problem { message: "its page isn't metrics, or was cut short" }
@@ -29,7 +30,11 @@ pub fn read(page: Str, metric: Str, slow_seconds: F64) -> Counts? {
     }
   }
 
-  if not has_buckets { return none }
+  if not has_buckets {
+    if page.lines().all(line => is_metrics(line.trim())) { return none }
+    fail Problem { message: "its page isn't metrics" }
+  }
+
   if series == 0 or series != series_with_bound {
     fail Problem {
       message: "{metric} has to have buckets at {slow_seconds} and +Inf in each series",
@@ -41,6 +46,21 @@ pub fn read(page: Str, metric: Str, slow_seconds: F64) -> Counts? {
   }
 
   Counts { total, slow: total - fast }
+}
+
+// Returns whether a line is blank, a comment, or a name with any labels, a value and perhaps a
+// time.
+fn is_metrics(line: Str) -> Bool {
+  if line.is_empty() or line.starts_with("#") { return true }
+  name_size = line.bytes.skip(0, name_chars)
+  if name_size == 0 or line[0].is_digit() { return false }
+
+  var rest = line[name_size..].trim_start()
+  if rest.starts_with("\{") { rest = rest.cut_last('}').1 else return false }
+
+  numbers = rest.cut('#').0.words().list()
+  1 <= numbers.size <= 2
+    and numbers.all(number => number is "NaN" | "+Inf" | "-Inf" or number.to_float() is not none)
 }
 
 data Bucket { bound: F64, count: F64 }
