@@ -35,6 +35,12 @@ test "a search that stops early still takes off enough load" {
   expect relief.load >= 50 and not relief.is_cheapest
 }
 
+test "many small bargains don't go along with a large feature that's enough by itself" {
+  var rows = "basket,required,,,700,\nlarge,optional,300,,300,\n"
+  for n in 0..30 { rows.add("small{n},optional,1,,2,\n") }
+  expect chosen(rows, 20) == "large"
+}
+
 test "the search ends by itself on 16 features that are all alike, with the largest numbers" {
   var rows = ""
   for n in 0..16 { rows.add("f{n},optional,4294967295,,4294967295,\n") }
