@@ -114,3 +114,26 @@ test "the choice is as cheap as the best of all sets" (rows: [Row; 8], percent: 
   expect relief.load > 0 and enough.has((relief.load, relief.value, gone.size))
   expect enough.map(set => (set.1, set.2)).min() == (relief.value, gone.size)
 }
+
+test "however early the search stops, enough goes, and nothing that could have stayed" (
+  rows: [Row; 8],
+  percent: ReliefPercent,
+  max_steps: Small,
+) {
+  var board = board_from(rows)
+  on = board.features.keys().filter(name => board.is_on(name))
+  most = allowed_sets(board).map(set => set.0).max() else panic("the empty set is allowed")
+  wanted = min((load_of(board, on) * percent).ceil_div(100), most)
+  relief = choose(board, "catalog", percent, max_steps) else {
+    expect most == 0
+    return
+  }
+
+  board.dim(relief.names, "")
+  gone = on.filter(name => not board.is_on(name))
+  expect (relief.load, relief.value) == (load_of(board, gone), value_of(board, gone))
+  expect relief.load >= wanted
+  for name in gone {
+    if board.can_try(name) { expect relief.load - load_of(board, [name]) < wanted }
+  }
+}
