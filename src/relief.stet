@@ -1,7 +1,8 @@
 // Chooses the cheapest features whose going would take enough load off a service.
 //
 // That's a knapsack problem with dependencies, so it's a search. The search tries the best bargains
-// first, and on a large table it stops early with the best that it has found.
+// first, and on a large table it stops early with the best that it has found, less any features
+// that it can do without.
 import graph
 import ./board { Board }
 import ./config { ReliefPercent }
@@ -49,13 +50,34 @@ pub fn choose(
   search.extend(Space { items, candidates, outlooks: outlooks_of(items, candidates) }, 0, 0, wanted)
   best = search.best else panic("all of the candidates together are enough")
 
-  going = best.going.map(at => items[at])
+  going = trimmed(best.going, board, items, wanted).map(at => items[at])
   Relief {
     names: going.filter(item => item.load > 0).map(item => item.name),
     value: going.sum(item => Int(board.features[item.name].value)),
     load: going.sum(item => item.load),
     load_before,
     is_cheapest: search.steps_left > 0,
+  }
+}
+
+// Spares features, the dearest first, for as long as the rest take off the load that's wanted.
+fn trimmed(choice: [Size], board: Board, items: [Item], wanted: Int) -> List<Size> {
+  dearest_first = choice.sorted_by(at => -items[at].price)
+  var going = Set.of(choice.map(at => items[at].name))
+  var excess = choice.sum(at => items[at].load) - wanted
+  loop {
+    size_before = going.size
+    for at in dearest_first {
+      item = items[at]
+      if going.has(item.name)
+          and item.load <= excess
+          and not board.features[item.name].needs.any(need => going.has(need)) {
+        going.swap_remove(item.name)
+        excess -= item.load
+      }
+    }
+
+    if going.size == size_before { return choice.filter(at => going.has(items[at].name)) }
   }
 }
 
