@@ -1,0 +1,19 @@
+import system { FakeDisk }
+import ./helpers { shop_rows, table_of }
+
+with Fs, Disk, FileInfo, FileControl = FakeDisk.new()
+
+const journal = "state/journal.log"
+
+test "a journal that's put back while lines are waiting keeps its own" {
+  Fs.files["{journal}/in-the-way"] = []
+  expect change(".", (edit board) => board.adopt(table_of(shop_rows))) fails Problem { .. }
+
+  // It's a little longer than the place where the waiting lines were to go.
+  earlier = "an earlier line\n".repeat(journal_size(".") / 16 + 1)
+  io.remove_tree(journal)
+  io.save(journal, earlier)
+  change(".", (edit _) => {})
+  told = io.read_text(journal)
+  expect told.starts_with(earlier) and told.count("new in the table") == 5
+}
