@@ -73,8 +73,15 @@ fn journal_size(folder: Path) -> Size {
 fn add_to_journal(folder: Path, due: Unjournaled) {
   var journal = io.open_appender("{folder}/state/journal.log")
 
-  // An interrupted try may have left some of the lines. Any other size means it has been rotated.
-  if 0 < journal.size - due.offset <= due.lines.size { journal.cut_to(due.offset) }
+  // An interrupted try may have left some of the lines, with zeros where a power cut tore them.
+  // Anything else there isn't ours to erase.
+  added = journal.size - due.offset
+  if 0 < added <= due.lines.size
+      and journal.file.read_exact(due.offset, added) is some(found)
+      and every at in 0..added { found[at] == due.lines[at] or found[at] == 0 } {
+    journal.cut_to(due.offset)
+  }
+
   journal.add(due.lines)
   journal.sync()
 }
