@@ -147,3 +147,20 @@ test "a service is healthy only if at least half of its window's responses were 
     }
   }
 }
+
+// Returns the answer for a page that has these workers' series, each with its total and slow count.
+fn listing(workers: [(Str, Int, Int)]) -> Answer {
+  var page = ""
+  for (name, total, slow) in workers {
+    page.add("seconds_bucket\{worker=\"{name}\",le=\"0.25\"} {total - slow}\n")
+    page.add("seconds_bucket\{worker=\"{name}\",le=\"+Inf\"} {total}\n")
+  }
+
+  if histogram.read(page, "seconds", 0.25) is some(found) { :counted(found) } else { :absent }
+}
+
+test "a series that's missing for one poll doesn't bring its past into the window" {
+  idle = ("b", 9000, 900)
+  pages = [listing([("a", 0, 0), idle]), listing([("a", 100, 0)]), listing([("a", 200, 0), idle])]
+  expect verdict_after(pages) == :healthy(Counts { total: 200.0, slow: 0.0 })
+}
