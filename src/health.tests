@@ -164,3 +164,36 @@ test "a series that's missing for one poll doesn't bring its past into the windo
   pages = [listing([("a", 0, 0), idle]), listing([("a", 100, 0)]), listing([("a", 200, 0), idle])]
   expect verdict_after(pages) == :healthy(Counts { total: 200.0, slow: 0.0 })
 }
+
+data Worker { fast: Few, slow: Few, is_listed: Bool }
+
+test "a window counts just what each series added between two pages that both list it" (
+  polls: List<[Worker; 3]>,
+) {
+  var gauge = Gauge(10s)
+  var counts: [(Str, Int, Int); 3] = [("a", 9000, 900), ("b", 500, 0), ("c", 3, 3)]
+  for poll, workers in polls {
+    var listed = List<(Str, Int, Int)>(), added: Counts? = none
+    for at, worker in workers {
+      counts[at].1 += Int(worker.fast) + worker.slow
+      counts[at].2 += worker.slow
+      if not worker.is_listed { continue }
+
+      listed.push(counts[at])
+      if poll > 0 and polls[poll - 1][at].is_listed {
+        so_far = added else Counts {}
+        added = Counts {
+          total: so_far.total + F64(Int(worker.fast) + worker.slow),
+          slow: so_far.slow + F64(worker.slow),
+        }
+      }
+    }
+
+    reading = gauge.record(service_named("catalog"), listing(listed), at_second(10 * poll))
+    if reading is some(latest) and latest.since == at_second(10 * (poll - 1)) {
+      expect added == if latest.verdict is :healthy(told) | :slow(told) { some(told) } else { none }
+    } else if added is not none {
+      panic("two pages in a row make a window")
+    }
+  }
+}
