@@ -39,6 +39,7 @@
   pin, and a feature's joining or leaving the table.
 - When a service's counts go down, as at its restart, the responses since its last counts aren't
   counted. If that's over half of a window, the service can be judged struggling, but not healthy.
+- A series that appears on a page, or comes back to it, is counted from that poll on.
 - The most valuable feature that's ready is tried first, and a tie goes by name. A struggle in a
   service that it doesn't lean on doesn't delay it.
 - Passing a trial resets a feature's wait. A trial that's cut short by a pin, an edit to the table

@@ -1,6 +1,6 @@
 // Turns a service's answers into a verdict on its latest window.
 import ./config { Service }
-import ./histogram { Counts }
+import ./histogram { Counts, Series }
 import ./probe { Answer }
 
 pub type Verdict =
@@ -31,7 +31,7 @@ pub fn Verdict.describe(self, service: Service) -> Text {
   match self {
     :healthy(counts) => "{service.name} is healthy ({tally(counts, service)})"
     :slow(counts) => "{service.name} is struggling ({tally(counts, service)})"
-    :uncounted => "{service.name} can't be measured (its counts went down, as at a restart)"
+    :uncounted => "{service.name} can't be measured (its counts began again, as at a restart)"
     :silent(why) => "{service.name} has stopped answering ({why})"
     :absent => "{service.name} can't be measured (it has no histogram named {service.metric})"
     :unreadable(why) => "{service.name} can't be measured ({why})"
@@ -53,7 +53,7 @@ pub type Gauge {
   absent_since: MonotonicTime? = none,
 }
 
-data Sample { at: MonotonicTime, totals: Counts }
+data Sample { at: MonotonicTime, totals: Series }
 
 // The responses between two samples, and how much of that time they're known for.
 data Interval { start: MonotonicTime, counts: Counts = Counts {}, known: Duration = 0s }
@@ -88,7 +88,7 @@ pub fn Gauge.record(edit self, service: Service, answer: Answer, now: MonotonicT
 }
 
 // Returns the latest window, once there is one.
-fn Gauge.add_sample(edit self, totals: Counts, now: MonotonicTime) -> Interval? {
+fn Gauge.add_sample(edit self, totals: Series, now: MonotonicTime) -> Interval? {
   @failing_since = none
   sample = Sample { at: now, totals }
   previous = try replace(edit @latest, sample)
@@ -99,8 +99,7 @@ fn Gauge.add_sample(edit self, totals: Counts, now: MonotonicTime) -> Interval? 
   if now - window.start < @window { return none }
 
   for interval in @intervals {
-    window.counts.total += interval.counts.total
-    window.counts.slow += interval.counts.slow
+    window.counts.add(interval.counts)
     window.known += interval.known
   }
 
@@ -127,15 +126,20 @@ fn Gauge.add_failure(edit self, why: Str, now: MonotonicTime) -> Reading? {
   Reading { verdict, since: now - @window }
 }
 
-// Counts go down when a service restarts or drops a series. Nothing tells how many responses there
-// were then, so that interval counts none.
+// Only a series that's in both samples counts, since one that appears may bring its past along.
+// Counts go down when a service restarts, and nothing tells how many responses there were then.
 fn between(before: Sample, after: Sample) -> Interval {
-  counts = Counts {
-    total: after.totals.total - before.totals.total,
-    slow: after.totals.slow - before.totals.slow,
+  var counts = Counts {}, is_comparable = false
+  for labels, latest in after.totals {
+    earlier = before.totals.get(labels) else continue
+    counts.add(Counts { total: latest.total - earlier.total, slow: latest.slow - earlier.slow })
+    is_comparable = true
   }
 
-  if not 0.0 <= counts.slow <= counts.total { return Interval { start: before.at } }
+  if not (is_comparable and 0.0 <= counts.slow <= counts.total) {
+    return Interval { start: before.at }
+  }
+
   Interval { start: before.at, counts, known: after.at - before.at }
 }
 

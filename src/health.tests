@@ -1,7 +1,7 @@
 import ./helpers { at_second, service_named }
 
 fn counted(total: Int, slow: Int) -> Answer {
-  :counted(Counts { total: F64(total), slow: F64(slow) })
+  :counted(Map.of_pairs([("", Counts { total: F64(total), slow: F64(slow) })]))
 }
 
 // Records an answer every ten seconds with a window of twenty, and returns the last reading.

@@ -1,4 +1,4 @@
-fn counts(lines: [Str]) -> Counts? { read(lines.join("\n") + "\n", "time", 0.25) }
+fn counts(lines: [Str]) -> Counts? { sum(try read(lines.join("\n") + "\n", "time", 0.25)) }
 
 test "the series are added up, and other lines are passed over" {
   expect counts([
@@ -12,6 +12,16 @@ test "the series are added up, and other lines are passed over" {
     `time_bucket_size{le="+Inf"} 7`,
     `db_time_bucket{le="+Inf"} 7`,
   ]) == Counts { total: 1_200_105.0, slow: 15.0 }
+}
+
+test "a series is known by its labels, in any order" {
+  page = """
+    time_bucket\{a="1",b="2",le="0.25"} 3
+    time_bucket\{le="+Inf", b="2", a="1"} 4
+
+    """
+  expect read(page, "time", 0.25)
+    == Map.of_pairs([(`a="1",b="2"`, Counts { total: 4.0, slow: 1.0 })])
 }
 
 test "a label's value can't pass for the bound" {
@@ -40,7 +50,7 @@ test "a damaged page never gives impossible counts" (position: u8, inserted: Tex
   page = "time_bucket\{a=\"\\\\\",le=\"0.25\"} 9\ntime_bucket\{le=\"+Inf\"} 10\n"
   at = Int(position) % page.size
   found = read(page[..at] + inserted + page[at + 1..], "time", 0.25) catch _ { none }
-  if found is some(counted) { expect 0.0 <= counted.slow <= counted.total }
+  if found is some(series) { expect 0.0 <= sum(series).slow <= sum(series).total }
 }
 
 type OtherLine = blank | comment(Text) | sample(label: Text?, Value, timestamp: Int?)

@@ -9,6 +9,7 @@ import ./board { Board }
 import ./config { Config }
 import ./daemon
 import ./features
+import ./histogram
 import ./policy
 import ./probe { Probe }
 import ./problem { Problem }
@@ -76,7 +77,10 @@ fn check(folder: Path) {
   answers = tasks.map(probes, each_probe => each_probe.ask(setup.poll))
   for at, service in setup.services {
     finding: Text = match answers[at] {
-      :counted(counts) => "{counts.slow} of {counts.total} responses have been slow"
+      :counted(series) => {
+        counts = histogram.sum(series)
+        "{counts.slow} of {counts.total} responses have been slow"
+      }
       :absent => "it has no histogram named {service.metric}"
       :silent(why) => "it doesn't answer: {why}"
       :unreadable(why) => "its counts can't be read: {why}"

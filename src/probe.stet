@@ -2,13 +2,13 @@
 import settings
 import web
 import ./config { Service }
-import ./histogram { Counts }
+import ./histogram { Series }
 import ./problem { Problem }
 
 pub data Probe { service: Service, url: Url }
 
 pub type Answer =
-  | counted(Counts)
+  | counted(Series)
   // Many services don't list a histogram until they've had a request.
   | absent
   // The service may be too busy to answer.
@@ -45,9 +45,9 @@ fn Probe.read(self, response: web.Response) -> Answer {
   if response.status != 200 { return :unreadable("HTTP status {response.status}") }
 
   page = response.body.utf8_lossy()
-  counts = histogram.read(page, @service.metric, @service.slow_seconds) catch e {
+  series = histogram.read(page, @service.metric, @service.slow_seconds) catch e {
     return :unreadable(e.message)
   }
 
-  if counts is some(found) { :counted(found) } else { :absent }
+  if series is some(found) { :counted(found) } else { :absent }
 }
