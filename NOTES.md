@@ -9,7 +9,17 @@
 - **Is a service that doesn't answer struggling?** Taken as yes, since the retailer would sooner
   lose features than orders. So a fault between the dimmer and a sound service costs features too.
 - **Is a feature that leaves the table and returns the same feature?** Taken as no. It starts on,
-  without a trial, and its lengthened wait is gone, even if its row was deleted by mistake.
+  without a trial, and its lengthened wait is gone, even if its row was deleted by mistake and its
+  service is still struggling. The dimmer could instead remember the features that left while off.
+- **Should one pin hold up a whole edit?** Taken as yes. So a feature that the same edit makes
+  required can still be dimmed meanwhile. The dimmer could instead take up the rest of the edit.
+- **Is a service that finishes no responses healthy?** Taken as yes, since the counts can't tell a
+  hung service from an idle one, and so a trial can pass on none. A trial could instead ask for
+  `min_responses`, but then a quiet service's features would stay off.
+- **Should a short outage or a restart fail a trial?** Taken as no, if the trial's last window is
+  healthy, since it may only be a deployment. So a feature that crashes its service once can pass.
+- **Is deleting state/switches.json a reset?** Taken as yes, even while the dimmer runs. The pins
+  are gone and every feature comes on. The dimmer could instead stop, or write the file again.
 
 ## Rules that must always hold
 1. The dimmer never switches a required feature, or one that I pinned.
@@ -58,4 +68,6 @@
 - A table that would move or remove a pinned switch is logged, and waits until that's unpinned.
 - If the switches can't be saved, the dimmer logs it and tries again at each poll. If only the
   journal can't be written, the switch is made, and its line waits in switches.json.
+- If the dimmer is killed as it writes the journal, and the journal is then moved away, the new one
+  repeats those lines.
 - Only one dimmer runs in a folder.
