@@ -347,6 +347,48 @@ test "a table that conflicts with a pin waits for the unpin, and the dimmer work
   })
 }
 
+// Deletes bundles' row, and makes reviews required.
+const waiting_table = shop_table
+  .replace("bundles,optional,10,recommendations,10,\n", "")
+  .replace("reviews,optional", "reviews,required")
+
+test "a feature that a waiting edit requires isn't dimmed" {
+  in_shop(() => {
+    _ = run_command("pin bundles off")
+    _ = start_command("run")
+    write_file("features.csv", waiting_table)
+    trade_for(1m)
+    Peers.capacity["catalog"] = 0
+    trade_for(3m)
+    expect events() == "bundles off, bundles pinned, recommendations off"
+    expect run_command("pin reviews off").stderr.contains("reviews has to stay on")
+  })
+}
+
+test "a dimmed feature comes on for a waiting edit, and is left on if that's withdrawn" {
+  in_shop(() => {
+    _ = run_command("pin bundles off")
+    _ = start_command("run")
+    Peers.capacity["catalog"] = 80
+    trade_for(1m)
+    expect Peers.off.keys() == ["bundles", "reviews"]
+
+    Peers.capacity["catalog"] = 100
+    write_file("features.csv", waiting_table)
+    trade_for(20s)
+    expect journal()[3..]
+      == ["reviews on: the table now requires it, though the rest of the edit has to wait"]
+
+    write_file("features.csv", shop_table)
+    trade_for(1m)
+    expect Peers.off.keys() == ["bundles"] and journal().size == 4
+
+    Peers.capacity["catalog"] = 80
+    trade_for(15s)
+    expect Peers.off.keys() == ["bundles", "reviews"]
+  })
+}
+
 // ## Failures
 
 test "a new run keeps the switches, the trial and the lengthened wait" {
