@@ -346,6 +346,13 @@ pub fn Board.adopt(edit self, table: Features) {
 
   claim if succeeds { @features == table } else { identical(self, old self) }
 
+  // Even if the table has to wait, the dimmer can't switch off what it requires.
+  claim if fails {
+    every name, _ in @switches {
+      if is_essential(table, name) { @is_protected(name) }
+    }
+  }
+
   // The dimmer takes up its table before every step, so the same one mustn't disturb a trial.
   claim if table == old @features { succeeds and identical(self, old self) }
 

@@ -200,3 +200,102 @@ test "an edit that makes a trial's feature essential keeps it on, and the journa
     "a kept: its trial is called off, since the table now requires it, or something that needs it",
   ]
 }
+
+// ## Whole histories
+// A person edits the table and pins, while the dimmer dims and tries features.
+
+type Subject = a | b | c
+
+type Happening =
+  | toggle_row(Subject)
+  | toggle_required(Subject)
+  | toggle_need(Subject, Subject)
+  | pin(Subject, Bool)
+  | unpin(Subject)
+  | dim(Subject)
+  | start_trial(Subject)
+  | end_trial(Bool)
+
+// Each inner list happens between two polls.
+type History = List<List<Happening>>
+
+// The board, and features.csv as the person has it and as the dimmer last read it.
+type Desk { board: Board, draft: Features, deleted: Set<Text> = Set(), latest: Features }
+
+fn Desk.new() -> Desk {
+  rows = "a,optional,1,,,\nb,optional,1,a,,\nc,optional,1,,,"
+  Desk { board: board_of(rows), draft: table_of(rows), latest: table_of(rows) }
+}
+
+// The board may refuse any of these.
+fn Desk.act(edit self, happening: Happening) {
+  match happening {
+    :toggle_row(row) => if not @deleted.swap_remove(row.name) { @deleted.add(row.name) }
+    :toggle_required(row) => @draft[row.name].is_required = not @draft[row.name].is_required
+    :toggle_need(row, need) => {
+      edit needs = @draft[row.name].needs
+      if needs.find(need.name) is some(at) { needs.remove(at) } else { needs.push(need.name) }
+    }
+    :pin(subject, is_on) => @board.pin(subject.name, is_on, "")
+    :unpin(subject) => @board.unpin(subject.name, "")
+    :dim(subject) => @board.dim([subject.name], "")
+    :start_trial(subject) => @board.start_trial(subject.name, "")
+    :end_trial(has_passed) => if @board.trial is not none {
+      if has_passed { @board.pass_trial("") } else { @board.fail_trial(1m, "") }
+    }
+  } catch _ {}
+}
+
+// Offers the board the latest table that had no mistake, as each poll does.
+fn Desk.poll(edit self) {
+  rows = @draft.keys().filter(name => not @deleted.has(name)).map(name => {
+    kind = if @draft[name].is_required { "required" } else { "optional" }
+    needs = @draft[name].needs.filter(need => not @deleted.has(need))
+    "{name},{kind},1,{needs.join(" ")},,"
+  })
+
+  @latest = table_of(rows.join("\n")) catch _ { @latest }
+  @board.adopt(@latest) catch _ {}
+}
+
+// Returns these features, and all that they need by any of the tables.
+fn with_needs(names: [Text], tables: [Features]) -> Set<Text> {
+  var found = Set.of(names)
+  for _ in Subject.all {
+    for table in tables {
+      for name, feature in table {
+        if found.has(name) { found.extend(feature.needs) }
+      }
+    }
+  }
+
+  found
+}
+
+fn Desk.required(self) -> Set<Text> {
+  with_needs(@latest.keys().filter(name => @latest[name].is_required), [@latest])
+}
+
+test "what the latest table requires never goes off, and only a pin keeps it off" (
+  history: History,
+) {
+  var desk = Desk()
+  for happenings in history {
+    for happening in happenings {
+      before = copy desk.board
+      desk.act(happening)
+      expect desk.required().all(name => desk.board.is_on(name) or not before.is_on(name))
+    }
+
+    before = copy desk.board
+    desk.poll()
+    board = desk.board
+    for name in desk.required() {
+      if board.switches.get(name) == false {
+        expect not before.is_on(name)
+        expect with_needs([name], [desk.latest, board.features])
+          .any(need => board.pinned.has(need) and not board.is_on(need))
+      }
+    }
+  }
+}
