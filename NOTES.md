@@ -11,8 +11,6 @@
 - **Is a feature that leaves the table and returns the same feature?** Taken as no. It starts on,
   without a trial, and its lengthened wait is gone, even if its row was deleted by mistake and its
   service is still struggling. The dimmer could instead remember the features that left while off.
-- **Should one pin hold up a whole edit?** Taken as yes. So a feature that the same edit makes
-  required can still be dimmed meanwhile. The dimmer could instead take up the rest of the edit.
 - **Is a service that finishes no responses healthy?** Taken as yes, since the counts can't tell a
   hung service from an idle one, and so a trial can pass on none. A trial could instead ask for
   `min_responses`, but then a quiet service's features would stay off.
@@ -33,6 +31,8 @@
 6. The journal explains every switch, even if the dimmer is killed or the power fails.
 7. A pin turns on only the feature that I name, and an edit leaves a dimmed feature off unless
    something required needs it. Neither otherwise leaves a feature on with its trial unfinished.
+8. The dimmer never switches off a feature that my latest valid table requires, even while that
+   table waits for a pin.
 
 ## Other rules
 - A feature costs its own value and that of everything on that needs it, since those go with it. Of
@@ -66,6 +66,10 @@
 - A table with a mistake, such as needs in a circle, stops the dimmer from starting. While it runs,
   the mistake is logged and the last good table stays in use.
 - A table that would move or remove a pinned switch is logged, and waits until that's unpinned.
+- A feature that a waiting table requires brings on the needs that it has in the table in use, and
+  can't be pinned off. If it's off and needs a feature that's pinned off, by either table and
+  however indirectly, it waits with the rest and isn't tried.
+- A waiting table calls off the trial only if it requires that feature, which then stays on.
 - If the switches can't be saved, the dimmer logs it and tries again at each poll. If only the
   journal can't be written, the switch is made, and its line waits in switches.json.
 - If the dimmer is killed as it writes the journal, and the journal is then moved away, the new one

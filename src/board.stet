@@ -13,11 +13,17 @@ pub type Board {
   // The waits that failed trials have lengthened.
   pub readonly waits: Map<Text, time.Seconds> = Map(),
   pub readonly features: Features = Map(),
+  // What a table that's waiting for a pin requires, or needs for that.
+  pub readonly soon_required: Set<Text> = Set(),
   // What has happened since the journal last took the entries.
   pub readonly entries: List<Entry> = [],
 }
   claim every name, _ in @switches { @features.has(name) }
   claim every name, _ in @features { @switches.has(name) }
+
+  claim every _, feature in @features {
+    every need in feature.needs { @features.has(need) }
+  }
 
   // A required feature is always on.
   claim every name, feature in @features {
@@ -39,6 +45,8 @@ pub type Board {
     }
   }
 
+  claim if @trial is some(tried) { not @soon_required.has(tried) }
+
   // Only a person changes a pin or a pinned switch.
   claim every method except [pin, unpin] {
     @pinned == old @pinned
@@ -46,10 +54,19 @@ pub type Board {
   }
 
   // Only an edit changes what's required, or what a feature needs.
-  claim every method except [adopt] { identical(@features, old @features) }
+  claim every method except [adopt, require_meanwhile] {
+    identical(@features, old @features) and identical(@soon_required, old @soon_required)
+  }
+
+  // What a waiting table requires never goes off.
+  claim every method {
+    every name in @soon_required {
+      if (old @switches).get(name) == true { @switches.get(name) == true }
+    }
+  }
 
   // The dimmer only restores a feature as the one trial. `adopt` and `pin` say what they restore.
-  claim every method except [adopt, pin] {
+  claim every method except [adopt, require_meanwhile, pin] {
     every name: Text {
       if @switches.get(name) == true and (old @switches).get(name) != true {
         old @trial is none and @trial == name
@@ -62,7 +79,7 @@ pub type Board {
 
   // A trial stays the one trial until it passes or its feature goes off. `adopt` and `pin` each
   // have one more way to end it.
-  claim every method except [adopt, pin, pass_trial] {
+  claim every method except [adopt, require_meanwhile, pin, pass_trial] {
     if old @trial is some(tried) and @switches.get(tried) == true { @trial == tried }
   }
 
@@ -155,6 +172,12 @@ pub spec fn lost_a_need(before: Board, after: Board, name: Str) -> Bool {
     and any need in feature.needs { went_off(before, after, need) }
 }
 
+spec fn is_needed_by_restored(before: Board, after: Map<Text, Bool>, name: Str) -> Bool {
+  any other, feature in before.features {
+    feature.needs.has(name) and before.switches.get(other) == false and after.get(other) == true
+  }
+}
+
 pub fn Board.new() -> Board { Board {} }
 
 pub fn Board.is_on(self, name: Str) -> Bool { @switches.get(name) == true }
@@ -165,7 +188,9 @@ pub spec fn Board.leans_on(self, name: Str, service: Str) -> Bool {
 
 // Returns whether the dimmer has to leave this feature's switch alone.
 pub fn Board.is_protected(self, name: Str) -> Bool {
-  @pinned.has(name) or (@features.get(name) is some(feature) and feature.is_required)
+  @pinned.has(name)
+    or @soon_required.has(name)
+    or (@features.get(name) is some(feature) and feature.is_required)
 }
 
 // Returns how long this feature has to stay off before a trial.
@@ -335,7 +360,8 @@ pub fn Board.unpin(edit self, name: Str, reason: Str) {
   @entries.push(Entry { subject: name, event: :unpinned, reason })
 }
 
-// Takes up a new table, unless that would move or remove a pinned switch.
+// Takes up a new table. If that would move or remove a pinned switch it fails, having taken up only
+// what the table requires.
 //
 // A new feature starts on if it can, and any other stays as it was unless the table's requirements
 // and needs rule that out. A trial is called off, since it was begun on the old table's word.
@@ -344,26 +370,35 @@ pub fn Board.adopt(edit self, table: Features) {
     every need in feature.needs { table.has(need) }
   }
 
-  claim if succeeds { @features == table } else { identical(self, old self) }
+  claim if succeeds { @features == table and @soon_required.is_empty() }
 
   // Even if the table has to wait, the dimmer can't switch off what it requires.
   claim if fails {
-    every name, _ in @switches {
-      if is_essential(table, name) { @is_protected(name) }
-    }
+    every name, _ in @switches { @soon_required.has(name) == is_essential(table, name) }
+  }
+
+  // The rest of it does wait.
+  claim if fails {
+    identical(@features, old @features) and every name: Text { not went_off(old self, self, name) }
   }
 
   // The dimmer takes up its table before every step, so the same one mustn't disturb a trial.
-  claim if table == old @features { succeeds and identical(self, old self) }
+  claim if table == old @features {
+    succeeds and identical(self, Board { ..old self, soon_required: @soon_required })
+  }
 
   // A feature that's off stays off, unless something required needs it.
   claim every name: Text {
-    if (old @switches).get(name) == false and @is_on(name) { is_essential(table, name) }
+    if (old @switches).get(name) == false and @is_on(name) {
+      is_essential(table, name) or (fails and is_needed_by_restored(old self, @switches, name))
+    }
   }
 
   // Nor is a feature left on without the rest of its trial.
   claim if old @trial is some(tried) and @is_on(tried) {
-    @trial == tried or is_essential(table, tried)
+    @trial == tried
+      or is_essential(table, tried)
+      or (fails and is_needed_by_restored(old self, @switches, tried))
   }
 
   // Apart from the trial, a feature that's on or new only ends up off for want of a need.
@@ -373,7 +408,10 @@ pub fn Board.adopt(edit self, table: Features) {
     }
   }
 
-  if table == @features { return }
+  if table == @features {
+    @soon_required = Set()
+    return
+  }
 
   essential = essentials(table)
   staying_off = table.keys()
@@ -392,10 +430,10 @@ pub fn Board.adopt(edit self, table: Features) {
     }
   }
 
-  for name in @pinned {
-    if switches.get(name) != @switches.get(name) {
-      fail Problem { message: "the new table would change {name}'s switch, so unpin that first" }
-    }
+  in_way = @pinned.keys().filter(name => switches.get(name) != @switches.get(name))
+  if in_way.first() is some(name) {
+    @require_meanwhile(table, essential)
+    fail Problem { message: "the new table would change {name}'s switch, so unpin that first" }
   }
 
   @entries.append(explain(@switches, switches, name => {
@@ -406,22 +444,64 @@ pub fn Board.adopt(edit self, table: Features) {
 
     if off.has(name) { return needs_reason(feature.needs, off) }
     if not @switches.has(name) { return "it's new in the table" }
-    if feature.is_required {
-      "the table now requires it"
-    } else {
-      "a required feature now needs it"
-    }
+    required_reason(table, name)
   }))
 
   if @trial is some(tried) and switches.get(tried) == true {
-    reason = "its trial is called off, since the table now requires it, or something that needs it"
-    @entries.push(Entry { subject: tried, event: :kept, reason })
+    @entries.push(Entry { subject: tried, event: :kept, reason: kept_reason })
   }
 
   @switches = switches
   @trial = none
   @waits.retain((name, _) => table.has(name))
   @features = table
+  @soon_required = Set()
+}
+
+// Protects the essentials of a table that has to wait, and switches them on with the needs that
+// they have today. One that needs a feature that's pinned off, by either table, stays as it is.
+fn Board.require_meanwhile(edit self, table: Features, essential: Set<Text>) {
+  claim identical(@features, old @features) and identical(@soon_required, essential)
+  claim every name: Text {
+    if @is_on(name) != (old self).is_on(name) {
+      @is_on(name) and (essential.has(name) or is_needed_by_restored(old self, @switches, name))
+    }
+  }
+
+  claim if old @trial is some(tried) and @trial != tried {
+    essential.has(tried) or is_needed_by_restored(old self, @switches, tried)
+  }
+
+  pinned_off = @pinned.keys().filter(name => not @is_on(name))
+  stuck_today = with_dependents(@features, pinned_off)
+  stuck = with_dependents(table, stuck_today.keys())
+  free = essential.keys().filter(name => @switches.get(name) == false and not stuck.has(name))
+  coming = with_missing_needs(@features, @switches, free)
+  prove every name in coming { not stuck_today.has(name) }
+
+  switches = switched_on(@switches, coming)
+  prove every name in coming { @switches.get(name) == false and switches.get(name) == true }
+  prove every name: Text {
+    coming.has(name) or switches.get(name) == @switches.get(name)
+  }
+
+  prove every name in coming {
+    essential.has(name) or is_needed_by_restored(self, switches, name)
+  } by {
+    prove essential.has(name) or is_needed_by(@features, coming, name)
+  }
+
+  @entries.append(explain(@switches, switches, name => {
+    "{required_reason(table, name)}, though the rest of the edit has to wait"
+  }))
+
+  if @trial is some(tried) and (essential.has(tried) or is_needed_by(@features, coming, tried)) {
+    @entries.push(Entry { subject: tried, event: :kept, reason: kept_reason })
+    @trial = none
+  }
+
+  @switches = switches
+  @soon_required = essential
 }
 
 // Returns the required features, and all that they need.
@@ -431,6 +511,7 @@ fn essentials(table: Features) -> Set<Text> {
   }
 
   claim every name in result { is_essential(table, name) }
+  claim keeps_required(table, result)
 
   required = table.keys().filter(name => table[name].is_required)
   found = graph.reachable(required, name => table[name].needs)
@@ -455,10 +536,7 @@ fn essentials(table: Features) -> Set<Text> {
 // Returns these features, and all that need one of them, directly or not.
 fn with_dependents(features: Features, names: [Text]) -> Set<Text> {
   claim every name in names { result.has(name) }
-  claim every name, feature in features {
-    result.has(name) or every need in feature.needs { not result.has(need) }
-  }
-
+  claim has_dependents(features, result)
   claim if names.is_empty() { result.is_empty() }
   claim every name in result { names.has(name) or needs_any(features, name, result) }
 
@@ -475,6 +553,56 @@ fn with_dependents(features: Features, names: [Text]) -> Set<Text> {
 
     if more.is_empty() { return found }
     found.extend(more)
+  }
+}
+
+// Returns these features, and all that's off and would have to come on with them.
+fn with_missing_needs(features: Features, switches: Map<Text, Bool>, names: [Text]) -> Set<Text> {
+  proved require every name in names { features.has(name) }
+  proved require every _, feature in features {
+    every need in feature.needs { features.has(need) }
+  }
+
+  claim every name in names { result.has(name) }
+  claim every name, feature in features {
+    if result.has(name) {
+      every need in feature.needs { result.has(need) or switches.get(need) == true }
+    }
+  }
+
+  claim every name in result {
+    names.has(name) or (switches.get(name) != true and is_needed_by(features, result, name))
+  }
+
+  // It can't lead into a set that has all that needs its members, unless it begins there.
+  claim every avoided: Set<Text> {
+    if has_dependents(features, avoided) and every name in names { not avoided.has(name) } {
+      every name in result.keys() { not avoided.has(name) }
+    }
+  }
+
+  found = graph.reachable(names, name => {
+    features[name].needs.filter(need => switches.get(need) != true)
+  })
+
+  spec trail = found.keys()
+  prove every name in trail { features.has(name) }
+  prove every at, name in trail {
+    names.has(name)
+      or (switches.get(name) != true
+        and any earlier in 0..at { features[trail[earlier]].needs.has(name) })
+  }
+
+  found
+}
+
+fn is_needed_by(features: Features, others: Set<Text>, name: Str) -> Bool {
+  any other, feature in features { others.has(other) and feature.needs.has(name) }
+}
+
+spec fn has_dependents(features: Features, names: Set<Text>) -> Bool {
+  every name, feature in features {
+    names.has(name) or every need in feature.needs { not names.has(need) }
   }
 }
 
@@ -498,6 +626,15 @@ fn switched_off(switches: Map<Text, Bool>, going: Set<Text>) -> Map<Text, Bool> 
 
   var after = Map<Text, Bool>()
   for name, is_on in switches { after[name] = is_on and not going.has(name) }
+  after
+}
+
+fn switched_on(switches: Map<Text, Bool>, coming: Set<Text>) -> Map<Text, Bool> {
+  claim every name: Text { result.has(name) == switches.has(name) }
+  claim every name, is_on in switches { result.get(name) == (is_on or coming.has(name)) }
+
+  var after = Map<Text, Bool>()
+  for name, is_on in switches { after[name] = is_on or coming.has(name) }
   after
 }
 
@@ -543,6 +680,17 @@ fn explain(
   }
 
   entries
+}
+
+const kept_reason =
+  "its trial is called off, since the table now requires it, or something that needs it"
+
+fn required_reason(table: Features, name: Str) -> Str {
+  if table.get(name) is some(feature) and feature.is_required {
+    "the table now requires it"
+  } else {
+    "a required feature now needs it"
+  }
 }
 
 fn needs_reason(needs: [Text], off: Set<Text>) -> Text {

@@ -201,6 +201,53 @@ test "an edit that makes a trial's feature essential keeps it on, and the journa
   ]
 }
 
+// Returns a board on which every later table has to wait, since it leaves out the pinned row.
+fn board_with_pin(rows: Str) -> Board {
+  var board = board_of(rows + "\nheld,optional,1,,,")
+  board.pin("held", false, "")
+  board
+}
+
+test "a waiting table restores what it requires, with the needs of both tables" {
+  var board = board_with_pin("a,optional,1,b,,\nb,optional,1,,,\nc,optional,1,,,\nd,optional,1,,,")
+  board.dim(["b", "c", "d"], "slow")
+  _ = board.take_entries()
+  expect board.adopt(
+    table_of("a,optional,1,c,,\nc,optional,1,,,\nnew,required,,a,,")
+  ) fails Problem { .. }
+
+  expect names_off(board) == "d held" and not board.switches.has("new")
+  expect told(edit board) == ["a", "b", "c"].map(name => {
+    "{name} on: a required feature now needs it, though the rest of the edit has to wait"
+  })
+
+  expect board.dim([each("a", "b", "c")], "slow") fails Problem { .. }
+}
+
+test "a feature that would need a pinned one waits with the rest, and isn't tried" {
+  var board = board_with_pin("a,optional,1,,,\nb,optional,1,,,")
+  board.dim(["a", "b"], "slow")
+  table = table_of("a,required,,held b,,\nb,optional,1,,,\nheld,optional,1,,,")
+  expect board.adopt(table) fails Problem { .. }
+  expect names_off(board) == "a held" and not board.can_try("a")
+
+  board.unpin("held", "")
+  board.adopt(table)
+  expect names_off(board) == ""
+}
+
+test "a waiting table ends a trial only if it requires that feature" {
+  var board = board_with_pin("a,optional,1,,,\nb,optional,1,a,,\nc,optional,1,,,")
+  board.dim(["a"], "slow")
+  board.start_trial("a", "")
+  expect board.adopt(table_of("c,required,,,,")) fails Problem { .. }
+  expect board.trial == "a"
+
+  expect board.adopt(table_of(each("a,required,,,,", "b,required,,,,"))) fails Problem { .. }
+  expect board.trial is none and board.is_on("a")
+  expect told(edit board).last() == "a kept: {kept_reason}"
+}
+
 // ## Whole histories
 // A person edits the table and pins, while the dimmer dims and tries features.
 

@@ -108,8 +108,7 @@ fn act_on_news(folder: Path, setup: Config, posted: tasks.Notify) {
   }
 }
 
-// Takes every step that's due. Returns why the table can't be taken up, if it can't, and then goes
-// by the table that the board already has.
+// Takes every step that's due. Returns why the table has to wait, if it does.
 fn catch_up(folder: Path, setup: Config, edit seen: Observations) -> Text? {
   // Switches are timed, and steps are decided, by the clock, and with no switch still to be saved.
   claim before Observations.note_switches(_, board, now) {
@@ -122,6 +121,7 @@ fn catch_up(folder: Path, setup: Config, edit seen: Observations) -> Text? {
   while has_acted and not tasks.is_canceled() {
     // A signal lets the step finish, so that the journal is complete when the dimmer exits.
     as_cleanup(() => store.change(folder, (edit board) => {
+      refusal = none
       board.adopt(News.latest_table()) catch e { refusal = e.message }
 
       // A switch is only timed once it's saved, so if the table made any, go round again.

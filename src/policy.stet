@@ -188,6 +188,7 @@ spec fn is_due(
   board.features.get(name) is some(feature)
     and board.trial is none
     and not board.pinned.has(name)
+    and not board.soon_required.has(name)
     and every need in feature.needs { board.is_on(need) }
     and seen.switches.get(name) is some(sighting)
     and not sighting.is_on

@@ -253,7 +253,7 @@ fn Auditor.audit(edit self, entries: [Entry], table: Features, second: Int) {
 fn audited(history: History) -> Rig {
   var rig = Rig(["reviews", "stock-badges"]), auditor = Auditor {}
   rig.setup = Config { ..rig.setup, settle: 5s, window: 10s, first_wait: 10s, trial: 20s }
-  var catalog = healthy, stock = healthy
+  var catalog = healthy, stock = healthy, latest = table_of(shop_rows)
   for happening in history {
     table_before = copy rig.board.features
     var polls = 1
@@ -270,12 +270,11 @@ fn audited(history: History) -> Rig {
       }
       :pin(subject, is_on) => rig.board.pin(subject.feature, is_on, "") catch _ {}
       :unpin(subject) => rig.board.unpin(subject.feature, "") catch _ {}
-      :edit_table(change) => rig.board.adopt(
-        table_of(shop_rows.replace(change.was, change.now))
-      ) catch _ {}
+      :edit_table(change) => latest = table_of(shop_rows.replace(change.was, change.now))
       :restart => rig.seen = Observations()
     }
 
+    rig.board.adopt(latest) catch _ {}
     for entry in rig.board.take_entries() { auditor.note(entry, table_before, rig.second) }
     for _ in 0..polls {
       entries = rig.poll(catalog, stock)
@@ -307,6 +306,10 @@ test "whatever has happened, a long struggle takes all that's free to go" (histo
   board = rig.board
   for name, feature in board.features {
     is_needed = board.features.any((other, its) => board.is_on(other) and its.needs.has(name))
-    expect not board.is_on(name) or feature.is_required or board.pinned.has(name) or is_needed
+    expect not board.is_on(name)
+      or feature.is_required
+      or board.soon_required.has(name)
+      or board.pinned.has(name)
+      or is_needed
   }
 }
