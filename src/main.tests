@@ -40,6 +40,11 @@ with Peers = Shop {}
 
 const shop_table = helpers.header + helpers.shop_rows
 
+// Deletes bundles' row, and makes reviews required.
+const waiting_table = shop_table
+  .replace("bundles,optional,10,recommendations,10,\n", "")
+  .replace("reviews,optional", "reviews,required")
+
 fn shop_config() -> Text {
   services = ["catalog", "stock"].map(name => """
     \{"name": "{name}", "url": "{peer_address(name)}/metrics", "metric": "seconds", "slow_seconds": 0.25}
@@ -204,6 +209,106 @@ test "whatever fails, the journal tells of a switch once if it happened, and oth
   })
 }
 
+// ## An edit that waits
+
+// Writes the switches as an earlier release saved them, with bundles off, and then edits the table.
+fn edit_with_pins(pinned: Str, rows: Str) {
+  write_file(
+    "state/switches.json",
+    """
+      \{"switches": \{"basket": true, "recommendations": true, "bundles": false, "reviews": true},
+      "pinned": [{pinned}], "waits": \{}, "features": \{
+      "basket": \{"is_required": true, "value": 0, "needs": [], "loads": \{"catalog": 40}},
+      "recommendations": \{"is_required": false, "value": 30, "needs": [], "loads": \{"catalog": 25}},
+      "bundles": \{"is_required": false, "value": 10, "needs": ["recommendations"], "loads": \{"catalog": 10}},
+      "reviews": \{"is_required": false, "value": 5, "needs": [], "loads": \{"catalog": 25}}}}
+      """,
+  )
+  write_file(
+    "features.csv",
+    """
+      feature,kind,value,needs,load:catalog
+      basket,required,,,40
+      recommendations,optional,30,,25
+      {rows}
+
+      """,
+  )
+}
+
+const bundles_pinned = `"bundles"`
+const both_pinned = `"reviews", "bundles"`
+
+fn status_with(reviews: Str, last_line: Str) -> CommandResult {
+  CommandResult {
+    stdout: """
+      basket           on   required
+      recommendations  on   optional
+      bundles          off  pinned
+      reviews          on   {reviews}
+      {last_line}
+      """,
+  }
+}
+
+test "status names the pins that an edit waits for, in the order of its rows" {
+  in_shop(() => {
+    edit_with_pins(bundles_pinned, "reviews,optional,5,,25")
+    expect run_command("status")
+      == status_with("optional", "features.csv is waiting: unpin bundles\n")
+
+    edit_with_pins(both_pinned, "bundles,required,10,recommendations,10")
+    expect run_command("status")
+      == status_with("pinned", "features.csv is waiting: unpin bundles, reviews\n")
+    expect run_command("unpin reviews") == CommandResult {}
+    expect run_command("status")
+      == status_with("optional", "features.csv is waiting: unpin bundles\n")
+
+    edit_with_pins(
+      both_pinned,
+      "bundles,optional,10,recommendations,10\nreviews,optional,5,bundles,25",
+    )
+    expect run_command("status")
+      == status_with("pinned", "features.csv is waiting: unpin reviews\n")
+  })
+}
+
+test "status says nothing of a table that moves no pin, has a mistake or is missing" {
+  in_shop(() => {
+    edit_with_pins(both_pinned, "bundles,optional,99,,10\nreviews,optional,5,,25")
+    expect run_command("status") == status_with("pinned", "")
+
+    edit_with_pins(bundles_pinned, "reviews,optional,5,bundles,25")
+    expect run_command("status") == status_with("optional", "")
+
+    write_file("features.csv", waiting_table.replace("load:stock", "load:stok"))
+    expect run_command("status") == status_with("optional", "")
+
+    remove_file("features.csv")
+    expect run_command("status") == status_with("optional", "")
+  })
+}
+
+test "status does without dimmer.json" {
+  in_shop(() => {
+    edit_with_pins(bundles_pinned, "reviews,optional,5,,25")
+    if each(true, false) { remove_file("dimmer.json") } else { write_file("dimmer.json", "\{") }
+    expect run_command("status")
+      == status_with("optional", "features.csv is waiting: unpin bundles\n")
+  })
+}
+
+test "check fails for an edit that waits, and prints nothing else" {
+  in_shop(() => {
+    edit_with_pins(bundles_pinned, "reviews,required,5,,25")
+    expect run_command("check")
+      == CommandResult { exit_code: 1, stderr: "dimmer: features.csv is waiting: unpin bundles\n" }
+
+    _ = run_command("unpin bundles")
+    expect run_command("check").exit_code == 0
+  })
+}
+
 // ## The running dimmer
 
 // Lets time pass. Checkout reads its switches every five seconds, and never finds a rule broken.
@@ -347,11 +452,6 @@ test "a table that conflicts with a pin waits for the unpin, and the dimmer work
   })
 }
 
-// Deletes bundles' row, and makes reviews required.
-const waiting_table = shop_table
-  .replace("bundles,optional,10,recommendations,10,\n", "")
-  .replace("reviews,optional", "reviews,required")
-
 test "a feature that a waiting edit requires isn't dimmed" {
   in_shop(() => {
     _ = run_command("pin bundles off")
@@ -362,6 +462,7 @@ test "a feature that a waiting edit requires isn't dimmed" {
     trade_for(3m)
     expect events() == "bundles off, bundles pinned, recommendations off"
     expect run_command("pin reviews off").stderr.contains("reviews has to stay on")
+    expect run_command("status").stdout.lines().last() == "features.csv is waiting: unpin bundles"
   })
 }
 
