@@ -309,6 +309,42 @@ test "check fails for an edit that waits, and prints nothing else" {
   })
 }
 
+type Subject = recommendations | bundles | reviews
+type Pins = List<(Subject, Bool)> where it.size <= 3
+
+// Each is the shop's table, with one replacement.
+table Edit      | was: Str                    | now: Str {
+  revalue       | "optional,10"               | "optional,99"
+  remove        | "reviews,optional,5,,25,\n" | ""
+  add_need      | "5,,25,"                    | "5,bundles,25,"
+  make_required | "bundles,optional"          | "bundles,required"
+}
+
+test "status and check name pins just when the dimmer waits, and unpinning them ends that" (
+  pins: Pins,
+  change: Edit,
+) {
+  in_shop(() => {
+    _ = run_command("pin stock-badges on")
+    for (subject, is_on) in pins {
+      _ = run_command("pin {subject.name} {if is_on { "on" } else { "off" }}")
+    }
+
+    write_file("features.csv", shop_table.replace(change.was, change.now))
+    named = run_command("status").stdout.cut_text("features.csv is waiting: unpin ").1 else ""
+    expect run_command("check").stderr.trim_prefix("dimmer: features.csv is waiting: unpin ")
+      == named
+
+    dimmer = start_command("run")
+    wait(1s)
+    expect dimmer.stderr().contains("unpin that first") == not named.is_empty()
+
+    for name in named.replace(",", "").words() { expect run_command("unpin {name}").exit_code == 0 }
+    wait(6s)
+    expect dimmer.stderr().contains("the trouble is over") == not named.is_empty()
+  })
+}
+
 // ## The running dimmer
 
 // Lets time pass. Checkout reads its switches every five seconds, and never finds a rule broken.
