@@ -70,6 +70,9 @@
   can't be pinned off. If it's off and needs a feature that's pinned off, by either table and
   however indirectly, it waits with the rest and isn't tried.
 - A waiting table calls off the trial only if it requires that feature, which then stays on.
+- The rows of `status` go by the table in use, so a feature that only a waiting table requires is
+  still listed as optional. If `status` can't read dimmer.json, it takes the table's services on trust.
+- If `check` can't read switches.json, it says so, and goes on to the services.
 - If the switches can't be saved, the dimmer logs it and tries again at each poll. If only the
   journal can't be written, the switch is made, and its line waits in switches.json.
 - If the dimmer is killed as it writes the journal, and the journal is then moved away, the new one

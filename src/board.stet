@@ -414,9 +414,7 @@ pub fn Board.adopt(edit self, table: Features) {
   }
 
   essential = essentials(table)
-  staying_off = table.keys()
-    .filter(name => (@switches.get(name) == false or @trial == name) and not essential.has(name))
-  off = with_dependents(table, staying_off)
+  off = @left_off(table, essential)
   for name, feature in table {
     if feature.is_required and off.has(name) { panic("all that a required feature needs is on") }
   }
@@ -430,8 +428,7 @@ pub fn Board.adopt(edit self, table: Features) {
     }
   }
 
-  in_way = @pinned.keys().filter(name => switches.get(name) != @switches.get(name))
-  if in_way.first() is some(name) {
+  if copy @pins_moved(switches).first() is some(name) {
     @require_meanwhile(table, essential)
     fail Problem { message: "the new table would change {name}'s switch, so unpin that first" }
   }
@@ -456,6 +453,26 @@ pub fn Board.adopt(edit self, table: Features) {
   @waits.retain((name, _) => table.has(name))
   @features = table
   @soon_required = Set()
+}
+
+// Returns the pinned features whose switches this table would move or remove.
+pub fn Board.pins_in_way(self, table: Features) -> List<Text> {
+  require every _, feature in table {
+    every need in feature.needs { table.has(need) }
+  }
+
+  @pins_moved(switched_off(all_on(table), @left_off(table, essentials(table))))
+}
+
+fn Board.pins_moved(self, switches: Map<Text, Bool>) -> List<Text> {
+  @pinned.keys().filter(name => switches.get(name) != @switches.get(name))
+}
+
+// Returns the features that would be off if the table were taken up.
+fn Board.left_off(self, table: Features, essential: Set<Text>) -> Set<Text> {
+  staying_off = table.keys()
+    .filter(name => (@switches.get(name) == false or @trial == name) and not essential.has(name))
+  with_dependents(table, staying_off)
 }
 
 // Protects the essentials of a table that has to wait, and switches them on with the needs that

@@ -8,7 +8,7 @@ import tasks
 import ./board { Board }
 import ./config { Config }
 import ./daemon
-import ./features
+import ./features { Features }
 import ./histogram
 import ./policy
 import ./probe { Probe }
@@ -72,6 +72,12 @@ fn check(folder: Path) {
   setup = read_config()
   table = setup.read_table(folder)
   probes = setup.services.map(service => Probe(service))
+  board = store.read(folder) catch e {
+    Log.line("dimmer: can't tell whether features.csv is waiting: {e}")
+    Board.new()
+  }
+
+  if status.waiting_line(board, table) is some(message) { fail Problem { message } }
   Console.print("features.csv has {table.size.with_noun("feature", "features")}")
 
   answers = tasks.map(probes, each_probe => each_probe.ask(setup.poll))
@@ -98,6 +104,19 @@ fn saved_board(folder: Path) -> Board {
   board = store.read(folder)
   if board.features.is_empty() { fail Problem { message: "there are no switches here yet" } }
   board
+}
+
+// The switches are shown whatever is wrong with the other files, which is for `check` to report.
+fn show_status(folder: Path) {
+  board = saved_board(folder)
+  table = some(latest_table(folder)) catch _ { none }
+  io.write_stdout(status.report(board, table))
+}
+
+// Without dimmer.json, the table's services go unchecked.
+fn latest_table(folder: Path) -> Features {
+  setup = read_config() catch _ { return features.read(folder) }
+  setup.read_table(folder)
 }
 
 // Uses the table that the dimmer last took up, so that a mistake in the file can't hold up a pin.
@@ -128,7 +147,7 @@ fn main() -> u8 {
     match options.command {
       :run => run(folder)
       :check => check(folder)
-      :status => io.write_stdout(status.report(saved_board(folder)))
+      :status => show_status(folder)
       :pin(feature, position, why) => pin(folder, feature, position, why)
       :unpin(feature, why) => unpin(folder, feature, why)
     } catch e {

@@ -309,6 +309,15 @@ test "check fails for an edit that waits, and prints nothing else" {
   })
 }
 
+test "check says if it can't read the pins, and goes on to the services" {
+  in_shop(() => {
+    write_file("state/switches.json", "\{")
+    checked = run_command("check")
+    expect checked.exit_code == 0 and checked.stdout.lines().size == 3
+    expect checked.stderr.starts_with("dimmer: can't tell whether features.csv is waiting: state/")
+  })
+}
+
 type Subject = recommendations | bundles | reviews
 type Pins = List<(Subject, Bool)> where it.size <= 3
 

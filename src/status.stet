@@ -1,13 +1,24 @@
 // The board, as a table for people.
 import unicode
 import ./board { Board }
+import ./features { Features }
 
-pub fn report(board: Board) -> Text {
+pub fn report(board: Board, table: Features?) -> Text {
   rows: List<List<Text>> = board.features.keys().map(name => {
     [name, if board.is_on(name) { "on" } else { "off" }, standing(board, name)]
   })
 
-  unicode.format_table(rows, [])
+  var text = unicode.format_table(rows, [])
+  if table is some(edited) and waiting_line(board, edited) is some(line) { text.add("{line}\n") }
+  text
+}
+
+// Returns none if the table needn't wait for a pin.
+pub fn waiting_line(board: Board, table: Features) -> Text? {
+  in_way = Set.of(board.pins_in_way(table))
+  if in_way.is_empty() { return none }
+  names = board.features.keys().filter(name => in_way.has(name))
+  "features.csv is waiting: unpin {names.join(", ")}"
 }
 
 fn standing(board: Board, name: Str) -> Text {
