@@ -14,7 +14,7 @@ with scenarios
 shared type Shop {
   capacity: Map<Text, Int> = Map.of_pairs([("catalog", 100), ("stock", 100)]),
   counts: Map<Text, (Int, Int)> = Map(),
-  off: Set<Text> = Set(),  // The features that checkout last saw switched off.
+  off: Set<Text> = Set(),  // The features that checkout last saw off, or with no switch.
 }
 
 Shop is Peers {
@@ -39,6 +39,7 @@ Shop is Peers {
 with Peers = Shop {}
 
 const shop_table = helpers.header + helpers.shop_rows
+const shop_features: List<Text> = ["recommendations", "bundles", "reviews", "stock-badges"]
 
 // Deletes bundles' row, and makes reviews required.
 const waiting_table = shop_table
@@ -362,7 +363,7 @@ fn trade_for(time: Duration) {
     wait(5s)
     saved = json.parse(read_file("state/switches.json") else continue)
     switches = saved.at("switches").decode<Map<Text, Bool>>()
-    Peers.off = Set.of(switches.keys().filter(name => not switches[name]))
+    Peers.off = Set.of(shop_features.filter(name => switches.get(name) != true))
     expect switches["basket"] and (switches["recommendations"] or not switches["bundles"])
   }
 }
@@ -532,6 +533,37 @@ test "a dimmed feature comes on for a waiting edit, and is left on if that's wit
     Peers.capacity["catalog"] = 80
     trade_for(15s)
     expect Peers.off.keys() == ["bundles", "reviews"]
+  })
+}
+
+test "a dimmed feature whose row is deleted and put back returns off, with its wait" {
+  in_shop(() => {
+    var dimmer = start_command("run")
+    Peers.capacity["catalog"] = 80
+    trade_for(150s)
+    expect events() == "reviews off, reviews on, reviews off"
+
+    write_file("features.csv", shop_table.replace("reviews,optional,5,,25,\n", ""))
+    trade_for(3m)
+    saved = json.parse(read_file("state/switches.json") else "")
+    expect not saved.at("switches").decode<Map<Text, Bool>>().has("reviews")
+    expect not run_command("status").stdout.contains("reviews")
+    if each(true, false) {
+      dimmer.signal(:kill)
+      dimmer = start_command("run")
+      trade_for(1m)
+    }
+
+    write_file("features.csv", shop_table)
+    trade_for(115s)
+    expect journal()[3..] == [
+      "reviews removed: it has left the table",
+      "reviews off: it's back in the table, and was off or on trial when it left",
+    ]
+
+    expect run_command("status").stdout.contains("dimmed, with its wait lengthened to 120s")
+    trade_for(20s)
+    expect journal()[5].starts_with("reviews on: on trial for 120s, after a wait of 120s")
   })
 }
 
