@@ -83,14 +83,12 @@ pub type Board {
     if old @trial is some(tried) and @switches.get(tried) == true { @trial == tried }
   }
 
-  // A feature's wait stays as it is for as long as it's in the table, until a trial is judged.
-  claim every method except [pass_trial, fail_trial] {
-    every name, _ in @features { @waits.get(name) == (old @waits).get(name) }
-  }
+  // A feature's wait stays as it is until a trial is judged, even if it leaves the table.
+  claim every method except [pass_trial, fail_trial] { identical(@waits, old @waits) }
 
   // And then only the wait of the feature on trial changes.
   claim every method {
-    every name, _ in @features {
+    every name: Text {
       old @trial == name or @waits.get(name) == (old @waits).get(name)
     }
   }

@@ -346,3 +346,25 @@ test "what the latest table requires never goes off, and only a pin keeps it off
     }
   }
 }
+
+test "a feature returns as it left, with its wait, and one that was on trial returns off" (
+  history: History,
+) {
+  var desk = Desk(), last_with = Map<Text, Board>()  // The last board that had each feature.
+  for happenings in history {
+    for happening in happenings { desk.act(happening) }
+    before = copy desk.board
+    for name, _ in before.features { last_with[name] = before }
+
+    desk.poll()
+    board = desk.board
+    for name, feature in board.features {
+      if before.features.has(name) { continue }
+      left = last_with[name]
+      may_be_on =
+        left.is_on(name) and left.trial != name and feature.needs.all(need => board.is_on(need))
+      expect board.is_on(name) == (may_be_on or desk.required().has(name))
+      expect board.wait(name, 1m) == left.wait(name, 1m)
+    }
+  }
+}

@@ -206,7 +206,6 @@ type Auditor {
 
 fn Auditor.note(edit self, entry: Entry, table: Features, second: Int) {
   if @trial == entry.subject { @trial = none }
-  if entry.event is :removed { @failures.swap_remove(entry.subject) }
   if entry.event is not :on | :off | :removed { return }
 
   @switched[entry.subject] = second
