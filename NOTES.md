@@ -8,9 +8,6 @@
   table's load off the service, and another step follows if that wasn't enough.
 - **Is a service that doesn't answer struggling?** Taken as yes, since the retailer would sooner
   lose features than orders. So a fault between the dimmer and a sound service costs features too.
-- **Is a feature that leaves the table and returns the same feature?** Taken as no. It starts on,
-  without a trial, and its lengthened wait is gone, even if its row was deleted by mistake and its
-  service is still struggling. The dimmer could instead remember the features that left while off.
 - **Is a service that finishes no responses healthy?** Taken as yes, since the counts can't tell a
   hung service from an idle one, and so a trial can pass on none. A trial could instead ask for
   `min_responses`, but then a quiet service's features would stay off.
@@ -24,8 +21,8 @@
 2. A feature is never on while one that it needs is off.
 3. Only one restoration is on trial at a time, and the dimmer restores nothing without a trial. A
    trial passes only after its whole length, on healthy readings from after its switch had settled.
-4. A failed trial lengthens that feature's wait until it passes one or leaves the table, and no
-   trial begins before the wait is over.
+4. A failed trial lengthens that feature's wait until it passes one, and no trial begins before the
+   wait is over.
 5. I lose only the cheapest features that would relieve a struggling service, and no more until the
    effect has been measured.
 6. The journal explains every switch, even if the dimmer is killed or the power fails.
@@ -33,6 +30,7 @@
    something required needs it. Neither otherwise leaves a feature on with its trial unfinished.
 8. The dimmer never switches off a feature that my latest valid table requires, even while that
    table waits for a pin.
+9. Taking a row out and putting it back never spares a feature its trial, or shortens its wait.
 
 ## Other rules
 - A feature costs its own value and that of everything on that needs it, since those go with it. Of
@@ -60,7 +58,9 @@
   Pinning one on is refused while a need is off or on trial. Unpinning doesn't move the switch.
 - Pins go by the table that the dimmer last took up, and work whether or not it's running.
 - A feature that's new in the table starts on, unless a need is off. One that becomes required is
-  switched on with its needs, without a trial. One that leaves the table leaves switches.json.
+  switched on with its needs, without a trial. One that leaves the table loses its switch.
+- A feature that left the table while it was on returns as a new one does, but keeps a lengthened
+  wait, by rule 9. A feature is known by its name, so one that's renamed is new.
 - An edit to the table calls off the trial. Its feature goes off, unless something required now
   needs it, and the journal says which.
 - A table with a mistake, such as needs in a circle, stops the dimmer from starting. While it runs,

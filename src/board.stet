@@ -13,6 +13,8 @@ pub type Board {
   // The waits that failed trials have lengthened.
   pub readonly waits: Map<Text, time.Seconds> = Map(),
   pub readonly features: Features = Map(),
+  // The features that left the table while they were off or on trial.
+  pub readonly away: Set<Text> = Set(),
   // What a table that's waiting for a pin requires, or needs for that.
   pub readonly soon_required: Set<Text> = Set(),
   // What has happened since the journal last took the entries.
@@ -20,6 +22,7 @@ pub type Board {
 }
   claim every name, _ in @switches { @features.has(name) }
   claim every name, _ in @features { @switches.has(name) }
+  claim every name in @away { not @switches.has(name) }
 
   claim every _, feature in @features {
     every need in feature.needs { @features.has(need) }
@@ -57,6 +60,9 @@ pub type Board {
   claim every method except [adopt, require_meanwhile] {
     identical(@features, old @features) and identical(@soon_required, old @soon_required)
   }
+
+  // Only an edit changes which features are away.
+  claim every method except [adopt] { identical(@away, old @away) }
 
   // What a waiting table requires never goes off.
   claim every method {
@@ -361,8 +367,9 @@ pub fn Board.unpin(edit self, name: Str, reason: Str) {
 // Takes up a new table. If that would move or remove a pinned switch it fails, having taken up only
 // what the table requires.
 //
-// A new feature starts on if it can, and any other stays as it was unless the table's requirements
-// and needs rule that out. A trial is called off, since it was begun on the old table's word.
+// A new feature starts on if it can, and any other stays or returns as it was, unless the table's
+// requirements and needs rule that out. A trial is called off, since it was begun on the old
+// table's word.
 pub fn Board.adopt(edit self, table: Features) {
   require every _, feature in table {
     every need in feature.needs { table.has(need) }
@@ -385,9 +392,17 @@ pub fn Board.adopt(edit self, table: Features) {
     succeeds and identical(self, Board { ..old self, soon_required: @soon_required })
   }
 
-  // A feature that's off stays off, unless something required needs it.
+  // A feature that leaves while it's off or on trial is remembered until it returns.
   claim every name: Text {
-    if (old @switches).get(name) == false and @is_on(name) {
+    @away.has(name)
+      == (not @switches.has(name)
+        and ((old @switches).get(name) == false or old @trial == name or (old @away).has(name)))
+  }
+
+  // A feature that's off stays off, and one that's away returns off, unless something required
+  // needs it.
+  claim every name: Text {
+    if ((old @switches).get(name) == false or (old @away).has(name)) and @is_on(name) {
       is_essential(table, name) or (fails and is_needed_by_restored(old self, @switches, name))
     }
   }
@@ -401,7 +416,10 @@ pub fn Board.adopt(edit self, table: Features) {
 
   // Apart from the trial, a feature that's on or new only ends up off for want of a need.
   claim every name, feature in @features {
-    if not @is_on(name) and (old @switches).get(name) != false and old @trial != name {
+    if not @is_on(name)
+        and (old @switches).get(name) != false
+        and old @trial != name
+        and not (old @away).has(name) {
       any need in feature.needs { not @is_on(need) }
     }
   }
@@ -421,7 +439,7 @@ pub fn Board.adopt(edit self, table: Features) {
 
   // The proof of what ends up off is slow without this.
   prove every name, feature in table {
-    if switches.get(name) != true and @switches.get(name) != false and @trial != name {
+    if switches.get(name) != true and not @owes_trial(name) {
       any need in feature.needs { switches.get(need) != true }
     }
   }
@@ -437,8 +455,12 @@ pub fn Board.adopt(edit self, table: Features) {
       return "its trial is called off, since the table has changed"
     }
 
+    if off.has(name) and @away.has(name) {
+      return "it's back in the table, and was off or on trial when it left"
+    }
+
     if off.has(name) { return needs_reason(feature.needs, off) }
-    if not @switches.has(name) { return "it's new in the table" }
+    if not @switches.has(name) and not @away.has(name) { return "it's new in the table" }
     required_reason(table, name)
   }))
 
@@ -446,9 +468,9 @@ pub fn Board.adopt(edit self, table: Features) {
     @entries.push(Entry { subject: tried, event: :kept, reason: kept_reason })
   }
 
+  @away = @away_from(table)
   @switches = switches
   @trial = none
-  @waits.retain((name, _) => table.has(name))
   @features = table
   @soon_required = Set()
 }
@@ -468,9 +490,22 @@ fn Board.pins_moved(self, switches: Map<Text, Bool>) -> List<Text> {
 
 // Returns the features that would be off if the table were taken up.
 fn Board.left_off(self, table: Features, essential: Set<Text>) -> Set<Text> {
-  staying_off = table.keys()
-    .filter(name => (@switches.get(name) == false or @trial == name) and not essential.has(name))
-  with_dependents(table, staying_off)
+  with_dependents(table, table.keys().filter(name => @owes_trial(name) and not essential.has(name)))
+}
+
+// Returns the features that would be away if the table were taken up.
+fn Board.away_from(self, table: Features) -> Set<Text> {
+  claim every name: Text {
+    result.has(name) == (@owes_trial(name) and not table.has(name))
+  }
+
+  var away = @away.union(Set.of(@switches.keys()))
+  away.retain(name => @owes_trial(name) and not table.has(name))
+  away
+}
+
+fn Board.owes_trial(self, name: Str) -> Bool {
+  @switches.get(name) == false or @trial == name or @away.has(name)
 }
 
 // Protects the essentials of a table that has to wait, and switches them on with the needs that

@@ -186,7 +186,23 @@ test "a lengthened wait outlasts pins, edits, dimmings and other features' trial
   expect board.wait("reviews", 1m) == 2m
 
   board.adopt(table_of("basket,required,,,40,80"))
-  expect board.waits.is_empty()
+  board.adopt(table_of(shop_rows))
+  expect board.wait("reviews", 1m) == 2m
+}
+
+test "a feature that left while off or on trial returns off, unless something required needs it" {
+  var board = board_of("a,optional,1,,,\nb,optional,1,,,\nc,optional,1,,,\nd,optional,1,,,")
+  board.dim(["a", "b", "c"], "slow")
+  board.start_trial(each("a", "b", "c"), "")
+  board.adopt(table_of(""))
+  _ = board.take_entries()
+  board.adopt(table_of("a,optional,1,,,\nb,required,,c,,\nc,optional,1,,,\nd,optional,1,,,"))
+  expect told(edit board) == [
+    "a off: it's back in the table, and was off or on trial when it left",
+    "b on: the table now requires it",
+    "c on: a required feature now needs it",
+    "d on: it's new in the table",
+  ]
 }
 
 test "an edit that makes a trial's feature essential keeps it on, and the journal says so" {
