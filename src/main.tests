@@ -1,9 +1,10 @@
 // These tests run the real main on a simulated machine.
+import io
 import json
 import server/scenarios {
   Behavior, FakeResponse, PeerRequest, Peers, peer_address, start_command, wait, move_clock,
   set_disk_fault, set_peer, set_peer_behavior, CommandResult, check_all_or_nothing,
-  check_concurrent, read_file, remove_file, run_command, write_file,
+  check_concurrent, main_host, read_file, remove_file, run_command, write_file,
 }
 import ./helpers
 
@@ -589,6 +590,49 @@ test "a new run keeps the switches, the trial and the lengthened wait" {
     expect run_command("status").stdout.contains("on trial")
     trade_for(15s)
     expect events() == "reviews off, reviews on, reviews off, reviews on, reviews kept"
+  })
+}
+
+type Loss = file | folder
+
+fn lose_switches(loss: Loss) {
+  main_host().run_function(() => {
+    io.remove_tree(if loss is :file { "state/switches.json" } else { "state" }) catch e {
+      panic("{e}")
+    }
+  })
+}
+
+test "a running dimmer writes its switches again if they're deleted, and logs that" {
+  in_shop(() => {
+    _ = run_command("pin bundles off")
+    dimmer = start_command("run")
+    Peers.capacity["catalog"] = 80
+    trade_for(150s)
+    expect run_command("status").stdout.contains("dimmed, with its wait lengthened to 120s")
+
+    saved = read_file("state/switches.json")
+    lose_switches(each(Loss.all))
+    trade_for(10s)
+    expect read_file("state/switches.json") == saved
+    expect dimmer.stderr().count("state/switches.json was gone, so it has been written again") == 1
+    expect run_command("run").stderr == "dimmer: another dimmer is running in this folder\n"
+  })
+}
+
+test "deleting the switches while no dimmer runs is a reset" {
+  in_shop(() => {
+    _ = run_command("pin bundles off")
+    first = start_command("run")
+    trade_for(10s)
+    first.signal(:term)
+    expect first.wait_for_exit(1s) == 0
+
+    lose_switches(each(Loss.all))
+    if each(true, false) { expect run_command("pin reviews on") == CommandResult {} }
+    second = start_command("run")
+    trade_for(10s)
+    expect Peers.off.is_empty() and not second.stderr().contains("was gone")
   })
 }
 
