@@ -620,6 +620,61 @@ test "a running dimmer writes its switches again if they're deleted, and logs th
   })
 }
 
+// What happens after a loss, before the dimmer's next poll.
+type Sequel = nothing | pin | second_dimmer | restart
+type Polls = Int where 0 <= it <= 10
+
+// The twin is a second folder, where all the same things happen apart from the loss.
+test "whenever the switches are lost, and whatever follows, nothing else comes of it" (
+  loss: Loss,
+  sequel: Sequel,
+  rush: Polls,
+  calm: Polls,
+) {
+  set_time_limit(120s)
+  in_shop(() => {
+    quick =
+      `"window_seconds": 5, "settle_seconds": 0, "first_wait_seconds": 10, "trial_seconds": 20`
+    folders = ["twin", "."]
+    for folder in folders {
+      write_file(
+        "{folder}/dimmer.json",
+        shop_config().replace(`"services"`, quick + `, "services"`),
+      )
+      write_file("{folder}/features.csv", shop_table)
+      _ = run_command("-C {folder} pin bundles off")
+    }
+
+    dimmers = folders.map(folder => start_command("-C {folder} run"))
+    wait(2s)
+    Peers.capacity["catalog"] = 80
+    trade_for(5s * rush)
+    Peers.capacity["catalog"] = 100
+    trade_for(5s * calm)
+
+    lose_switches(loss)
+    for at, folder in folders {
+      match sequel {
+        :nothing => {}
+        :pin => expect run_command("-C {folder} pin stock-badges off") == CommandResult {}
+        :second_dimmer => expect start_command("-C {folder} run").wait_for_exit(100ms) == 1
+        :restart => {
+          dimmers[at].signal(:term)
+          expect dimmers[at].wait_for_exit(100ms) == 0
+          _ = start_command("-C {folder} run")
+        }
+      }
+    }
+
+    expect not (read_file("state/switches.json") else "").contains(`"bundles": true`)
+    wait(1s)
+    for _ in 0..6 {
+      trade_for(5s)
+      expect read_file("state/switches.json") == read_file("twin/state/switches.json")
+    }
+  })
+}
+
 test "deleting the switches while no dimmer runs is a reset" {
   in_shop(() => {
     _ = run_command("pin bundles off")
