@@ -13,8 +13,6 @@
   `min_responses`, but then a quiet service's features would stay off.
 - **Should a short outage or a restart fail a trial?** Taken as no, if the trial's last window is
   healthy, since it may only be a deployment. So a feature that crashes its service once can pass.
-- **Is deleting state/switches.json a reset?** Taken as yes, even while the dimmer runs. The pins
-  are gone and every feature comes on. The dimmer could instead stop, or write the file again.
 
 ## Rules that must always hold
 1. The dimmer never switches a required feature, or one that I pinned.
@@ -31,6 +29,7 @@
 8. The dimmer never switches off a feature that my latest valid table requires, even while that
    table waits for a pin.
 9. Taking a row out and putting it back never spares a feature its trial, or shortens its wait.
+10. Losing the switches file under a running dimmer undoes no pin that it had seen.
 
 ## Other rules
 - A feature costs its own value and that of everything on that needs it, since those go with it. Of

@@ -1,7 +1,6 @@
 // The running dimmer. Each service has a task that polls it, so that one that hangs holds up no
 // other. Another watches the table for edits, and one more acts on what they all find.
 import error
-import io
 import settings
 import system
 import tasks
@@ -13,7 +12,7 @@ import ./observations { Observations }
 import ./policy
 import ./probe { Probe }
 import ./problem { Problem }
-import ./store
+import ./store { Keeper }
 
 // Only the latest news is kept, so the pollers never wait, and a late step doesn't act on old news.
 type Noticeboard {
@@ -53,17 +52,12 @@ pub fn run(folder: Path, setup: Config, probes: [Probe], table: Features) {
   claim Board.pin never called
   claim Board.unpin never called
 
-  io.make_folders("{folder}/state")
-  _lock = io.lock("{folder}/state/run.lock", 0s) catch io.Error { reason: :busy, .. } {
-    fail Problem { message: "another dimmer is running in this folder" }
-  }
-
-  _ = store.read(folder)  // A damaged file should stop the start, while somebody is watching.
+  var keeper = Keeper(folder)  // A damaged file should stop the start, while somebody is watching.
 
   posted = tasks.Notify.new()
   with News = Noticeboard { table, posted } {
     _ = tasks.all(
-      () => act_on_news(folder, setup, posted),
+      () => act_on_news(edit keeper, setup, posted),
       () => watch_table(folder, setup),
       () => tasks.map(probes, each_probe => poll(each_probe, setup)),
     )
@@ -99,17 +93,20 @@ fn watch_table(folder: Path, setup: Config) {
 }
 
 // A step that can't be saved is decided afresh at the next news.
-fn act_on_news(folder: Path, setup: Config, posted: tasks.Notify) {
+fn act_on_news(edit keeper: Keeper, setup: Config, posted: tasks.Notify) {
   var seen = Observations(), logged: Text? = none
   while posted.wait_until(forever, () => News.mark_read()) {
-    trouble = catch_up(folder, setup, edit seen) catch e { some("{e}") }
+    trouble = catch_up(edit keeper, setup, edit seen) catch e { some("{e}") }
     if trouble != logged { log(trouble else "the trouble is over") }
     logged = trouble
   }
+
+  // If the file has gone since the last poll, the next run would take that for a reset.
+  as_cleanup(() => keeper.change((edit _) => {})) catch e { log("{e}") }
 }
 
 // Takes every step that's due. Returns why the table has to wait, if it does.
-fn catch_up(folder: Path, setup: Config, edit seen: Observations) -> Text? {
+fn catch_up(edit keeper: Keeper, setup: Config, edit seen: Observations) -> Text? {
   // Switches are timed, and steps are decided, by the clock, and with no switch still to be saved.
   claim before Observations.note_switches(_, board, now) {
     last Clock.monotonic returned time and now == time and board.entries.is_empty()
@@ -120,7 +117,7 @@ fn catch_up(folder: Path, setup: Config, edit seen: Observations) -> Text? {
   var refusal: Text? = none, has_acted = true
   while has_acted and not tasks.is_canceled() {
     // A signal lets the step finish, so that the journal is complete when the dimmer exits.
-    as_cleanup(() => store.change(folder, (edit board) => {
+    as_cleanup(() => keeper.change((edit board) => {
       refusal = none
       board.adopt(News.latest_table()) catch e { refusal = e.message }
 

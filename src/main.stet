@@ -22,8 +22,15 @@ claim never uses Board.start_trial except [policy.step]
 claim never uses Board.pass_trial except [policy.step]
 claim never uses Board.fail_trial except [policy.step]
 claim never uses Board.dim except [policy.step, Board.pin]
-claim never uses Board.take_entries except [store.change]
-claim never uses files except [files.read, io.make_folders, io.lock, store.change]
+claim never uses Board.take_entries except [store.change, store.Keeper.change]
+
+claim never uses files except [
+  files.read,
+  io.make_folders,
+  io.lock,
+  store.change,
+  store.Keeper.change,
+]
 
 // Keeps checkout responsive by switching off optional features that lean on a struggling service.
 data Options {

@@ -6,6 +6,7 @@ import server/scenarios {
   set_disk_fault, set_peer, set_peer_behavior, CommandResult, check_all_or_nothing,
   check_concurrent, main_host, read_file, remove_file, run_command, write_file,
 }
+import sim
 import ./helpers
 
 with scenarios
@@ -25,7 +26,7 @@ Shop is Peers {
       if not @off.has(name) { load += feature.loads.get(request.peer) else 0 }
     }
 
-    edit counts = @counts.get_or_insert(request.peer, (0, 0))
+    edit counts = @counts.get_or_insert("{request.peer} {request.route}", (0, 0))
     counts = (counts.0 + if load > @capacity[request.peer] { 700 } else { 1000 }, counts.1 + 1000)
     FakeResponse {
       body: """
@@ -633,13 +634,17 @@ test "whenever the switches are lost, and whatever follows, nothing else comes o
 ) {
   set_time_limit(120s)
   in_shop(() => {
+    // None is a whole number of polls, where a millisecond's lag would put one folder a poll
+    // behind.
     quick =
-      `"window_seconds": 5, "settle_seconds": 0, "first_wait_seconds": 10, "trial_seconds": 20`
+      `"window_seconds": 4, "settle_seconds": 1, "first_wait_seconds": 12, "trial_seconds": 18`
     folders = ["twin", "."]
-    for folder in folders {
+    for at, folder in folders {
       write_file(
         "{folder}/dimmer.json",
-        shop_config().replace(`"services"`, quick + `, "services"`),
+        shop_config()
+          .replace(`"services"`, quick + `, "services"`)
+          .replace("/metrics", "/{at}"),  // Each has counts of its own.
       )
       write_file("{folder}/features.csv", shop_table)
       _ = run_command("-C {folder} pin bundles off")
@@ -651,6 +656,7 @@ test "whenever the switches are lost, and whatever follows, nothing else comes o
     trade_for(5s * rush)
     Peers.capacity["catalog"] = 100
     trade_for(5s * calm)
+    expect read_file("state/switches.json") == read_file("twin/state/switches.json")
 
     lose_switches(loss)
     for at, folder in folders {
@@ -672,6 +678,68 @@ test "whenever the switches are lost, and whatever follows, nothing else comes o
       trade_for(5s)
       expect read_file("state/switches.json") == read_file("twin/state/switches.json")
     }
+  })
+}
+
+test "a pin isn't made on a new board while the dimmer has yet to write the lost one" {
+  in_shop(() => {
+    write_file("dimmer.json", shop_config().replace(`"services"`, `"poll_seconds": 60, "services"`))
+    _ = run_command("pin bundles off")
+    _ = start_command("run")
+    wait(1s)
+    lose_switches(each(Loss.all))
+    expect run_command("pin reviews off") == CommandResult {
+      exit_code: 1,
+      stderr: "dimmer: state/switches.json is gone, so try again once the dimmer has written it\n",
+    }
+
+    trade_for(1m)
+    expect Peers.off.keys() == ["bundles"]
+  })
+}
+
+test "several pins at once, just after a loss, are all added to the old one" {
+  in_shop(() => {
+    _ = run_command("pin bundles off")
+    _ = start_command("run")
+    wait(1s)
+    lose_switches(each(Loss.all))
+    simulate(only: [], () => {
+      sim.set_max_delay(20ms)
+      pins = ["reviews", "stock-badges"].map(name => start_command("pin {name} off"))
+      for pin in pins { expect pin.wait_for_exit(7s) == 0 }
+    })
+
+    expect run_command("status").stdout.count("off  pinned") == 3
+  })
+}
+
+test "lost switches are kept in mind until there's room to write them" {
+  in_shop(() => {
+    _ = run_command("pin bundles off")
+    dimmer = start_command("run")
+    trade_for(10s)
+    lose_switches(each(Loss.all))
+    set_disk_fault(:full)
+    trade_for(20s)
+    expect not dimmer.stderr().contains("written again")
+
+    set_disk_fault(:ok)
+    trade_for(10s)
+    expect Peers.off.keys() == ["bundles"] and dimmer.stderr().count("written again") == 1
+  })
+}
+
+test "a dimmer that can only write in state/ still runs, and takes its lock again after a loss" {
+  in_shop(() => {
+    _ = run_command("pin bundles off")
+    main_host().edit_disk(disk => disk.denied.push("run.lock"))
+    _ = start_command("run")
+    trade_for(10s)
+    lose_switches(:folder)
+    trade_for(10s)
+    expect Peers.off.keys() == ["bundles"] and read_file("run.lock") is none
+    expect run_command("run").stderr == "dimmer: another dimmer is running in this folder\n"
   })
 }
 
@@ -755,7 +823,7 @@ fn switches_by_journal() -> Map<Text, Bool> {
 test "whatever fails while the dimmer and a person both switch, the journal explains it all" {
   set_time_limit(120s)
   in_shop(() => {
-    quick = `"window_seconds": 5, "settle_seconds": 0, "services"`
+    quick = `"window_seconds": 4, "settle_seconds": 0, "services"`
     write_file("dimmer.json", shop_config().replace(`"services"`, quick))
     Peers.capacity["catalog"] = 0
     dimmer = start_command("run")

@@ -6,6 +6,7 @@ import format
 import io
 import json { Json }
 import printf
+import tasks
 import ./board { Board, Entry }
 import ./problem { Problem }
 
@@ -16,15 +17,107 @@ data Unjournaled { lines: Text, offset: Size }
 
 Saved is Json { is_saved = true }
 
-// Returns an empty board if none has been saved.
-pub fn read(folder: Path) -> Board { load(folder).board.value }
+fn Saved.new() -> Saved { Saved { board: format.Flat(Board.new()) } }
 
-// Every change goes through here, and processes take turns. If `edit_board` fails, nothing is
-// saved.
+// Returns an empty board if none has been saved.
+pub fn read(folder: Path) -> Board { (load(folder) else Saved.new()).board.value }
+
+// How long a command waits for a running dimmer to write a missing file: three default polls.
+const patience = 15s
+
+// Makes a command's change. If the file is missing and a dimmer is running, this waits for the
+// dimmer to write it, since a new board would take the place of the one that the dimmer knows.
 pub fn change(folder: Path, edit_board: fn(edit Board) fails Problem | io.Error) {
+  deadline = Clock.monotonic() + patience
+  loop {
+    turn = take_turn(folder)
+    var found = load(folder)
+    if found is not none or not is_dimmer_running(folder) {
+      return apply(folder, edit found, edit_board)
+    }
+
+    _ = take turn  // The dimmer needs a turn, to write the file.
+    while not io.exists("{folder}/state/switches.json") {
+      if Clock.monotonic() >= deadline or tasks.sleep(100ms) is not :woke {
+        fail Problem {
+          message: "state/switches.json is gone, so try again once the dimmer has written it",
+        }
+      }
+    }
+  }
+}
+
+// The running dimmer's hold on its folder, and the file as it last read or saved it.
+//
+// It has a lock beside state/, which outlasts the loss of that folder, and one inside, which is
+// the only one if it can't write anywhere else.
+pub type Keeper {
+  folder: Path,
+  known: Saved?,
+  inner_lock: io.Lock? = none,
+  outer_lock: io.Lock? = none,
+}
+
+// Fails if another dimmer is running, or the file is damaged.
+pub fn Keeper.new(folder: Path) -> Keeper {
+  _turn = take_turn(folder)
+  var keeper = Keeper { folder, known: none }
+  keeper.lock_folder()
+  keeper.known = load(folder)
+  keeper
+}
+
+// Makes the dimmer's change, having first written the file again if it's gone.
+pub fn Keeper.change(edit self, edit_board: fn(edit Board) fails Problem | io.Error) {
+  _turn = take_turn(@folder)
+  if load(@folder) is some(found) {
+    @known = found
+  } else if @known is some(known) {
+    save(@folder, known)
+    Log.line("{Clock.now()} state/switches.json was gone, so it has been written again")
+    @lock_folder()
+  }
+
+  apply(@folder, edit @known, edit_board)
+}
+
+fn Keeper.lock_folder(edit self) {
+  {
+    hold("{@folder}/state/run.lock", edit @inner_lock)
+    hold("{@folder}/run.lock", edit @outer_lock) catch io.Error {
+      reason: :denied | :read_only | :full,
+      ..,
+    } {}
+  } catch io.Error { reason: :busy, .. } {
+    fail Problem { message: "another dimmer is running in this folder" }
+  }
+}
+
+// A lock on a file that has been deleted keeps nobody out.
+fn hold(path: Path, edit lock: io.Lock?) {
+  if lock is none or not io.exists(path) { lock = io.lock(path, 0s) }
+}
+
+// Only ask during a turn, or the asking could keep a dimmer from starting.
+fn is_dimmer_running(folder: Path) -> Bool {
+  is_held("{folder}/state/run.lock") or is_held("{folder}/run.lock")
+}
+
+fn is_held(path: Path) -> Bool {
+  if not io.exists(path) { return false }
+  _probe = io.lock(path, 0s) catch io.Error { reason: :busy, .. } { return true }
+  false
+}
+
+fn take_turn(folder: Path) -> io.Lock {
   io.make_folders("{folder}/state")
-  _turn = io.lock("{folder}/state/")
-  was = load(folder)
+  io.lock("{folder}/state/")
+}
+
+// Every change goes through here, during a turn. `known` is what the file has, before and after.
+// If `edit_board` fails, nothing is saved.
+fn apply(folder: Path, edit known: Saved?, edit_board: fn(edit Board) fails Problem | io.Error) {
+  was = known else Saved.new()
   var saved = copy was
   edit_board(edit saved.board.value)
 
@@ -36,7 +129,10 @@ pub fn change(folder: Path, edit_board: fn(edit Board) fails Problem | io.Error)
   }
 
   // Lines that were left over are saved again too, since that run's save may not have been synced.
-  if saved != was or saved.unjournaled is not none { save(folder, saved) }
+  if saved != was or saved.unjournaled is not none {
+    save(folder, saved)
+    known = copy saved
+  }
 
   if saved.unjournaled.take() is some(due) {
     add_to_journal(folder, due) catch e {
@@ -44,6 +140,7 @@ pub fn change(folder: Path, edit_board: fn(edit Board) fails Problem | io.Error)
     }
 
     save(folder, saved)
+    known = saved
   }
 }
 
@@ -52,9 +149,9 @@ fn line(entry: Entry, now: Moment) -> Text {
   "{now} {entry.subject} {entry.event.name}: {reason}\n"
 }
 
-fn load(folder: Path) -> Saved {
+fn load(folder: Path) -> Saved? {
   contents = io.read("{folder}/state/switches.json") catch io.Error { reason: :missing, .. } {
-    return Saved { board: format.Flat(Board.new()) }
+    return none
   }
 
   json.decode_saved<Saved>(contents) catch e {

@@ -51,6 +51,12 @@ wait_for journal_has 'reviews kept: it passed its trial'
 mv shop/edited shop/features.csv
 wait_for journal_has 'gift-wrap on'
 
+# The pins outlast the loss of the whole folder, even if somebody pins before the next poll.
+mv shop/state shop/lost
+"$PROGRAM" -C shop pin bundles on
+grep -q 'written again' log
+if "$PROGRAM" -C shop run; then exit 1; fi
+
 kill -TERM $dimmer
 wait $dimmer
 unset dimmer
