@@ -1,18 +1,7 @@
 # Notes
 
 ## Open questions about the spec
-- **How does checkout learn of a switch?** The spec doesn't say. The dimmer keeps one JSON file,
-  replaced whole at each change, and checkout reads it.
-- **What form do the response time counts take?** A Prometheus histogram, read over HTTP.
-- **How much would relieve a service?** The counts don't tell. Each step takes a set share of the
-  table's load off the service, and another step follows if that wasn't enough.
-- **Is a service that doesn't answer struggling?** Taken as yes, since the retailer would sooner
-  lose features than orders. So a fault between the dimmer and a sound service costs features too.
-- **Is a service that finishes no responses healthy?** Taken as yes, since the counts can't tell a
-  hung service from an idle one, and so a trial can pass on none. A trial could instead ask for
-  `min_responses`, but then a quiet service's features would stay off.
-- **Should a short outage or a restart fail a trial?** Taken as no, if the trial's last window is
-  healthy, since it may only be a deployment. So a feature that crashes its service once can pass.
+None.
 
 ## Rules that must always hold
 1. The dimmer never switches a required feature, or one that I pinned.
@@ -35,10 +24,11 @@
 - A feature costs its own value and that of everything on that needs it, since those go with it. Of
   two choices of equal value, the one with fewer features goes.
 - Whatever a required or pinned-on feature needs stays on too.
+- Each step takes a set share of the load off a service, and another follows if that wasn't enough.
 - If all that may go is less than a step's relief, all of it goes.
 - A service is struggling once it has timed out, refused connections or answered 429 or 5xx for a
-  whole window. A page that can't be understood, or is over 16 MiB, costs no features and allows no
-  trial.
+  whole window. So a fault between the dimmer and a sound service costs features too.
+- A page that can't be understood, or is over 16 MiB, costs no features and allows no trial.
 - A service that has lacked its histogram for a whole window may only be unused, so a trial may
   begin. Its measuring starts when the histogram appears. A shorter lack counts as missed polls.
 - A trial that can't be measured at its end fails, as does one whose service has left dimmer.json.
