@@ -55,9 +55,9 @@ None.
 - A table with a mistake, such as needs in a circle, stops the dimmer from starting. While it runs,
   the mistake is logged and the last good table stays in use.
 - A table that would move or remove a pinned switch is logged, and waits until that's unpinned.
-- A feature that a waiting table requires brings on the needs that it has in the table in use, and
-  can't be pinned off. If it's off and needs a feature that's pinned off, by either table and
-  however indirectly, it waits with the rest and isn't tried.
+- A feature that a waiting table requires brings on the needs that it has in the table in use. Once
+  `run` has read that table, the feature can't be pinned off. If it's off and needs one that's
+  pinned off, by either table and however indirectly, it waits with the rest and isn't tried.
 - A waiting table calls off the trial only if it requires that feature, which then stays on.
 - The rows of `status` go by the table in use, so a feature that only a waiting table requires is
   still listed as optional. If `status` can't read dimmer.json, it takes the table's services on trust.
