@@ -1,7 +1,12 @@
 # Notes
 
 ## Open questions about the spec
-None.
+- A lost replica adds no responses, so the rest can be over the limit where the whole wasn't, as
+  when one replica at 8% slow loses its sound partner. That's judged a struggle, since the responses
+  that are left really are too slow. Is that right, or is it a loss "by itself" under rule 12?
+- A new run times a trial from its own start, and doesn't know which replicas the last run measured.
+  So one that the trial knocked over just before a restart counts as silent all along. Should that
+  be saved? It would put the replicas' addresses in the file that checkout reads.
 
 ## Rules that must always hold
 1. The dimmer never switches a required feature, or one that I pinned.
@@ -19,6 +24,10 @@ None.
    table waits for a pin.
 9. Taking a row out and putting it back never spares a feature its trial, or shortens its wait.
 10. Losing the switches file under a running dimmer undoes no pin that it had seen.
+11. A service is never called healthy unless at least half of its replicas are measured.
+12. Losing up to half of a service's replicas never by itself costs a feature, except the one on
+    trial.
+13. A response counts only once, and only between two polls of its own replica.
 
 ## Other rules
 - A feature costs its own value and that of everything on that needs it, since those go with it. Of
@@ -26,16 +35,27 @@ None.
 - Whatever a required or pinned-on feature needs stays on too.
 - Each step takes a set share of the load off a service, and another follows if that wasn't enough.
 - If all that may go is less than a step's relief, all of it goes.
-- A service is struggling once it has timed out, refused connections or answered 429 or 5xx for a
-  whole window. So a fault between the dimmer and a sound service costs features too.
-- A page that can't be understood, or is over 16 MiB, costs no features and allows no trial.
+- A service with a `url` is one replica. A replica is silent once it has timed out, refused
+  connections or answered 429 or 5xx for a whole window, and a service is struggling if more than
+  half are. So a fault between the dimmer and a sound service costs features too.
+- A replica whose page can't be understood, or is over 16 MiB, is neither measured nor silent.
 - A service that has lacked its histogram for a whole window may only be unused, so a trial may
   begin. Its measuring starts when the histogram appears. A shorter lack counts as missed polls.
 - A trial that can't be measured at its end fails, as does one whose service has left dimmer.json.
 - Any switch makes a feature's services wait to be measured, from when it's saved. That includes a
   pin, and a feature's joining or leaving the table.
-- When a service's counts go down, as at its restart, the responses since its last counts aren't
-  counted. If that's over half of a window, the service can be judged struggling, but not healthy.
+- When a replica's counts go down, as at its restart, the responses since its last counts aren't
+  counted. If that's over half of a window it isn't measured, but the rest still add to the sum.
+- A reading that's slow or healthy rests on the replicas that gave counts, one that's silent on the
+  silent ones, and any other on all that aren't pending.
+- Two addresses are the same if they differ only in spelling, such as the host's case or a default
+  port. Two names for one host aren't noticed.
+- A replica that's measured as a trial begins has been measured during it. That's remembered until
+  the trial ends, even if the replica leaves the list and returns, though its counts start afresh.
+- A replica that joins is first asked at its service's next poll.
+- A mistake anywhere in dimmer.json holds up all of its lists. A service that's taken out of it keeps
+  its last list until a restart.
+- The reason for beginning a trial names no service, so it gives no counts or replicas.
 - A series that appears on a page, or comes back to it, is counted from that poll on.
 - The most valuable feature that's ready is tried first, and a tie goes by name. A struggle in a
   service that it doesn't lean on doesn't delay it.
