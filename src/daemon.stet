@@ -7,7 +7,8 @@ import tasks
 import ./board { Board }
 import ./config { Config }
 import ./features { Features }
-import ./health { Gauge, Reading }
+import ./gauge { Gauge }
+import ./health { Reading, Replica }
 import ./observations { Observations }
 import ./policy
 import ./probe { Probe }
@@ -65,13 +66,14 @@ pub fn run(folder: Path, setup: Config, probes: [Probe], table: Features) {
 }
 
 fn poll(target: Probe, setup: Config) {
-  var gauge = Gauge(setup.window), logged: health.Kind? = none
+  var meter = Gauge(setup.window), logged: health.Kind? = none
   loop {
     next_poll = Clock.monotonic() + setup.poll
     answer = target.ask(setup.poll)
     if tasks.is_canceled() { return }
 
-    reading = gauge.record(target.service, answer, Clock.monotonic())
+    finding = meter.record(target.service.metric, answer, Clock.monotonic())
+    reading = health.judge(target.service, [Replica { id: target.replica, finding }])
     News.post_reading(target.service.name, reading)
     if reading is some(latest) and latest.verdict.kind() != logged {
       logged = latest.verdict.kind()

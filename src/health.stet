@@ -1,7 +1,11 @@
-// Turns a service's answers into a verdict on its latest window.
+// Judges a service by what has been found of its replicas.
 import ./config { Service }
-import ./histogram { Counts, Series }
-import ./probe { Answer }
+import ./gauge { Condition, Finding }
+import ./histogram { Counts }
+import ./probe { ReplicaId }
+
+// One that has no finding is pending.
+pub data Replica { id: ReplicaId, finding: Finding? }
 
 pub type Verdict =
   | healthy(Counts)
@@ -43,113 +47,127 @@ fn tally(counts: Counts, service: Service) -> Text {
   "{counts.slow} of {counts.total} responses took over {service.slow_seconds}s, and {limit}"
 }
 
-pub type Gauge {
-  window: Duration,
-  latest: Sample? = none,
-  intervals: Deque<Interval> = Deque(),
-  // When the polls began to get no counts, no answer and no histogram, if they still do.
-  failing_since: MonotonicTime? = none,
-  silent_since: MonotonicTime? = none,
-  absent_since: MonotonicTime? = none,
+pub fn Replica.is_measured(self) -> Bool { @finding?.condition is some(:measured(_)) }
+
+pub fn Replica.is_silent(self) -> Bool { @finding?.condition is some(:silent(_)) }
+
+pub fn Replica.is_pending(self) -> Bool { @finding is none }
+
+fn Replica.lacks_histogram(self) -> Bool { @finding?.condition is some(:absent) }
+
+// Returns why the replica is silent, if it is.
+pub fn Replica.silence(self) -> Text? {
+  if @finding?.condition is some(:silent(why)) { why } else { none }
 }
 
-data Sample { at: MonotonicTime, totals: Series }
+fn Replica.counts(self) -> Counts? {
+  if @finding?.condition is some(:measured(counts) | :patchy(counts)) { counts } else { none }
+}
 
-// The responses between two samples, and how much of that time they're known for.
-data Interval { start: MonotonicTime, counts: Counts = Counts {}, known: Duration = 0s }
+// Returns none if the service has no verdict yet.
+pub fn judge(service: Service, replicas: [Replica]) -> Reading? {
+  require not replicas.is_empty()
+  claim is_first_that_applies(result?.verdict, service, replicas)
 
-pub fn Gauge.new(window: Duration) -> Gauge { Gauge { window } }
+  // A service is never called healthy unless at least half of its replicas are measured.
+  claim if result?.verdict is some(:healthy(_)) {
+    replicas.count(replica => replica.finding?.condition is some(:measured(_))) * 2 >= replicas.size
+  }
 
-// Returns none until the counts, or the failures to get them, have gone on for a whole window.
-pub fn Gauge.record(edit self, service: Service, answer: Answer, now: MonotonicTime) -> Reading? {
-  claim @window == old @window
+  // With up to half of them lost, it takes a slow response at one of the others to cost a feature.
+  claim if result is some(reading) and reading.verdict is :slow(_) | :silent(_) {
+    replicas.count(replica => replica.finding?.condition is some(:silent(_))) * 2 > replicas.size
+      or any replica in replicas { has_slow_responses(replica) }
+  }
 
-  // A reading covers a whole window, and only a service that answered is healthy or slow.
+  // A reading is no newer than any part that it rests on, so it's only settled if they all are.
   claim if result is some(reading) {
-    now - reading.since >= old @window and match reading.verdict {
-      :healthy(_) | :slow(_) | :uncounted => answer is :counted(_)
-      :silent(_) => answer is :silent(_)
-      :absent => answer is :absent
-      :unreadable(_) => answer is not :counted(_)
+    every replica in replicas {
+      if replica.finding is some(finding) and is_part_of(finding.condition, reading.verdict) {
+        reading.since <= finding.since
+      }
     }
   }
 
-  @silent_since = if answer is :silent(_) { @silent_since else now } else { none }
-  @absent_since = if answer is :absent { @absent_since else now } else { none }
-  match answer {
-    :counted(totals) => {
-      window = try @add_sample(totals, now)
-      Reading { verdict: judge(window, service, now), since: window.start }
-    }
-    // The counts may be back at the next poll, so a page without them doesn't say that they're 0.
-    :absent => @add_failure("it has no histogram named {service.metric}", now)
-    :silent(why) | :unreadable(why) => @add_failure(why, now)
-  }
+  verdict = try first_verdict(service, replicas)
+  starts = replicas.filter_map(replica => {
+    if verdict.rests_on(replica) { replica.finding?.since } else { none }
+  })
+
+  Reading { verdict, since: starts.min() else panic("every verdict rests on a finding") }
 }
 
-// Returns the latest window, once there is one.
-fn Gauge.add_sample(edit self, totals: Series, now: MonotonicTime) -> Interval? {
-  @failing_since = none
-  sample = Sample { at: now, totals }
-  previous = try replace(edit @latest, sample)
-  @intervals.push_back(between(previous, sample))
-  while @intervals.size > 1 and now - @intervals[1].start >= @window { _ = @intervals.pop_front() }
-
-  var window = Interval { start: @intervals[0].start }
-  if now - window.start < @window { return none }
-
-  for interval in @intervals {
-    window.counts.add(interval.counts)
-    window.known += interval.known
-  }
-
-  window
+spec fn is_first_that_applies(verdict: Verdict?, service: Service, replicas: [Replica]) -> Bool {
+  measured = replicas.count(replica => replica.finding?.condition is some(:measured(_)))
+  silent = replicas.count(replica => replica.finding?.condition is some(:silent(_)))
+  absent = replicas.count(replica => replica.finding?.condition is some(:absent))
+  pending = replicas.count(replica => replica.finding is none)
+  if is_over_limit(known_responses(replicas), service) { return verdict is some(:slow(_)) }
+  if silent * 2 > replicas.size { return verdict is some(:silent(_)) }
+  if measured * 2 >= replicas.size { return verdict is some(:healthy(_)) }
+  if (measured + pending) * 2 >= replicas.size { return verdict is none }
+  if (measured + absent) * 2 >= replicas.size { return verdict is some(:absent) }
+  verdict is some(:uncounted | :unreadable(_))
 }
 
-fn Gauge.add_failure(edit self, why: Str, now: MonotonicTime) -> Reading? {
-  began = @failing_since else now
-  @failing_since = began
-  if now - began < @window { return none }
-
-  // The next counts would be compared with ones from before the outage.
-  @latest = none
-  @intervals.clear()
-
-  verdict: Verdict = if @silent_since is some(at) and now - at >= @window {
-    :silent(why)
-  } else if @absent_since is some(at) and now - at >= @window {
-    :absent
-  } else {
-    :unreadable(why)
-  }
-
-  Reading { verdict, since: now - @window }
+spec fn has_slow_responses(replica: Replica) -> Bool {
+  replica.finding?.condition is some(:measured(counts) | :patchy(counts)) and counts.slow != 0.0
 }
 
-// Only a series that's in both samples counts, since one that appears may bring its past along.
-// Counts go down when a service restarts, and nothing tells how many responses there were then.
-fn between(before: Sample, after: Sample) -> Interval {
-  var counts = Counts {}, is_comparable = false
-  for labels, latest in after.totals {
-    earlier = before.totals.get(labels) else continue
-    counts.add(Counts { total: latest.total - earlier.total, slow: latest.slow - earlier.slow })
-    is_comparable = true
-  }
-
-  if not (is_comparable and 0.0 <= counts.slow <= counts.total) {
-    return Interval { start: before.at }
-  }
-
-  Interval { start: before.at, counts, known: after.at - before.at }
+spec fn is_part_of(condition: Condition, verdict: Verdict) -> Bool {
+  if verdict is :silent(_) { return condition is :silent(_) }
+  condition is :measured(_) | :patchy(_) or verdict is not :healthy(_) | :slow(_)
 }
 
-fn judge(window: Interval, service: Service, now: MonotonicTime) -> Verdict {
-  responses = max(window.counts.total, F64(service.min_responses))
-  if window.counts.slow * 100.0 > responses * service.max_slow_percent {
-    :slow(window.counts)
-  } else if window.known * 2 < now - window.start {
-    :uncounted
-  } else {
-    :healthy(window.counts)
+fn first_verdict(service: Service, replicas: [Replica]) -> Verdict? {
+  claim is_first_that_applies(result, service, replicas)
+
+  counts = known_responses(replicas)
+  if is_over_limit(counts, service) { return :slow(counts) }
+
+  if replicas.count(replica => replica.is_silent()) * 2 > replicas.size {
+    why = replicas.filter_map(replica => replica.silence())[0]
+    return :silent(why)
+  }
+
+  measured = replicas.count(replica => replica.is_measured())
+  pending = replicas.count(replica => replica.is_pending())
+  absent = replicas.count(replica => replica.lacks_histogram())
+  if measured * 2 >= replicas.size { return :healthy(counts) }
+  if (measured + pending) * 2 >= replicas.size { return none }
+  if (measured + absent) * 2 >= replicas.size { return :absent }
+
+  for replica in replicas {
+    if replica.finding?.condition is some(:patchy(_)) { return :uncounted }
+    if replica.finding?.condition is some(:unreadable(why)) { return :unreadable(why) }
+  }
+
+  :unreadable("too few of its replicas give counts")
+}
+
+fn known_responses(replicas: [Replica]) -> Counts {
+  claim result.slow == 0.0 or any replica in replicas { has_slow_responses(replica) }
+
+  var all = Counts {}
+  for at, replica in replicas {
+    invariant all.slow == 0.0 or any done in replicas[..at] { has_slow_responses(done) }
+
+    if replica.counts() is some(counts) { all.add(counts) }
+  }
+
+  all
+}
+
+fn is_over_limit(counts: Counts, service: Service) -> Bool {
+  claim if result { counts.slow > 0.0 }
+
+  counts.slow * 100.0 > max(counts.total, F64(service.min_responses)) * service.max_slow_percent
+}
+
+fn Verdict.rests_on(self, replica: Replica) -> Bool {
+  match self {
+    :healthy(_) | :slow(_) => replica.counts() is not none
+    :silent(_) => replica.is_silent()
+    :uncounted | :absent | :unreadable(_) => not replica.is_pending()
   }
 }

@@ -1,4 +1,12 @@
-import ./helpers { at_second, service_named }
+import ./gauge { Gauge }
+import ./helpers { at_second, replica_named, service_named }
+import ./probe { Answer }
+
+// ## One replica
+
+fn Gauge.read_alone(edit self, service: Service, answer: Answer, now: MonotonicTime) -> Reading? {
+  judge(service, [replica_named("a", @record(service.metric, answer, now))])
+}
 
 fn counted(total: Int, slow: Int) -> Answer {
   :counted(Map.of_pairs([("", Counts { total: F64(total), slow: F64(slow) })]))
@@ -8,7 +16,7 @@ fn counted(total: Int, slow: Int) -> Answer {
 fn reading_after(answers: [Answer]) -> Reading? {
   var gauge = Gauge(20s), reading: Reading? = none
   for poll, answer in answers {
-    reading = gauge.record(service_named("catalog"), answer, at_second(10 * poll))
+    reading = gauge.read_alone(service_named("catalog"), answer, at_second(10 * poll))
   }
 
   reading
@@ -105,7 +113,7 @@ test "a reading tells of all that happened from its start on, and of nothing bef
       :no_histogram => :absent
     }
 
-    reading = gauge.record(service, answer, at_second(second))
+    reading = gauge.read_alone(service, answer, at_second(second))
     is_counting = past.all(((_, p)) => p.reply is :counts | :more_counts)
     if is_counting {
       expect (reading is none) == (at_second(second) - past[0].0 < 20s)
@@ -139,7 +147,7 @@ test "a service is healthy only if at least half of its window's responses were 
     if stretch.loses_counts { (total, has_lost) = (total - 1000, true) }
 
     answer: Answer = if stretch.is_missed { :silent("down") } else { counted(total, 0) }
-    reading = gauge.record(service_named("catalog"), answer, at_second(second)) else continue
+    reading = gauge.read_alone(service_named("catalog"), answer, at_second(second)) else continue
     if reading.verdict is :healthy(told) {
       expect told.total * 2.0 >= (at_second(second) - reading.since).float_seconds()
     } else {
@@ -189,11 +197,84 @@ test "a window counts just what each series added between two pages that both li
       }
     }
 
-    reading = gauge.record(service_named("catalog"), listing(listed), at_second(10 * poll))
+    reading = gauge.read_alone(service_named("catalog"), listing(listed), at_second(10 * poll))
     if reading is some(latest) and latest.since == at_second(10 * (poll - 1)) {
       expect added == if latest.verdict is :healthy(told) | :slow(told) { some(told) } else { none }
     } else if added is not none {
       panic("two pages in a row make a window")
     }
+  }
+}
+
+// ## Several replicas
+
+fn tally_of(total: Int, slow: Int) -> Counts { Counts { total: F64(total), slow: F64(slow) } }
+
+const sound = Condition.measured(tally_of(1000, 10))
+const dead = Condition.silent("down")
+
+// The first replica's window began at second 0, the next one's at second 1, and so on.
+fn replicas_in(conditions: [Condition?]) -> List<Replica> {
+  List.filled_by(conditions.size, at => {
+    finding = conditions[at].map(condition => Finding { condition, since: at_second(at) })
+    replica_named("r{at}", finding)
+  })
+}
+
+fn reading_of(conditions: [Condition?]) -> Reading? {
+  judge(service_named("catalog"), replicas_in(conditions))
+}
+
+fn verdict_of(conditions: [Condition?]) -> Verdict? { reading_of(conditions)?.verdict }
+
+test "the replicas' known responses are added up" {
+  expect verdict_of([sound, sound, sound]) == :healthy(tally_of(3000, 30))
+  expect verdict_of([sound, :measured(tally_of(1000, 90))]) == :healthy(tally_of(2000, 100))
+  expect verdict_of([sound, :patchy(tally_of(1000, 91)), none]) == :slow(tally_of(2000, 101))
+}
+
+test "min_responses applies to the sum" {
+  few = Condition.measured(tally_of(3, 3))
+  expect verdict_of([few]) == :healthy(tally_of(3, 3))
+  expect verdict_of([few, few]) == :slow(tally_of(6, 6))
+}
+
+test "a service struggles if more than half of its replicas are silent, and not if half are" {
+  expect verdict_of([sound, dead]) == :healthy(tally_of(1000, 10))
+  expect verdict_of([none, dead]) is none
+  expect verdict_of([sound, dead, dead]) == :silent("down")
+  expect verdict_of([:measured(tally_of(100, 9)), dead, dead]) == :slow(tally_of(100, 9))
+}
+
+test "short of half measured, the pending replicas come first, and then those with no histogram" {
+  expect verdict_of([sound, none, :absent]) is none
+  expect verdict_of([sound, dead, :absent]) == :absent
+  expect verdict_of([sound, dead, :unreadable("404")]) == :unreadable("404")
+  expect verdict_of([sound, dead, :patchy(tally_of(10, 0))]) == :uncounted
+  expect verdict_of([none, dead, :absent]) == :unreadable("too few of its replicas give counts")
+}
+
+test "a reading is as old as the oldest part that it rests on" {
+  expect reading_of([dead, :patchy(tally_of(10, 0)), sound, sound])?.since == at_second(1)
+  expect reading_of([sound, dead, dead])?.since == at_second(1)
+  expect reading_of([sound, :absent, dead])?.since == at_second(0)
+}
+
+type Percent = Int where 0 <= it <= 5
+type Hundreds = Int where 0 <= it <= 1000
+type Fate = stays | pending | silent
+
+test "losing up to half of a service's sound replicas never makes it struggle" (
+  fates: List<(Hundreds, Percent, Fate)>,
+) {
+  lost = fates.count(((_, _, fate)) => fate is not :stays)
+  conditions: List<Condition?> = fates.map(((hundreds, percent, fate)) => match fate {
+    :stays => some(Condition.measured(tally_of(100 * hundreds, percent * hundreds)))
+    :pending => none
+    :silent => some(dead)
+  })
+
+  if not fates.is_empty() {
+    expect (verdict_of(conditions) is some(:healthy(_))) == (lost * 2 <= fates.size)
   }
 }

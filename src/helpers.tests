@@ -1,6 +1,9 @@
 import ./board { Board }
 import ./config { Service }
 import ./features { Features }
+import ./gauge { Finding }
+import ./health { Replica }
+import ./probe { ReplicaId }
 
 pub const header = "feature,kind,value,needs,load:catalog,load:stock\n"
 
@@ -32,6 +35,10 @@ pub fn told(edit board: Board) -> List<Text> {
 
 pub fn service_named(name: Str) -> Service {
   Service { name, url: "http://service/metrics", metric: "seconds", slow_seconds: 0.25 }
+}
+
+pub fn replica_named(name: Str, finding: Finding?) -> Replica {
+  Replica { id: ReplicaId { service: "catalog", name, address: "http://{name}/" }, finding }
 }
 
 pub fn at_second(second: Int) -> MonotonicTime { MonotonicTime.distant_past() + 1s * second }

@@ -5,7 +5,10 @@ import ./config { Service }
 import ./histogram { Series }
 import ./problem { Problem }
 
-pub data Probe { service: Service, url: Url }
+pub data Probe { service: Service, replica: ReplicaId, url: Url }
+
+// A service that gives a `url` has one replica, with no name.
+pub data ReplicaId { service: Text, name: Text?, address: Text }
 
 pub type Answer =
   | counted(Series)
@@ -19,7 +22,8 @@ pub type Answer =
 pub fn Probe.new(service: Service) -> Probe {
   url = settings.parse_url(service.url)
     else fail Problem { message: "the url of {service.name} has to be an http or https address" }
-  Probe { service, url }
+  replica = ReplicaId { service: service.name, name: none, address: copy Str(url) }
+  Probe { service, replica, url }
 }
 
 pub fn Probe.ask(self, timeout: Duration) -> Answer {

@@ -1,0 +1,117 @@
+// Turns one replica's answers into a finding on its latest window.
+import ./histogram { Counts, Series }
+import ./probe { Answer }
+
+pub type Condition =
+  | measured(Counts)
+  | patchy(Counts)  // Most of the window's responses are unknown, and these are the rest.
+  | silent(Text)
+  | absent
+  | unreadable(Text)
+
+// The condition rests only on what has happened from `since` on.
+pub data Finding { condition: Condition, since: MonotonicTime }
+
+pub type Gauge {
+  window: Duration,
+  latest: Sample? = none,
+  intervals: Deque<Interval> = Deque(),
+  // When the polls began to get no counts, no answer and no histogram, if they still do.
+  failing_since: MonotonicTime? = none,
+  silent_since: MonotonicTime? = none,
+  absent_since: MonotonicTime? = none,
+}
+
+data Sample { at: MonotonicTime, totals: Series }
+
+// The responses between two samples, and how much of that time they're known for.
+data Interval { start: MonotonicTime, counts: Counts = Counts {}, known: Duration = 0s }
+
+pub fn Gauge.new(window: Duration) -> Gauge { Gauge { window } }
+
+// Returns none until the counts, or the failures to get them, have gone on for a whole window.
+pub fn Gauge.record(edit self, metric: Str, answer: Answer, now: MonotonicTime) -> Finding? {
+  claim @window == old @window
+
+  // A finding covers a whole window, and only a replica that answered has counts.
+  claim if result is some(finding) {
+    now - finding.since >= old @window and match finding.condition {
+      :measured(_) | :patchy(_) => answer is :counted(_)
+      :silent(_) => answer is :silent(_)
+      :absent => answer is :absent
+      :unreadable(_) => answer is not :counted(_)
+    }
+  }
+
+  @silent_since = if answer is :silent(_) { @silent_since else now } else { none }
+  @absent_since = if answer is :absent { @absent_since else now } else { none }
+  match answer {
+    :counted(totals) => {
+      window = try @add_sample(totals, now)
+      is_measured = window.known * 2 >= now - window.start
+      Finding {
+        condition: if is_measured { :measured(window.counts) } else { :patchy(window.counts) },
+        since: window.start,
+      }
+    }
+    // The counts may be back at the next poll, so a page without them doesn't say that they're 0.
+    :absent => @add_failure("it has no histogram named {metric}", now)
+    :silent(why) | :unreadable(why) => @add_failure(why, now)
+  }
+}
+
+// Returns the latest window, once there is one.
+fn Gauge.add_sample(edit self, totals: Series, now: MonotonicTime) -> Interval? {
+  @failing_since = none
+  sample = Sample { at: now, totals }
+  previous = try replace(edit @latest, sample)
+  @intervals.push_back(between(previous, sample))
+  while @intervals.size > 1 and now - @intervals[1].start >= @window { _ = @intervals.pop_front() }
+
+  var window = Interval { start: @intervals[0].start }
+  if now - window.start < @window { return none }
+
+  for interval in @intervals {
+    window.counts.add(interval.counts)
+    window.known += interval.known
+  }
+
+  window
+}
+
+fn Gauge.add_failure(edit self, why: Str, now: MonotonicTime) -> Finding? {
+  began = @failing_since else now
+  @failing_since = began
+  if now - began < @window { return none }
+
+  // The next counts would be compared with ones from before the outage.
+  @latest = none
+  @intervals.clear()
+
+  condition: Condition = if @silent_since is some(at) and now - at >= @window {
+    :silent(why)
+  } else if @absent_since is some(at) and now - at >= @window {
+    :absent
+  } else {
+    :unreadable(why)
+  }
+
+  Finding { condition, since: now - @window }
+}
+
+// Only a series that's in both samples counts, since one that appears may bring its past along.
+// Counts go down when a replica restarts, and nothing tells how many responses there were then.
+fn between(before: Sample, after: Sample) -> Interval {
+  var counts = Counts {}, is_comparable = false
+  for labels, latest in after.totals {
+    earlier = before.totals.get(labels) else continue
+    counts.add(Counts { total: latest.total - earlier.total, slow: latest.slow - earlier.slow })
+    is_comparable = true
+  }
+
+  if not (is_comparable and 0.0 <= counts.slow <= counts.total) {
+    return Interval { start: before.at }
+  }
+
+  Interval { start: before.at, counts, known: after.at - before.at }
+}
