@@ -27,7 +27,8 @@ pub Config is Json {
 
 pub data Service {
   name: Name,
-  url: Setting,
+  url: Setting? = none,
+  replicas: List<Listing>? = none,  // `probe.list` checks these two.
   metric: Name,
   slow_seconds: Bound,
   max_slow_percent: SlowPercent = 5.0,
@@ -38,6 +39,10 @@ pub data Service {
 }
 
 pub Service is Json
+
+pub data Listing { name: Text, url: Setting }
+
+pub Listing is Json
 
 pub type Period = time.Seconds where it > 0s, "has to be more than 0"
 pub type Pause = time.Seconds where it >= 0s, "can't be negative"

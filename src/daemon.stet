@@ -1,54 +1,64 @@
-// The running dimmer. Each service has a task that polls it, so that one that hangs holds up no
-// other. Another watches the table for edits, and one more acts on what they all find.
+// The running dimmer. Each replica is asked in a task of its own, so that one that hangs holds up
+// no other. Another watches the table for edits, and one more acts on what they all find.
 import error
 import settings
 import system
 import tasks
 import ./board { Board }
-import ./config { Config }
+import ./config { Config, Service }
 import ./features { Features }
-import ./gauge { Gauge }
-import ./health { Reading, Replica }
+import ./fleet { Fleet }
+import ./health { Replica }
 import ./observations { Observations }
 import ./policy
-import ./probe { Probe }
+import ./probe { Answer, Probe, ReplicaId }
 import ./problem { Problem }
 import ./store { Keeper }
 
 // Only the latest news is kept, so the pollers never wait, and a late step doesn't act on old news.
 type Noticeboard {
   table: Features,
-  readings: Map<Text, Reading?> = Map(),
+  fleets: Map<Text, Fleet>,
   is_unread: Bool = true,
   posted: tasks.Notify,
 }
 
 shared port News = Noticeboard {
-  post_reading,
+  post_answer,
   post_table,
   mark_read,
-  latest_readings,
+  latest_probes,
+  latest_replicas,
   latest_table,
 }
 
-fn Noticeboard.post_reading(edit self, service: Str, reading: Reading?) {
-  @readings[service] = reading
+// Returns what there is to log.
+fn Noticeboard.post_answer(
+  edit self,
+  id: ReplicaId,
+  answer: Answer,
+  now: MonotonicTime,
+) -> List<Text> {
+  @fleets[id.service].record(id, answer, now)
   @is_unread = true
   @posted.wake_all()
+  @fleets[id.service].take_changes()
 }
 
-// The next reading wakes the task that acts.
+// The next answer wakes the task that acts.
 fn Noticeboard.post_table(edit self, take table: Features) { @table = table }
 
 // Returns whether there was anything new.
 fn Noticeboard.mark_read(edit self) -> Bool { replace(edit @is_unread, false) }
 
-fn Noticeboard.latest_readings(self) -> Map<Text, Reading?> { @readings }
+fn Noticeboard.latest_probes(self, service: Str) -> List<Probe> { @fleets[service].probes() }
+
+fn Noticeboard.latest_replicas(self, service: Str) -> List<Replica> { @fleets[service].replicas() }
 
 fn Noticeboard.latest_table(self) -> Features { @table }
 
 // Runs until the task is canceled.
-pub fn run(folder: Path, setup: Config, probes: [Probe], table: Features) {
+pub fn run(folder: Path, setup: Config, probes: Map<Text, List<Probe>>, table: Features) {
   // Pins are for people.
   claim Board.pin never called
   claim Board.unpin never called
@@ -56,29 +66,28 @@ pub fn run(folder: Path, setup: Config, probes: [Probe], table: Features) {
   var keeper = Keeper(folder)  // A damaged file should stop the start, while somebody is watching.
 
   posted = tasks.Notify.new()
-  with News = Noticeboard { table, posted } {
+  fleets: Map<Text, Fleet> = Map.of(setup.services, service => {
+    (service.name, Fleet(service, setup.window, probes[service.name]))
+  })
+
+  with News = Noticeboard { table, fleets, posted } {
     _ = tasks.all(
       () => act_on_news(edit keeper, setup, posted),
       () => watch_table(folder, setup),
-      () => tasks.map(probes, each_probe => poll(each_probe, setup)),
+      () => tasks.map(setup.services, service => poll(service, setup.poll)),
     )
   }
 }
 
-fn poll(target: Probe, setup: Config) {
-  var meter = Gauge(setup.window), logged: health.Kind? = none
+// Each answer is posted as it arrives. A replica that hangs is given up when the next poll is due.
+fn poll(service: Service, period: Duration) {
   loop {
-    next_poll = Clock.monotonic() + setup.poll
-    answer = target.ask(setup.poll)
-    if tasks.is_canceled() { return }
-
-    finding = meter.record(target.service.metric, answer, Clock.monotonic())
-    reading = health.judge(target.service, [Replica { id: target.replica, finding }])
-    News.post_reading(target.service.name, reading)
-    if reading is some(latest) and latest.verdict.kind() != logged {
-      logged = latest.verdict.kind()
-      log(latest.verdict.describe(target.service))
-    }
+    next_poll = Clock.monotonic() + period
+    _ = tasks.map(News.latest_probes(service.name), target => {
+      answer = target.ask(service, period)
+      if tasks.is_canceled() { return }
+      for line in News.post_answer(target.replica, answer, Clock.monotonic()) { log(line) }
+    })
 
     if tasks.sleep(max(next_poll - Clock.monotonic(), 0s)) is not :woke { return }
   }
@@ -127,7 +136,10 @@ fn catch_up(edit keeper: Keeper, setup: Config, edit seen: Observations) -> Text
       if not board.entries.is_empty() { return }
 
       now = Clock.monotonic()
-      for service, reading in News.latest_readings() { seen.note_reading(service, reading) }
+      for service in setup.services {
+        seen.note_reading(service.name, health.judge(service, News.latest_replicas(service.name)))
+      }
+
       seen.note_switches(board, now)
       has_acted = policy.step(edit board, seen, setup, now)
     }))

@@ -34,7 +34,7 @@ pub fn told(edit board: Board) -> List<Text> {
 }
 
 pub fn service_named(name: Str) -> Service {
-  Service { name, url: "http://service/metrics", metric: "seconds", slow_seconds: 0.25 }
+  Service { name, url: some("http://service/metrics"), metric: "seconds", slow_seconds: 0.25 }
 }
 
 pub fn replica_named(name: Str, finding: Finding?) -> Replica {

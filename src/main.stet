@@ -6,12 +6,12 @@ import settings
 import sockets
 import tasks
 import ./board { Board }
-import ./config { Config }
+import ./config { Config, Service }
 import ./daemon
 import ./features { Features }
 import ./histogram
 import ./policy
-import ./probe { Probe }
+import ./probe { Answer }
 import ./problem { Problem }
 import ./status
 import ./store
@@ -71,14 +71,14 @@ fn read_config() -> Config {
 fn run(folder: Path) {
   setup = read_config()
   table = setup.read_table(folder)
-  probes = setup.services.map(service => Probe(service))
+  probes = probe.for_services(setup.services)
   _ = sockets.until_signal([:int, :term], 10s, () => daemon.run(folder, setup, probes, table))
 }
 
 fn check(folder: Path) {
   setup = read_config()
   table = setup.read_table(folder)
-  probes = setup.services.map(service => Probe(service))
+  probes = probe.for_services(setup.services)
   board = store.read(folder) catch e {
     Log.line("dimmer: can't tell whether features.csv is waiting: {e}")
     Board.new()
@@ -87,23 +87,30 @@ fn check(folder: Path) {
   if status.waiting_line(board, table) is some(message) { fail Problem { message } }
   Console.print("features.csv has {table.size.with_noun("feature", "features")}")
 
-  answers = tasks.map(probes, each_probe => each_probe.ask(setup.poll))
-  for at, service in setup.services {
-    finding: Text = match answers[at] {
-      :counted(series) => {
-        counts = histogram.sum(series)
-        "{counts.slow} of {counts.total} responses have been slow"
-      }
-      :absent => "it has no histogram named {service.metric}"
-      :silent(why) => "it doesn't answer: {why}"
-      :unreadable(why) => "its counts can't be read: {why}"
-    }
+  answers = tasks.map(setup.services, service => {
+    tasks.map(probes[service.name], target => target.ask(service, setup.poll))
+  })
 
-    Console.print("{service.name}: {finding}")
+  for at, service in setup.services {
+    for place, target in probes[service.name] {
+      Console.print("{target.replica.label()}: {describe(answers[at][place], service)}")
+    }
   }
 
-  if not answers.all(answer => answer is :counted(_)) {
+  if not answers.all(given => given.all(answer => answer is :counted(_))) {
     fail Problem { message: "not every service gave its counts" }
+  }
+}
+
+fn describe(answer: Answer, service: Service) -> Text {
+  match answer {
+    :counted(series) => {
+      counts = histogram.sum(series)
+      "{counts.slow} of {counts.total} responses have been slow"
+    }
+    :absent => "it has no histogram named {service.metric}"
+    :silent(why) => "it doesn't answer: {why}"
+    :unreadable(why) => "its counts can't be read: {why}"
   }
 }
 

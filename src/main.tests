@@ -12,7 +12,8 @@ import ./helpers
 with scenarios
 
 // The services. Each handles 1,000 requests between polls, and 300 of them are slow if the features
-// that are on put more load on it than it has capacity for.
+// that are on put more load on it than it has capacity for. A peer such as catalog-a is a replica,
+// which has its service's capacity unless it's given its own.
 shared type Shop {
   capacity: Map<Text, Int> = Map.of_pairs([("catalog", 100), ("stock", 100)]),
   counts: Map<Text, (Int, Int)> = Map(),
@@ -21,13 +22,15 @@ shared type Shop {
 
 Shop is Peers {
   fn respond(edit self, request: PeerRequest) -> FakeResponse {
+    service = request.peer.cut('-').0
+    capacity = @capacity.get(request.peer) else @capacity[service]
     var load = 0
     for name, feature in helpers.table_of(helpers.shop_rows) catch e { panic("{e}") } {
-      if not @off.has(name) { load += feature.loads.get(request.peer) else 0 }
+      if not @off.has(name) { load += feature.loads.get(service) else 0 }
     }
 
     edit counts = @counts.get_or_insert("{request.peer} {request.route}", (0, 0))
-    counts = (counts.0 + if load > @capacity[request.peer] { 700 } else { 1000 }, counts.1 + 1000)
+    counts = (counts.0 + if load > capacity { 700 } else { 1000 }, counts.1 + 1000)
     FakeResponse {
       body: """
         seconds_bucket\{le="0.25"} {counts.0}
@@ -566,6 +569,136 @@ test "a dimmed feature whose row is deleted and put back returns off, with its w
     expect run_command("status").stdout.contains("dimmed, with its wait lengthened to 120s")
     trade_for(20s)
     expect journal()[5].starts_with("reviews on: on trial for 120s, after a wait of 120s")
+  })
+}
+
+// ## Replicas
+
+fn replica_json(name: Str) -> Text {
+  `{"name": "` + name + `", "url": "` + peer_address("catalog-{name}") + `/metrics"}`
+}
+
+// Returns the shop's settings, with this in place of the catalog's url.
+fn config_with(members: Str) -> Text {
+  shop_config().replace("\"url\": \"{peer_address("catalog")}/metrics\", ", members)
+}
+
+fn config_listing(names: Str) -> Text {
+  config_with("\"replicas\": [{names.words().map(name => replica_json(name)).join(", ")}], ")
+}
+
+fn list_replicas(names: Str) { write_file("dimmer.json", config_listing(names)) }
+
+test "check asks every replica at once, and has a line for each in the listed order" {
+  in_shop(() => {
+    list_replicas("west east")
+    for peer in ["catalog-west", "catalog-east", "stock"] { set_peer(peer, :slow(4s)) }
+    began = Clock.monotonic()
+    expect run_command("check") == CommandResult {
+      stdout: """
+        features.csv has 5 features
+        catalog/west: 0 of 1000 responses have been slow
+        catalog/east: 0 of 1000 responses have been slow
+        stock: 0 of 1000 responses have been slow
+
+        """,
+    }
+
+    expect Clock.monotonic() - began < 5s
+  })
+}
+
+test "check fails unless every replica gave its counts" (fault: Fault) {
+  in_shop(() => {
+    list_replicas("a b c")
+    set_peer_behavior("catalog-b", fault.behavior)
+    checked = run_command("check")
+    expect checked.exit_code == 1 and checked.stderr.contains("counts")
+    expect checked.stdout.lines()[2].starts_with("catalog/b: {fault.finding}")
+  })
+}
+
+test "two services may list the same replica, and a list of one has its line too" {
+  in_shop(() => {
+    stock_url = "\"url\": \"{peer_address("stock")}/metrics\""
+    write_file(
+      "dimmer.json",
+      config_listing("a b").replace(stock_url, "\"replicas\": [{replica_json("a")}]"),
+    )
+    for peer in ["catalog-a", "catalog-b"] { set_peer(peer, :down) }
+    refused = "it doesn't answer: not sent, because the connection failed: connection refused"
+    expect run_command("check").stdout.lines()[1..]
+      == ["catalog/a: {refused}", "catalog/b: {refused}", "stock/a: {refused}"]
+  })
+}
+
+table Mistake  | members: Str                               | complaint: Str {
+  neither      | ""                                         | "catalog has to have either a url or replicas, and not both"
+  both         | `"url": "http://h/a", "replicas": [{"name": "b", "url": "http://h/b"}], ` | "catalog has to have either a url or replicas, and not both"
+  empty        | `"replicas": [], `                         | "catalog has to have a replica"
+  two_words    | `"replicas": [{"name": "a b", "url": "http://h/a"}], ` | "the name of each replica of catalog has to be one word"
+  ftp          | `"replicas": [{"name": "a", "url": "ftp://h/a"}], ` | "the url of catalog/a has to be an http or https address"
+  blank        | `"replicas": [{"name": "a", "url": ""}], ` | "the url of catalog/a has to be an http or https address"
+  same_name    | `"replicas": [{"name": "a", "url": "http://h/a"}, {"name": "a", "url": "http://h/b"}], ` | "two replicas of catalog have the same name"
+  same_address | `"replicas": [{"name": "a", "url": "http://h/a"}, {"name": "b", "url": "http://h/a"}], ` | "two replicas of catalog have the same address"
+  respelled    | `"replicas": [{"name": "a", "url": "http://h"}, {"name": "b", "url": "http://H:80/"}], ` | "two replicas of catalog have the same address"
+}
+
+test "a mistake in a service's replicas stops check and run, and names the service" {
+  in_shop(() => {
+    for mistake in Mistake.all {
+      write_file("dimmer.json", config_with(mistake.members))
+      for command in ["check", "run"] {
+        expect run_command(command)
+          == CommandResult { exit_code: 1, stderr: "dimmer: {mistake.complaint}\n" }
+      }
+    }
+  })
+}
+
+test "a rush at the replicas costs one step at a time, and its feature comes back" {
+  in_shop(() => {
+    list_replicas("a b c")
+    _ = start_command("run")
+    trade_for(2m)
+    expect events() == ""
+
+    Peers.capacity["catalog"] = 80
+    trade_for(1m)
+    expect events() == "reviews off"
+
+    Peers.capacity["catalog"] = 100
+    trade_for(3m)
+    expect events() == "reviews off, reviews on, reviews kept"
+  })
+}
+
+test "losing half of the replicas costs nothing, and losing more does" {
+  in_shop(() => {
+    list_replicas("a b c d")
+    _ = start_command("run")
+    trade_for(1m)
+    set_peer("catalog-a", :down)
+    set_peer("catalog-b", :stall)
+    trade_for(3m)
+    expect events() == ""
+
+    set_peer("catalog-c", :status(503))
+    trade_for(40s)
+    expect events() == "reviews off"
+  })
+}
+
+test "a replica that hangs holds up no other" {
+  in_shop(() => {
+    list_replicas("a b")
+    set_peer("catalog-a", :stall)
+    _ = start_command("run")
+    trade_for(1m)
+    Peers.capacity["catalog"] = 80
+    trade_for(15s)
+    expect events() == "reviews off"
+    expect Peers.counts.filter((key, _) => key.starts_with("catalog-b")).values()[0].1 >= 15_000
   })
 }
 
