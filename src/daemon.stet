@@ -137,7 +137,9 @@ fn catch_up(edit keeper: Keeper, setup: Config, edit seen: Observations) -> Text
 
       now = Clock.monotonic()
       for service in setup.services {
-        seen.note_reading(service.name, health.judge(service, News.latest_replicas(service.name)))
+        replicas = News.latest_replicas(service.name)
+        seen.note_reading(service.name, health.judge(service, replicas))
+        seen.note_replicas(service.name, replicas)
       }
 
       seen.note_switches(board, now)

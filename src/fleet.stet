@@ -6,7 +6,7 @@ import ./probe { Answer, Probe, ReplicaId }
 
 pub type Fleet { service: Service, members: Map<ReplicaId, Member>, logged: health.Kind? = none }
 
-data Member { probe: Probe, gauge: Gauge, finding: Finding? = none }
+data Member { probe: Probe, gauge: Gauge, finding: Finding? = none, is_logged_silent: Bool = false }
 
 pub fn Fleet.new(service: Service, window: Duration, probes: [Probe]) -> Fleet {
   members = Map.of(probes, probe => (probe.replica, Member { probe, gauge: Gauge(window) }))
@@ -32,9 +32,22 @@ pub fn Fleet.record(edit self, id: ReplicaId, answer: Answer, now: MonotonicTime
 // Returns a line for each change in health since the last call.
 pub fn Fleet.take_changes(edit self) -> List<Text> {
   var lines = List<Text>()
-  if health.judge(@service, @replicas()) is some(reading) and reading.verdict.kind() != @logged {
+  for id, edit member in @members {
+    if id.name is none { continue }  // The service's own line says it all.
+    match member.finding?.condition {
+      some(:silent(why)) if not member.is_logged_silent =>
+        lines.push("{id.label()} has fallen silent ({why})")
+      some(:measured(_)) if member.is_logged_silent => lines.push("{id.label()} is measured again")
+      else => continue
+    }
+
+    member.is_logged_silent = not member.is_logged_silent
+  }
+
+  replicas = @replicas()
+  if health.judge(@service, replicas) is some(reading) and reading.verdict.kind() != @logged {
     @logged = reading.verdict.kind()
-    lines.push(reading.verdict.describe(@service))
+    lines.push(reading.verdict.describe(@service, replicas))
   }
 
   lines

@@ -31,8 +31,8 @@ pub fn Verdict.kind(self) -> Kind {
   }
 }
 
-pub fn Verdict.describe(self, service: Service) -> Text {
-  match self {
+pub fn Verdict.describe(self, service: Service, replicas: [Replica]) -> Text {
+  summary: Text = match self {
     :healthy(counts) => "{service.name} is healthy ({tally(counts, service)})"
     :slow(counts) => "{service.name} is struggling ({tally(counts, service)})"
     :uncounted => "{service.name} can't be measured (its counts began again, as at a restart)"
@@ -40,6 +40,20 @@ pub fn Verdict.describe(self, service: Service) -> Text {
     :absent => "{service.name} can't be measured (it has no histogram named {service.metric})"
     :unreadable(why) => "{service.name} can't be measured ({why})"
   }
+
+  if not replicas.any(replica => replica.id.name is not none) { return summary }
+  "{summary}, with {census(service, replicas, has_told_counts: self is :healthy(_) | :slow(_))}"
+}
+
+// Says how many of the replicas are measured, and which are silent.
+pub fn census(service: Service, replicas: [Replica], has_told_counts: Bool = false) -> Text {
+  measured = replicas.count(replica => replica.is_measured())
+  var text = "{measured} of {replicas.size.with_noun("replica", "replicas")} measured"
+  if not has_told_counts { text.add(" ({tally(known_responses(replicas), service)})") }
+
+  silent = replicas.filter(replica => replica.is_silent()).filter_map(replica => replica.id.name)
+  if not silent.is_empty() { text.add(" and {silent.join(", ")} silent") }
+  text
 }
 
 fn tally(counts: Counts, service: Service) -> Text {

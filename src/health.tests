@@ -260,6 +260,22 @@ test "a reading is as old as the oldest part that it rests on" {
   expect reading_of([sound, :absent, dead])?.since == at_second(0)
 }
 
+fn told_of(conditions: [Condition?]) -> Text? {
+  verdict_of(conditions)
+    .map(verdict => verdict.describe(service_named("catalog"), replicas_in(conditions)))
+}
+
+test "a verdict is told with the summed counts, how many are measured, and the silent ones" {
+  counts = "responses took over 0.25s, and the limit is 5%"
+  expect told_of([sound])
+    == "catalog is healthy (10 of 1000 {counts}), with 1 of 1 replica measured"
+  expect told_of([sound, dead, :patchy(tally_of(100, 90)), none])
+    == "catalog is struggling (100 of 1100 {counts}), with 1 of 4 replicas measured and r1 silent"
+  expect told_of([dead, sound, dead])
+    == "catalog has stopped answering (down), "
+      + "with 1 of 3 replicas measured (10 of 1000 {counts}) and r0, r2 silent"
+}
+
 type Percent = Int where 0 <= it <= 5
 type Hundreds = Int where 0 <= it <= 1000
 type Fate = stays | pending | silent

@@ -3,7 +3,7 @@ import io
 import json
 import server/scenarios {
   Behavior, FakeResponse, PeerRequest, Peers, peer_address, start_command, wait, move_clock,
-  set_disk_fault, set_peer, set_peer_behavior, CommandResult, check_all_or_nothing,
+  set_disk_fault, set_peer, set_peer_behavior, CommandResult, HostProcess, check_all_or_nothing,
   check_concurrent, main_host, read_file, remove_file, run_command, write_file,
 }
 import sim
@@ -578,9 +578,12 @@ fn replica_json(name: Str) -> Text {
   `{"name": "` + name + `", "url": "` + peer_address("catalog-{name}") + `/metrics"}`
 }
 
-// Returns the shop's settings, with this in place of the catalog's url.
+// Returns the shop's settings, with this in place of the catalog's url. The window always spans
+// six polls, where one of 30s would span seven after a millisecond's lag.
 fn config_with(members: Str) -> Text {
-  shop_config().replace("\"url\": \"{peer_address("catalog")}/metrics\", ", members)
+  shop_config()
+    .replace(`"services"`, `"window_seconds": 28, "services"`)
+    .replace("\"url\": \"{peer_address("catalog")}/metrics\", ", members)
 }
 
 fn config_listing(names: Str) -> Text {
@@ -670,6 +673,9 @@ test "a rush at the replicas costs one step at a time, and its feature comes bac
     Peers.capacity["catalog"] = 100
     trade_for(3m)
     expect events() == "reviews off, reviews on, reviews kept"
+    expect journal()[2]
+      == "reviews kept: it passed its trial; catalog is healthy "
+        + "(0 of 18000 responses took over 0.25s, and the limit is 5%), with 3 of 3 replicas measured"
   })
 }
 
@@ -686,6 +692,36 @@ test "losing half of the replicas costs nothing, and losing more does" {
     set_peer("catalog-c", :status(503))
     trade_for(40s)
     expect events() == "reviews off"
+    expect journal()[0].contains("with 1 of 4 replicas measured (0 of 6000 responses")
+    expect journal()[0].contains("and a, b, c silent; a load of 25")
+  })
+}
+
+// Returns the log's lines without their times.
+fn log_of(dimmer: HostProcess) -> List<Text> {
+  dimmer.stderr().lines().filter_map(line => copy line.cut(' ').1)
+}
+
+test "the log says once when a replica falls silent, and when it's measured again" {
+  in_shop(() => {
+    list_replicas("a b")
+    dimmer = start_command("run")
+    trade_for(1m)
+    before = log_of(dimmer).size
+    for peer in ["catalog-b", "stock"] { set_peer(peer, :status(503)) }
+    trade_for(1m)
+    for peer in ["catalog-b", "stock"] { set_peer(peer, :ok) }
+    trade_for(25s)
+    expect log_of(dimmer)[before..].sorted() == [
+      "catalog/b has fallen silent (HTTP status 503)",
+      "stock has stopped answering (HTTP status 503)",
+    ]
+
+    trade_for(1m)
+    expect log_of(dimmer)[before + 2..].sorted() == [
+      "catalog/b is measured again",
+      "stock is healthy (0 of 6000 responses took over 0.25s, and the limit is 5%)",
+    ]
   })
 }
 

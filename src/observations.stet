@@ -1,13 +1,14 @@
-// What a run has seen: each service's latest reading, and when each switch was made.
+// What a run has seen: each service's latest reading and replicas, and when each switch was made.
 //
 // None of it is saved, so a new run measures afresh and begins each wait again, and a jump in the
 // date changes nothing.
 import ./board { Board }
 import ./features { Load }
-import ./health { Reading }
+import ./health { Reading, Replica }
 
 pub type Observations {
   pub readonly readings: Map<Text, Reading> = Map(),
+  pub readonly replicas: Map<Text, List<Replica>> = Map(),
   pub readonly switches: Map<Text, Sighting> = Map(),
   // When a feature that leans on each service was last switched.
   pub readonly disturbed: Map<Text, MonotonicTime> = Map(),
@@ -67,6 +68,12 @@ pub fn Observations.note_reading(edit self, service: Str, reading: Reading?) {
 
   if reading is some(latest) { @readings[service] = latest } else { @readings.swap_remove(service) }
 }
+
+pub fn Observations.note_replicas(edit self, service: Str, take replicas: List<Replica>) {
+  @replicas[service] = replicas
+}
+
+pub fn Observations.replicas_of(self, service: Str) -> [Replica] { @replicas.get(service) else [] }
 
 // Times every switch, whether the dimmer, a person or an edit made it.
 pub fn Observations.note_switches(edit self, board: Board, now: MonotonicTime) {

@@ -1,7 +1,7 @@
 // Decides when to dim and when to restore. It's given the time, and uses no ports.
 import ./board { Board, lost_a_need, went_off }
 import ./config { Config, Service }
-import ./health { Reading }
+import ./health { Reading, Verdict }
 import ./observations { Observations }
 import ./relief { Relief }
 
@@ -233,7 +233,7 @@ fn judge_trial(board: Board, seen: Observations, setup: Config, now: MonotonicTi
   services = setup.services.filter(service => board.features[tried].loads.has(service.name))
   for service in services {
     if seen.readings.get(service.name) is some(reading) and reading.verdict.is_struggling() {
-      return :failed("its trial failed, since {reading.verdict.describe(service)}")
+      return :failed("its trial failed, since {describe(reading.verdict, service, seen)}")
     }
   }
 
@@ -252,10 +252,10 @@ fn judge_trial(board: Board, seen: Observations, setup: Config, now: MonotonicTi
 
     verdict = (try seen.settled_reading(service.name, setup.settle)).verdict
     if verdict is not :healthy(_) {
-      return :failed("its trial failed, since {verdict.describe(service)}")
+      return :failed("its trial failed, since {describe(verdict, service, seen)}")
     }
 
-    reason.add("; {verdict.describe(service)}")
+    reason.add("; {describe(verdict, service, seen)}")
   }
 
   prove every name, _ in board.features[tried].loads {
@@ -268,6 +268,10 @@ fn judge_trial(board: Board, seen: Observations, setup: Config, now: MonotonicTi
     }
 
   :passed(reason)
+}
+
+fn describe(verdict: Verdict, service: Service, seen: Observations) -> Text {
+  verdict.describe(service, seen.replicas_of(service.name))
 }
 
 data Dimming { names: List<Text>, reason: Text }
@@ -289,7 +293,7 @@ fn plan_dimming(board: Board, seen: Observations, setup: Config) -> Dimming? {
     if not reading.verdict.is_struggling() { continue }
 
     chosen = relief.choose(board, service.name, service.relief_percent) else continue
-    reason = "{reading.verdict.describe(service)}; {justify(chosen, service)}"
+    reason = "{describe(reading.verdict, service, seen)}; {justify(chosen, service)}"
     return Dimming { names: chosen.names, reason }
   }
 

@@ -1,6 +1,5 @@
 import ./board { Entry }
 import ./features { Features }
-import ./health { Reading, Verdict }
 import ./helpers { at_second, board_of, service_named, shop_rows, table_of }
 import ./histogram { Counts }
 
