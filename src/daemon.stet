@@ -142,6 +142,7 @@ fn catch_up(edit keeper: Keeper, setup: Config, edit seen: Observations) -> Text
         seen.note_replicas(service.name, replicas)
       }
 
+      seen.note_measured(board)
       seen.note_switches(board, now)
       has_acted = policy.step(edit board, seen, setup, now)
     }))

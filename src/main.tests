@@ -697,6 +697,37 @@ test "losing half of the replicas costs nothing, and losing more does" {
   })
 }
 
+// Leaves reviews off, so that a run tries it after a minute.
+fn dim_reviews() {
+  _ = run_command("pin reviews off")
+  _ = run_command("unpin reviews")
+}
+
+// Returns the events after those of `dim_reviews`.
+fn later_events() -> Text {
+  events().trim_prefix("reviews off, reviews pinned, reviews unpinned").trim_prefix(", ")
+}
+
+test "a trial that knocks over one replica fails, even in its last seconds, and costs no more" {
+  in_shop(() => {
+    list_replicas("a b c")
+    dim_reviews()
+    _ = start_command("run")
+    trade_for(each(65s, 175s))
+    expect later_events() == "reviews on"
+
+    set_peer("catalog-c", each(:down, :stall))
+    trade_for(45s)
+    expect later_events() == "reviews on, reviews off"
+    expect journal()[4].contains("since catalog/c fell silent")
+    expect journal()[4].ends_with("its wait is now 120s")
+
+    // It's silent all through the next trial.
+    trade_for(5m)
+    expect later_events() == "reviews on, reviews off, reviews on, reviews kept"
+  })
+}
+
 // Returns the log's lines without their times.
 fn log_of(dimmer: HostProcess) -> List<Text> {
   dimmer.stderr().lines().filter_map(line => copy line.cut(' ').1)

@@ -5,10 +5,13 @@
 import ./board { Board }
 import ./features { Load }
 import ./health { Reading, Replica }
+import ./probe { ReplicaId }
 
 pub type Observations {
   pub readonly readings: Map<Text, Reading> = Map(),
   pub readonly replicas: Map<Text, List<Replica>> = Map(),
+  // The replicas that have been measured during the trial, or are as the next one may begin.
+  pub readonly measured: Set<ReplicaId> = Set(),
   pub readonly switches: Map<Text, Sighting> = Map(),
   // When a feature that leans on each service was last switched.
   pub readonly disturbed: Map<Text, MonotonicTime> = Map(),
@@ -22,6 +25,8 @@ pub type Observations {
   claim every method {
     every service, at in old @disturbed { is_disturbed_since(@disturbed, service, at) }
   }
+
+  claim every method except [note_measured] { identical(@measured, old @measured) }
 
   claim every method except [note_switches] {
     identical(@switches, old @switches) and identical(@disturbed, old @disturbed)
@@ -74,6 +79,31 @@ pub fn Observations.note_replicas(edit self, service: Str, take replicas: List<R
 }
 
 pub fn Observations.replicas_of(self, service: Str) -> [Replica] { @replicas.get(service) else [] }
+
+pub fn Observations.note_measured(edit self, board: Board) {
+  claim identical(@readings, old @readings) and identical(@replicas, old @replicas)
+
+  // A trial forgets no replica that it has seen measured, and inherits none from an earlier one.
+  claim every id: ReplicaId {
+    @measured.has(id)
+      == ((board.trial is not none and (old @measured).has(id)) or is_measured_now(@replicas, id))
+  }
+
+  if board.trial is none { @measured = Set() }
+  for _, replicas in @replicas {
+    for replica in replicas {
+      if replica.is_measured() { @measured.add(replica.id) }
+    }
+  }
+}
+
+spec fn is_measured_now(listed: Map<Text, List<Replica>>, id: ReplicaId) -> Bool {
+  any _, replicas in listed {
+    any replica in replicas {
+      replica.id == id and replica.finding?.condition is some(:measured(_))
+    }
+  }
+}
 
 // Times every switch, whether the dimmer, a person or an edit made it.
 pub fn Observations.note_switches(edit self, board: Board, now: MonotonicTime) {

@@ -40,9 +40,9 @@ pub fn step(edit board: Board, seen: Observations, setup: Config, now: Monotonic
     }
   }
 
-  // A trial never goes on while a service that it leans on is struggling, and its wait gets longer.
-  claim if (old board).trial is some(tried)
-      and is_leaning_on_struggle(old board, tried, seen, setup) {
+  // A trial never goes on while a service that it leans on is struggling, or has lost a replica
+  // during it, and its wait gets longer.
+  claim if (old board).trial is some(tried) and is_doing_harm(old board, tried, seen, setup) {
     not board.is_on(tried) and waits_longer(old board, board, tried, setup)
   }
 
@@ -141,9 +141,43 @@ spec fn is_leaning_on_struggle(board: Board, name: Str, seen: Observations, setu
   }
 }
 
+// A listed replica of one of the feature's services was measured during the trial, and is silent.
+spec fn has_lost_replica(board: Board, name: Str, seen: Observations, setup: Config) -> Bool {
+  board.features.get(name) is some(feature) and any service in setup.services {
+    feature.loads.has(service.name) and any replica in seen.replicas_of(service.name) {
+      seen.measured.has(replica.id) and replica.finding?.condition is some(:silent(_))
+    }
+  }
+}
+
+// The same, of one that's pending.
+spec fn awaits_replica(board: Board, name: Str, seen: Observations, setup: Config) -> Bool {
+  board.features.get(name) is some(feature) and any service in setup.services {
+    feature.loads.has(service.name) and any replica in seen.replicas_of(service.name) {
+      seen.measured.has(replica.id) and replica.finding is none
+    }
+  }
+}
+
+spec fn is_doing_harm(board: Board, name: Str, seen: Observations, setup: Config) -> Bool {
+  is_leaning_on_struggle(board, name, seen, setup) or has_lost_replica(board, name, seen, setup)
+}
+
+spec fn has_earned_pass(
+  board: Board,
+  name: Str,
+  seen: Observations,
+  setup: Config,
+  now: MonotonicTime,
+) -> Bool {
+  has_run_healthy(board, name, seen, setup, now)
+    and not has_lost_replica(board, name, seen, setup)
+    and not awaits_replica(board, name, seen, setup)
+}
+
 // The feature has been on for a trial's length, and each service that it leans on has been healthy
 // in a window that began once that switch, and any later one, had settled.
-spec fn has_earned_pass(
+spec fn has_run_healthy(
   board: Board,
   name: Str,
   seen: Observations,
@@ -162,7 +196,8 @@ spec fn has_earned_pass(
     }
 }
 
-// A service that the feature leans on is struggling, or can't be shown healthy at the trial's end.
+// A service that the feature leans on is struggling, has lost a replica, or can't be shown healthy
+// at the trial's end.
 spec fn has_earned_failure(
   board: Board,
   name: Str,
@@ -170,10 +205,10 @@ spec fn has_earned_failure(
   setup: Config,
   now: MonotonicTime,
 ) -> Bool {
-  is_leaning_on_struggle(board, name, seen, setup)
+  is_doing_harm(board, name, seen, setup)
     or (seen.switches.get(name) is some(sighting)
       and now - sighting.since >= setup.trial
-      and not has_earned_pass(board, name, seen, setup, now))
+      and not has_run_healthy(board, name, seen, setup, now))
 }
 
 // The feature is free to come back, it has been off for its whole wait, and each service that it
@@ -225,7 +260,7 @@ fn judge_trial(board: Board, seen: Observations, setup: Config, now: MonotonicTi
       and if result is some(:failed(_)) { has_earned_failure(board, tried, seen, setup, now) }
   }
 
-  claim if board.trial is some(tried) and is_leaning_on_struggle(board, tried, seen, setup) {
+  claim if board.trial is some(tried) and is_doing_harm(board, tried, seen, setup) {
     result is some(:failed(_))
   }
 
@@ -234,6 +269,17 @@ fn judge_trial(board: Board, seen: Observations, setup: Config, now: MonotonicTi
   for service in services {
     if seen.readings.get(service.name) is some(reading) and reading.verdict.is_struggling() {
       return :failed("its trial failed, since {describe(reading.verdict, service, seen)}")
+    }
+  }
+
+  // The feature may knock over one replica while the rest look fine.
+  for service in services {
+    replicas = seen.replicas_of(service.name)
+    for replica in replicas {
+      if seen.measured.has(replica.id) and replica.silence() is some(why) {
+        left = "leaving {service.name} with {health.census(service, replicas)}"
+        return :failed("its trial failed, since {replica.id.label()} fell silent ({why}), {left}")
+      }
     }
   }
 
@@ -258,6 +304,8 @@ fn judge_trial(board: Board, seen: Observations, setup: Config, now: MonotonicTi
     reason.add("; {describe(verdict, service, seen)}")
   }
 
+  if services.any(service => has_pending_replica(seen, service)) { return none }
+
   prove every name, _ in board.features[tried].loads {
     is_measured_healthy(seen, name, setup.settle)
   }
@@ -268,6 +316,12 @@ fn judge_trial(board: Board, seen: Observations, setup: Config, now: MonotonicTi
     }
 
   :passed(reason)
+}
+
+// Only one that has been measured during the trial counts, since it may be about to fall silent.
+fn has_pending_replica(seen: Observations, service: Service) -> Bool {
+  seen.replicas_of(service.name)
+    .any(replica => seen.measured.has(replica.id) and replica.is_pending())
 }
 
 fn describe(verdict: Verdict, service: Service, seen: Observations) -> Text {

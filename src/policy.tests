@@ -1,6 +1,7 @@
 import ./board { Entry }
 import ./features { Features }
-import ./helpers { at_second, board_of, service_named, shop_rows, table_of }
+import ./gauge { Finding }
+import ./helpers { at_second, board_of, replica_named, service_named, shop_rows, table_of }
 import ./histogram { Counts }
 
 const healthy = Verdict.healthy(Counts { total: 600.0, slow: 0.0 })
@@ -34,6 +35,7 @@ fn Rig.poll(edit self, catalog: Verdict, stock: Verdict) -> List<Entry> {
   @seen.note_reading("catalog", Reading { verdict: catalog, since: now - @setup.window })
   @seen.note_reading("stock", Reading { verdict: stock, since: now - @setup.window })
   loop {
+    @seen.note_measured(@board)
     @seen.note_switches(@board, now)
     if not step(edit @board, @seen, @setup, now) { return @board.take_entries() }
   }
@@ -161,6 +163,68 @@ test "a trial fails if it leans on a service that's no longer polled" {
   expect rig.run(60, healthy) == "60 reviews on"
   rig.setup.services = [service_named("stock")]
   expect rig.run(180, healthy) == "180 reviews off"
+}
+
+// ## A trial's replicas
+
+const sound = gauge.Condition.measured(Counts { total: 300.0, slow: 0.0 })
+const dead = gauge.Condition.silent("down")
+
+// Lists two sound replicas of the catalog, and these, and then polls up to `end`.
+fn Rig.run_with(edit self, end: Int, others: [(Str, gauge.Condition?)]) -> Text {
+  listed: List<(Str, gauge.Condition?)> = [("a", sound), ("b", sound)]
+  @seen.note_replicas("catalog", (listed + others).map(((name, found)) => {
+    replica_named(name, found.map(condition => Finding { condition, since: at_second(@second) }))
+  }))
+
+  @run(end, healthy)
+}
+
+test "a trial waits for a replica that it saw measured, and fails if that falls silent" {
+  var rig = Rig(["reviews"])
+  expect rig.run_with(60, [("c", sound)]) == "60 reviews on"
+  expect rig.run_with(each(65, 200), [("c", none)]) == ""
+  expect rig.run_with(205, [("c", dead)]).contains("reviews off")
+  expect rig.reasons[1]
+    == "its trial failed, since catalog/c fell silent (down), leaving catalog with 2 of 3 replicas "
+      + "measured (0 of 600 responses took over 0.25s, and the limit is 5%) and c silent; "
+      + "its wait is now 120s"
+}
+
+test "a trial passes once a pending replica is measured again, or has left the list" {
+  var rig = Rig(["reviews"])
+  expect rig.run_with(170, [("c", sound)]) == "60 reviews on"
+  expect rig.run_with(200, [("c", none)]) == ""
+  expect rig.run_with(205, if each(true, false) { [("c", sound)] } else { [] })
+    == "205 reviews kept"
+}
+
+test "a replica that isn't measured during a trial holds up nothing" {
+  var rig = Rig(["reviews"])
+  expect rig.run_with(55, [("c", sound)]) == ""
+  expect rig.run_with(100, [("c", each(none, some(dead)))]) == "60 reviews on"
+  expect rig.run_with(180, [("c", each(none, some(dead))), ("new", none)]) == "180 reviews kept"
+}
+
+test "a replica that recovers during a trial counts from then on, even after leaving the list" {
+  var rig = Rig(["reviews"])
+  expect rig.run_with(100, [("c", dead)]) == "60 reviews on"
+  expect rig.run_with(105, [("c", sound)]) == ""
+  expect rig.run_with(110, if each(true, false) { [("c", none)] } else { [] }) == ""
+  expect rig.run_with(115, [("c", dead)]) == "115 reviews off"
+}
+
+test "a replica that failed one trial doesn't fail the next" {
+  var rig = Rig(["reviews", "bundles"])
+  expect rig.run_with(60, [("c", sound)]) == "60 bundles on"
+  expect rig.run_with(230, [("c", dead)])
+    == "65 bundles off, 110 reviews on, 230 reviews kept, 230 bundles on"
+}
+
+test "a replica of a service that the feature doesn't lean on has no say in its trial" {
+  var rig = Rig(["stock-badges"])
+  expect rig.run_with(100, [("c", sound)]) == "60 stock-badges on"
+  expect rig.run_with(180, [("c", each(none, some(dead)))]) == "180 stock-badges kept"
 }
 
 // ## Whole histories
