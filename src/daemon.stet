@@ -1,5 +1,5 @@
 // The running dimmer. Each replica is asked in a task of its own, so that one that hangs holds up
-// no other. Another watches the table for edits, and one more acts on what they all find.
+// no other. Two others watch the files for edits, and one more acts on what they all find.
 import error
 import settings
 import system
@@ -11,7 +11,7 @@ import ./fleet { Fleet }
 import ./health { Replica }
 import ./observations { Observations }
 import ./policy
-import ./probe { Answer, Probe, ReplicaId }
+import ./probe { Answer, Lists, Probe, ReplicaId }
 import ./problem { Problem }
 import ./store { Keeper }
 
@@ -25,6 +25,7 @@ type Noticeboard {
 
 shared port News = Noticeboard {
   post_answer,
+  post_lists,
   post_table,
   mark_read,
   latest_probes,
@@ -45,7 +46,14 @@ fn Noticeboard.post_answer(
   @fleets[id.service].take_changes()
 }
 
-// The next answer wakes the task that acts.
+// After an edit, the next answer wakes the task that acts. Adding or removing a service waits for a
+// restart.
+fn Noticeboard.post_lists(edit self, lists: Lists) {
+  for service, edit replicas in @fleets {
+    if lists.get(service) is some(probes) { replicas.relist(probes) }
+  }
+}
+
 fn Noticeboard.post_table(edit self, take table: Features) { @table = table }
 
 // Returns whether there was anything new.
@@ -58,7 +66,13 @@ fn Noticeboard.latest_replicas(self, service: Str) -> List<Replica> { @fleets[se
 fn Noticeboard.latest_table(self) -> Features { @table }
 
 // Runs until the task is canceled.
-pub fn run(folder: Path, setup: Config, probes: Map<Text, List<Probe>>, table: Features) {
+pub fn run(
+  folder: Path,
+  setup: Config,
+  probes: Lists,
+  table: Features,
+  read_lists: concurrent fn() -> Lists fails error.Error,
+) {
   // Pins are for people.
   claim Board.pin never called
   claim Board.unpin never called
@@ -74,6 +88,7 @@ pub fn run(folder: Path, setup: Config, probes: Map<Text, List<Probe>>, table: F
     _ = tasks.all(
       () => act_on_news(edit keeper, setup, posted),
       () => watch_table(folder, setup),
+      () => watch_lists(folder, setup.poll, read_lists),
       () => tasks.map(setup.services, service => poll(service, setup.poll)),
     )
   }
@@ -100,6 +115,16 @@ fn watch_table(folder: Path, setup: Config) {
     setup.poll,
     _ => setup.read_table(folder) catch Problem(e) { fail error.other("{e}") },
     table => News.post_table(table),
+  )
+}
+
+// The last good lists outlast a mistake too.
+fn watch_lists(folder: Path, period: Duration, read_lists: fn() -> Lists fails error.Error) {
+  settings.on_reload(
+    ["{folder}/dimmer.json"],
+    period,
+    _ => read_lists(),
+    lists => News.post_lists(lists),
   )
 }
 

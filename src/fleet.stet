@@ -4,13 +4,41 @@ import ./gauge { Finding, Gauge }
 import ./health { Replica }
 import ./probe { Answer, Probe, ReplicaId }
 
-pub type Fleet { service: Service, members: Map<ReplicaId, Member>, logged: health.Kind? = none }
+pub type Fleet {
+  service: Service,
+  window: Duration,
+  members: Map<ReplicaId, Member> = Map(),
+  logged: health.Kind? = none,
+}
 
 data Member { probe: Probe, gauge: Gauge, finding: Finding? = none, is_logged_silent: Bool = false }
 
 pub fn Fleet.new(service: Service, window: Duration, probes: [Probe]) -> Fleet {
-  members = Map.of(probes, probe => (probe.replica, Member { probe, gauge: Gauge(window) }))
-  Fleet { service, members }
+  var fleet = Fleet { service, window }
+  fleet.relist(probes)
+  fleet
+}
+
+pub fn Fleet.relist(edit self, probes: [Probe]) {
+  // One that leaves stops counting at once.
+  claim every id: ReplicaId { @members.has(id) == probes.any(probe => probe.replica == id) }
+
+  // Those that stay keep their counts, and one that joins has none.
+  claim every id, member in @members {
+    if (old @members).get(id) is some(was) {
+      identical(member, was)
+    } else {
+      identical(member.gauge, Gauge(@window)) and member.finding is none
+    }
+  }
+
+  var members = Map<ReplicaId, Member>()
+  for probe in probes {
+    members[probe.replica] = @members.get(probe.replica)
+      else Member { probe, gauge: Gauge(@window) }
+  }
+
+  @members = members
 }
 
 pub fn Fleet.probes(self) -> List<Probe> { @members.map((_, member) => member.probe) }
@@ -25,7 +53,7 @@ pub fn Fleet.record(edit self, id: ReplicaId, answer: Answer, now: MonotonicTime
     other == id or identical(@members.get(other), (old @members).get(other))
   }
 
-  edit member = @members[id]
+  edit member = @members.get(id) else return  // It left the list while it was being asked.
   member.finding = member.gauge.record(@service.metric, answer, now)
 }
 

@@ -1,6 +1,7 @@
 // dimmer [-C FOLDER] COMMAND
 import cli
 import client
+import error
 import io
 import settings
 import sockets
@@ -11,7 +12,7 @@ import ./daemon
 import ./features { Features }
 import ./histogram
 import ./policy
-import ./probe { Answer }
+import ./probe { Answer, Lists }
 import ./problem { Problem }
 import ./status
 import ./store
@@ -68,11 +69,19 @@ fn read_config() -> Config {
   })
 }
 
+fn reread_lists() -> Lists {
+  probe.for_services(read_config().services) catch e { fail error.other("{e}") }
+}
+
 fn run(folder: Path) {
   setup = read_config()
   table = setup.read_table(folder)
   probes = probe.for_services(setup.services)
-  _ = sockets.until_signal([:int, :term], 10s, () => daemon.run(folder, setup, probes, table))
+  _ = sockets.until_signal(
+    [:int, :term],
+    10s,
+    () => daemon.run(folder, setup, probes, table, reread_lists),
+  )
 }
 
 fn check(folder: Path) {

@@ -578,11 +578,13 @@ fn replica_json(name: Str) -> Text {
   `{"name": "` + name + `", "url": "` + peer_address("catalog-{name}") + `/metrics"}`
 }
 
-// Returns the shop's settings, with this in place of the catalog's url. The window always spans
-// six polls, where one of 30s would span seven after a millisecond's lag.
+// Returns the shop's settings, with this in place of the catalog's url. Each time is a little short
+// of its default, a whole number of polls, to which a millisecond's lag would add another.
 fn config_with(members: Str) -> Text {
+  times =
+    `"window_seconds": 28, "settle_seconds": 13, "first_wait_seconds": 58, "trial_seconds": 118`
   shop_config()
-    .replace(`"services"`, `"window_seconds": 28, "services"`)
+    .replace(`"services"`, times + `, "services"`)
     .replace("\"url\": \"{peer_address("catalog")}/metrics\", ", members)
 }
 
@@ -720,7 +722,7 @@ test "a trial that knocks over one replica fails, even in its last seconds, and 
     trade_for(45s)
     expect later_events() == "reviews on, reviews off"
     expect journal()[4].contains("since catalog/c fell silent")
-    expect journal()[4].ends_with("its wait is now 120s")
+    expect journal()[4].ends_with("its wait is now 116s")
 
     // It's silent all through the next trial.
     trade_for(5m)
@@ -765,7 +767,159 @@ test "a replica that hangs holds up no other" {
     Peers.capacity["catalog"] = 80
     trade_for(15s)
     expect events() == "reviews off"
-    expect Peers.counts.filter((key, _) => key.starts_with("catalog-b")).values()[0].1 >= 15_000
+    expect polls_of("b") >= 15
+  })
+}
+
+// ## Scaling
+
+// Returns how often a replica of the catalog has given its counts.
+fn polls_of(name: Str) -> Int {
+  Peers.counts.filter((key, _) => key.starts_with("catalog-{name} ")).values().sum(c => c.1) / 1000
+}
+
+test "a replica that joins is counted from its first poll, and one that leaves is asked no more" {
+  in_shop(() => {
+    list_replicas("a b")
+    _ = start_command("run")
+    trade_for(1m)
+    Peers.counts["catalog-c [\"GET\", \"metrics\"]"] = (0, 900_000)  // It has had a slow past.
+    list_replicas("a c")
+    trade_for(15s)
+    asked = polls_of("b")
+    trade_for(2m)
+    expect events() == "" and polls_of("b") == asked and polls_of("c") > 920
+
+    Peers.capacity["catalog-c"] = 0
+    trade_for(20s)
+    expect journal()[0].contains("of 12000 responses")
+  })
+}
+
+test "a slow replica stops counting as it leaves" {
+  in_shop(() => {
+    list_replicas("a b")
+    Peers.capacity["catalog-b"] = 0
+    _ = start_command("run")
+    trade_for(50s)
+    expect events() == "reviews off"
+
+    trade_for(25s)
+    list_replicas("a")
+    trade_for(5m)
+    expect events() == "reviews off, reviews on, reviews kept"
+  })
+}
+
+test "a deploy that replaces every replica, one by one or all at once, costs nothing" {
+  in_shop(() => {
+    list_replicas("a b")
+    _ = start_command("run")
+    trade_for(1m)
+    if each(true, false) {
+      set_peer("catalog-a", :down)
+      trade_for(1m)
+      list_replicas("c b")
+      trade_for(15s)
+    }
+
+    set_peer("catalog-b", :down)
+    list_replicas("c d")
+    trade_for(3m)
+    expect events() == "" and polls_of("d") > 30
+  })
+}
+
+// Returns the second by which each event had happened, in a rush that ends at the first switch.
+fn timeline(lists: [Str]) -> List<Int> {
+  var seconds = List<Int>()
+  list_replicas("a b")
+  Peers.capacity["catalog"] = 80
+  dimmer = start_command("run")
+  wait(2s)
+  for tick in 1..=50 {
+    if tick % 3 == 0 { list_replicas(lists[tick / 3 % lists.size]) }
+    trade_for(5s)
+    if journal().size > seconds.size { seconds.push(5 * tick) }
+    if not seconds.is_empty() { Peers.capacity["catalog"] = 100 }
+  }
+
+  dimmer.signal(:kill)
+  seconds
+}
+
+test "edits to the list restart no settling, wait or trial" {
+  in_shop(() => {
+    lists: List<Str> = if each(true, false) { ["a b"] } else { ["a b", "c b a", "b d a"] }
+    expect timeline(lists) == [45, 105, 225]
+    expect events() == "reviews off, reviews on, reviews kept"
+  })
+}
+
+test "a url can be moved, or become a list, while the dimmer runs" {
+  in_shop(() => {
+    write_file("dimmer.json", config_with("\"url\": \"{peer_address("catalog-a")}/metrics\", "))
+    _ = start_command("run")
+    trade_for(1m)
+    Peers.capacity["catalog-b"] = 0
+    is_list = each(true, false)
+    if is_list {
+      list_replicas("b")
+    } else {
+      write_file("dimmer.json", config_with("\"url\": \"{peer_address("catalog-b")}/metrics\", "))
+    }
+
+    trade_for(50s)
+    census = if is_list { ", with 1 of 1 replica measured" } else { "" }
+    expect journal()[0].starts_with(
+      "reviews off: catalog is struggling "
+        + "(1800 of 6000 responses took over 0.25s, and the limit is 5%){census}; a load"
+    )
+  })
+}
+
+test "a mistake in an edit is logged, and the last good lists stay in use until it's mended" {
+  in_shop(() => {
+    list_replicas("a")
+    dimmer = start_command("run")
+    trade_for(10s)
+    list_replicas("b")
+    trade_for(20s)
+    (mistaken, logged) = each(
+      (config_listing("c c"), "two replicas of catalog have the same name"),
+      (config_listing("c").replace(": 28", ": 0"), "more than 0"),
+    )
+
+    write_file("dimmer.json", mistaken)
+    before = ["a", "b"].map(name => polls_of(name))
+    trade_for(3m)
+    expect dimmer.stderr().contains(logged) and polls_of("c") == 0
+    expect polls_of("a") == before[0] and polls_of("b") >= before[1] + 35
+
+    list_replicas("c")
+    trade_for(20s)
+    expect polls_of("c") > 0
+  })
+}
+
+test "other settings, and adding or removing a service, wait for a restart" {
+  in_shop(() => {
+    list_replicas("a")
+    _ = start_command("run")
+    trade_for(1m)
+    write_file(
+      "dimmer.json",
+      config_listing("b")
+        .replace(`"name": "stock"`, `"name": "search"`)
+        .replace(`"metric": "seconds"`, `"metric": "other", "max_slow_percent": 90`)
+        .replace(": 28", ": 600"),
+    )
+    trade_for(1m)
+    expect polls_of("b") > 0
+
+    for service in ["catalog", "stock"] { Peers.capacity[service] = 80 }
+    trade_for(20s)
+    expect Peers.off == Set.of(["reviews", "stock-badges"])
   })
 }
 

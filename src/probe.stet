@@ -10,6 +10,9 @@ import ./problem { Problem }
 
 pub data Probe { replica: ReplicaId, url: Url }
 
+// Each service's probes, by its name and in the listed order.
+pub type Lists = Map<Text, List<Probe>>
+
 // A service that gives a `url` has one replica, with no name.
 pub data ReplicaId { service: Text, name: Text?, address: Text }
 
@@ -26,8 +29,7 @@ pub type Answer =
   // The fault is in a setting or in the page, and says nothing of the service's load.
   | unreadable(Text)
 
-// Returns each service's probes, by its name and in the listed order.
-pub fn for_services(services: [Service]) -> Map<Text, List<Probe>> {
+pub fn for_services(services: [Service]) -> Lists {
   Map.of(services, service => (service.name, list(service)))
 }
 
