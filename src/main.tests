@@ -923,6 +923,41 @@ test "other settings, and adding or removing a service, wait for a restart" {
   })
 }
 
+type Spare = c | d
+type Mishap = hang(Spare) | refuse(Spare) | recover(Spare) | list(has_c: Bool, has_d: Bool)
+type Mishaps = List<(Mishap, Polls)> where it.size <= 5
+
+// The pollers, the watcher and the task that acts all run at once, in an order that's drawn too.
+test "whatever becomes of up to half of the replicas, and of their listing, no feature goes" (
+  mishaps: Mishaps,
+) {
+  set_time_limit(120s)
+  in_shop(() => {
+    list_replicas("a b c d")
+    _ = start_command("run")
+    trade_for(45s)
+    simulate(only: [], () => {
+      sim.set_max_delay(20ms)
+      for (mishap, polls) in mishaps {
+        match mishap {
+          :hang(spare) => set_peer("catalog-{spare.name}", :stall, optional: true)
+          :refuse(spare) => set_peer("catalog-{spare.name}", :down, optional: true)
+          :recover(spare) => set_peer("catalog-{spare.name}", :ok, optional: true)
+          :list(has_c, has_d) =>
+            list_replicas("a b {if has_c { "c" } else { "" }} {if has_d { "d" } else { "" }}")
+        }
+
+        trade_for(5s * polls)
+      }
+    })
+
+    expect events() == ""
+    Peers.capacity["catalog"] = 80
+    trade_for(20s)
+    expect events() == "reviews off"
+  })
+}
+
 // ## Failures
 
 test "a new run keeps the switches, the trial and the lengthened wait" {

@@ -1,5 +1,8 @@
 #!/usr/bin/env python3
-"""Runs the built program on 5,000 features and 50 services, one with a page of 15 MB."""
+"""Runs the built program on 5,000 features and 50 services, one with a page of 15 MB.
+
+Another of the services has 500 replicas, whose list is edited while the dimmer runs.
+"""
 import contextlib
 import json
 import os
@@ -13,11 +16,13 @@ from pathlib import Path
 program, port = os.environ["PROGRAM"], int(os.environ["PORT"])
 services = [f"s{n}" for n in range(50)]
 began = time.monotonic()
+asked = set()
 filler = b'other_seconds_bucket{route="/some/route",le="0.1"} 12345\n' * 260_000
 
 
 class Metrics(BaseHTTPRequestHandler):
     def do_GET(self):
+        asked.add(self.path)
         total = int((time.monotonic() - began) * 1000)
         fast = total // 2 if self.path == "/s0" else total
         page = f'time_bucket{{le="1"}} {fast}\ntime_bucket{{le="+Inf"}} {total}\n'.encode()
@@ -33,7 +38,7 @@ class Metrics(BaseHTTPRequestHandler):
 
 
 class Server(ThreadingHTTPServer):
-    request_queue_size = 128
+    request_queue_size = 1024
 
 
 threading.Thread(target=Server(("127.0.0.1", port), Metrics).serve_forever, daemon=True).start()
@@ -52,14 +57,21 @@ for n in range(5000):
     rows.append(f"{name},optional,{rng.randint(1, 1000)},{needs[name]},{','.join(cells)}")
 
 Path("features.csv").write_text("\n".join(rows) + "\n")
-Path("dimmer.json").write_text(json.dumps({
-    "services": [
-        {"name": name, "url": f"http://127.0.0.1:{port}/{name}", "metric": "time", "slow_seconds": 1}
-        for name in services
-    ],
-    "window_seconds": 4,
-    "settle_seconds": 0,
-}))
+
+
+def write_settings(replicas):
+    address = f"http://127.0.0.1:{port}"
+    places = {name: {"url": f"{address}/{name}"} for name in services}
+    places["s1"] = {"replicas": [{"name": f"r{n}", "url": f"{address}/r{n}"} for n in replicas]}
+    Path("edited").write_text(json.dumps({
+        "services": [
+            {"name": name, **place, "metric": "time", "slow_seconds": 1}
+            for name, place in places.items()
+        ],
+        "window_seconds": 4,
+        "settle_seconds": 0,
+    }))
+    Path("edited").rename("dimmer.json")
 
 
 def command(*arguments):
@@ -72,12 +84,18 @@ def read_switches():
     return switches
 
 
-command("check")
+write_settings(range(500))
+assert len(command("check").splitlines()) == 1 + 49 + 500
 command("pin", "f2000", "on")
 with subprocess.Popen([program, "run"], stderr=subprocess.DEVNULL) as dimmer:
     try:
         while all(read_switches().values()):
             assert time.monotonic() - began < 90, "nothing was switched off"
+            time.sleep(0.2)
+
+        write_settings(range(250, 750))
+        while not all(f"/r{n}" in asked for n in range(750)):
+            assert time.monotonic() - began < 120, "the new replicas weren't asked"
             time.sleep(0.2)
     finally:
         dimmer.terminate()
