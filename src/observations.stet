@@ -89,12 +89,25 @@ pub fn Observations.note_measured(edit self, board: Board) {
       == ((board.trial is not none and (old @measured).has(id)) or is_measured_now(@replicas, id))
   }
 
-  if board.trial is none { @measured = Set() }
-  for _, replicas in @replicas {
-    for replica in replicas {
-      if replica.is_measured() { @measured.add(replica.id) }
+  latest = measured_now(@replicas)
+  @measured = if board.trial is none { latest } else { @measured.union(latest) }
+}
+
+fn measured_now(listed: Map<Text, List<Replica>>) -> Set<ReplicaId> {
+  claim every id: ReplicaId { result.has(id) == is_measured_now(listed, id) }
+
+  var found = Set<ReplicaId>()
+  for _, replicas in listed {
+    invariant every id in found { is_measured_now(listed, id) }
+    invariant every service, done in listed {
+      _rest.has(service)
+        or every replica in done { not replica.is_measured() or found.has(replica.id) }
     }
+
+    found.extend(replicas.filter(replica => replica.is_measured()).map(replica => replica.id))
   }
+
+  found
 }
 
 spec fn is_measured_now(listed: Map<Text, List<Replica>>, id: ReplicaId) -> Bool {

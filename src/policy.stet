@@ -272,15 +272,8 @@ fn judge_trial(board: Board, seen: Observations, setup: Config, now: MonotonicTi
     }
   }
 
-  // The feature may knock over one replica while the rest look fine.
-  for service in services {
-    replicas = seen.replicas_of(service.name)
-    for replica in replicas {
-      if seen.measured.has(replica.id) and replica.silence() is some(why) {
-        left = "leaving {service.name} with {health.census(service, replicas)}"
-        return :failed("its trial failed, since {replica.id.label()} fell silent ({why}), {left}")
-      }
-    }
+  if lost_replica(board, tried, seen, setup) is some(loss) {
+    return :failed("its trial failed, since {loss}")
   }
 
   if not seen.has_stood(tried, setup.trial, now) { return none }
@@ -304,7 +297,7 @@ fn judge_trial(board: Board, seen: Observations, setup: Config, now: MonotonicTi
     reason.add("; {describe(verdict, service, seen)}")
   }
 
-  if services.any(service => has_pending_replica(seen, service)) { return none }
+  if has_pending_replica(board, tried, seen, setup) { return none }
 
   prove every name, _ in board.features[tried].loads {
     is_measured_healthy(seen, name, setup.settle)
@@ -318,10 +311,35 @@ fn judge_trial(board: Board, seen: Observations, setup: Config, now: MonotonicTi
   :passed(reason)
 }
 
-// Only one that has been measured during the trial counts, since it may be about to fall silent.
-fn has_pending_replica(seen: Observations, service: Service) -> Bool {
-  seen.replicas_of(service.name)
-    .any(replica => seen.measured.has(replica.id) and replica.is_pending())
+// A feature may knock over one replica while the rest look fine. Returns what there is to tell.
+fn lost_replica(board: Board, tried: Str, seen: Observations, setup: Config) -> Text? {
+  claim (result is not none) == has_lost_replica(board, tried, seen, setup)
+
+  feature = try board.features.get(tried)
+  for service in setup.services {
+    if not feature.loads.has(service.name) { continue }
+
+    replicas = seen.replicas_of(service.name)
+    for replica in replicas {
+      if seen.measured.has(replica.id) and replica.silence() is some(why) {
+        left = health.census(service, replicas)
+        return "{replica.id.label()} fell silent ({why}), leaving {service.name} with {left}"
+      }
+    }
+  }
+
+  none
+}
+
+// One that has been measured during the trial may be about to fall silent.
+fn has_pending_replica(board: Board, tried: Str, seen: Observations, setup: Config) -> Bool {
+  claim result == awaits_replica(board, tried, seen, setup)
+
+  board.features.get(tried) is some(feature) and setup.services.any(service => {
+    feature.loads.has(service.name)
+      and seen.replicas_of(service.name)
+        .any(replica => seen.measured.has(replica.id) and replica.is_pending())
+  })
 }
 
 fn describe(verdict: Verdict, service: Service, seen: Observations) -> Text {
