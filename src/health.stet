@@ -163,9 +163,7 @@ fn known_responses(replicas: [Replica]) -> Counts {
   claim result.slow == 0.0 or any replica in replicas { has_slow_responses(replica) }
 
   var all = Counts {}
-  for at, replica in replicas {
-    invariant all.slow == 0.0 or any done in replicas[..at] { has_slow_responses(done) }
-
+  for replica in replicas {
     if replica.counts() is some(counts) { all.add(counts) }
   }
 
