@@ -48,7 +48,7 @@ pub fn Verdict.describe(self, service: Service, replicas: [Replica]) -> Text {
 // Says how many of the replicas are measured, and which are silent.
 pub fn census(service: Service, replicas: [Replica], has_told_counts: Bool = false) -> Text {
   measured = replicas.count(replica => replica.is_measured())
-  var text = "{measured} of {replicas.size.with_noun("replica", "replicas")} measured"
+  var text = "{measured.with_commas()} of {replicas.size.with_noun("replica", "replicas")} measured"
   if not has_told_counts { text.add(" ({tally(known_responses(replicas), service)})") }
 
   silent = replicas.filter(replica => replica.is_silent()).filter_map(replica => replica.id.name)

@@ -75,6 +75,8 @@ pub fn Observations.note_reading(edit self, service: Str, reading: Reading?) {
 }
 
 pub fn Observations.note_replicas(edit self, service: Str, take replicas: List<Replica>) {
+  claim identical(@replicas_of(service), (old replicas)[..])
+
   @replicas[service] = replicas
 }
 
