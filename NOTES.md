@@ -38,7 +38,8 @@
 - A service with a `url` is one replica. A replica is silent once it has timed out, refused
   connections or answered 429 or 5xx for a whole window, and a service is struggling if more than
   half are. So a fault between the dimmer and a sound service costs features too.
-- A replica whose page can't be understood, or is over 16 MiB, is neither measured nor silent.
+- A replica whose page can't be understood, or is over 16 MiB, is neither measured nor silent, so
+  a service with only such pages costs no features and allows no trial.
 - A service that has lacked its histogram for a whole window may only be unused, so a trial may
   begin. Its measuring starts when the histogram appears. A shorter lack counts as missed polls.
 - A trial that can't be measured at its end fails, as does one whose service has left dimmer.json.
