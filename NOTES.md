@@ -1,12 +1,7 @@
 # Notes
 
 ## Open questions about the spec
-- A lost replica adds no responses, so the rest can be over the limit where the whole wasn't, as
-  when one replica at 8% slow loses its sound partner. That's judged a struggle, since the responses
-  that are left really are too slow. Is that right, or is it a loss "by itself" under rule 12?
-- A new run times a trial from its own start, and doesn't know which replicas the last run measured.
-  So one that the trial knocked over just before a restart counts as silent all along. Should that
-  be saved? It would put the replicas' addresses in the file that checkout reads.
+None.
 
 ## Rules that must always hold
 1. The dimmer never switches a required feature, or one that I pinned.
@@ -26,7 +21,7 @@
 10. Losing the switches file under a running dimmer undoes no pin that it had seen.
 11. A service is never called healthy unless at least half of its replicas are measured.
 12. Losing up to half of a service's replicas never by itself costs a feature, except the one on
-    trial.
+    trial. Known responses that are over the limit are a struggle, whatever replicas were lost.
 13. A response counts only once, and only between two polls of its own replica.
 
 ## Other rules
