@@ -1,7 +1,11 @@
 # Notes
 
 ## Open questions about the spec
-None.
+- A feature that should go off as its pin runs out may be needed by another that's still pinned on.
+  Rules 1 and 2 then keep it on. Its pin is lifted on time, and it goes off once no pin holds it on,
+  taking along what needs it, even one that you've just unpinned. Should it be left on instead?
+- A feature that's pinned on with no time, and then again with one, was on just before that pin. So
+  it's left on when that runs out, even if it was dimmed before the first pin. Should it go off?
 
 ## Rules that must always hold
 1. The dimmer never switches a required feature, or one that I pinned.
@@ -23,6 +27,8 @@ None.
 12. Losing up to half of a service's replicas never by itself costs a feature, except the one on
     trial. Known responses that are over the limit are a struggle, whatever replicas were lost.
 13. A response counts only once, and only between two polls of its own replica.
+14. The dimmer never lifts a pin before its time is up, or one that has no time.
+15. Restarting the dimmer neither lengthens nor shortens a pin.
 
 ## Other rules
 - A feature costs its own value and that of everything on that needs it, since those go with it. Of
@@ -61,6 +67,14 @@ None.
   lengthened waits, but times each wait and the trial from its own start.
 - Pinning a feature off takes off what needs it, and is refused if that's required or pinned on.
   Pinning one on is refused while a need is off or on trial. Unpinning doesn't move the switch.
+- A pin's time begins as it's saved. A jump in the date moves its end nearer or further, unlike a
+  wait's or a trial's. Only `run` lifts a pin, so one at `0m` can still be renewed or unpinned.
+- A feature that goes off as its pin runs out takes along what needs it, and its wait is timed from
+  then. If it's required by then, or something required needs it, it's left on as by `unpin`. That
+  goes for a waiting table too, by rule 8.
+- While only another's pin holds such a feature on, `status` lists it as optional. It still goes off
+  after a new timed pin on, and counts as off if it leaves the table, by rule 9.
+- `status` lists a required feature as required, even if it has a pin with a time.
 - Pins go by the table that the dimmer last took up, and work whether or not it's running.
 - A feature that's new in the table starts on, unless a need is off. One that becomes required is
   switched on with its needs, without a trial. One that leaves the table loses its switch.
@@ -70,7 +84,7 @@ None.
   needs it, and the journal says which.
 - A table with a mistake, such as needs in a circle, stops the dimmer from starting. While it runs,
   the mistake is logged and the last good table stays in use.
-- A table that would move or remove a pinned switch is logged, and waits until that's unpinned.
+- A table that would move or remove a pinned switch is logged, and waits until that pin is gone.
 - A feature that a waiting table requires brings on the needs that it has in the table in use. Once
   `run` has read that table, the feature can't be pinned off. If it's off and needs one that's
   pinned off, by either table and however indirectly, it waits with the rest and isn't tried.
