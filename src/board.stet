@@ -1,5 +1,5 @@
 // The switches, and every way that they can change. This module keeps the rules, whatever its
-// callers ask for. It knows nothing of time or of the services' health.
+// callers ask for. It reads no clock, and knows nothing of the services' health.
 import graph
 import json { Json }
 import time
@@ -9,6 +9,7 @@ import ./problem { Problem }
 pub type Board {
   pub readonly switches: Map<Text, Bool> = Map(),  // Checkout reads this one.
   pub readonly pinned: Set<Text> = Set(),
+  pub readonly deadlines: Map<Text, Moment> = Map(),  // When each pin that has a time runs out.
   pub readonly trial: Text? = none,
   // The waits that failed trials have lengthened.
   pub readonly waits: Map<Text, time.Seconds> = Map(),
@@ -23,6 +24,7 @@ pub type Board {
   claim every name, _ in @switches { @features.has(name) }
   claim every name, _ in @features { @switches.has(name) }
   claim every name in @away { not @switches.has(name) }
+  claim every name, _ in @deadlines { @pinned.has(name) }
 
   claim every _, feature in @features {
     every need in feature.needs { @features.has(need) }
@@ -305,7 +307,7 @@ pub fn Board.fail_trial(edit self, first_wait: Duration, reason: Str) {
 
 // Sets a switch for a person. Pinning a feature off takes all that needs it off too, but pinning
 // one on restores nothing else.
-pub fn Board.pin(edit self, name: Str, is_on: Bool, reason: Str) {
+pub fn Board.pin(edit self, name: Str, is_on: Bool, reason: Str, deadline: Moment? = none) {
   claim if succeeds { @pinned.has(name) and @is_on(name) == is_on }
   claim if fails { identical(self, old self) }
   claim every other in old @pinned {
@@ -344,11 +346,13 @@ pub fn Board.pin(edit self, name: Str, is_on: Bool, reason: Str) {
   } else {
     var released = copy self
     released.pinned.swap_remove(name)
+    released.deadlines.swap_remove(name)
     released.dim([name], reason)
     self = released
   }
 
   @pinned.add(name)
+  if deadline is some(end) { @deadlines[name] = end } else { @deadlines.swap_remove(name) }
   @entries.push(Entry { subject: name, event: :pinned, reason })
 }
 
@@ -361,6 +365,7 @@ pub fn Board.unpin(edit self, name: Str, reason: Str) {
 
   if not @pinned.has(name) { fail Problem { message: "{name} isn't pinned" } }
   @pinned.swap_remove(name)
+  @deadlines.swap_remove(name)
   @entries.push(Entry { subject: name, event: :unpinned, reason })
 }
 

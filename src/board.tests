@@ -48,6 +48,12 @@ test "a saved board reads back, unless it has been edited to break a rule" {
   }
 }
 
+test "a pin's deadline is saved to the microsecond" (after: u32) {
+  var board = board_of(shop_rows)
+  board.pin("reviews", false, "", Moment.from_seconds(1_800_000_000) + 1us * after)
+  expect json.decode<Board>(json.encode(board)).deadlines == board.deadlines
+}
+
 test "a trial waits for the feature's needs, and for the trial before it" {
   var board = board_of(shop_rows)
   board.dim(["recommendations", "reviews"], "slow")

@@ -11,6 +11,7 @@ import ./config { Config, Service }
 import ./daemon
 import ./features { Features }
 import ./histogram
+import ./length { Length }
 import ./policy
 import ./probe { Answer, Lists }
 import ./problem { Problem }
@@ -45,7 +46,7 @@ type Command =
   | run  // watch the services and work the switches, until stopped
   | check  // look for mistakes in the files, and ask each service once
   | status  // show every switch
-  | pin(feature: Text, position: Position, Why)  // hold a feature on or off
+  | pin(feature: Text, position: Position, Terms)  // hold a feature on or off
   | unpin(feature: Text, Why)  // hand a feature back to the dimmer
 
 type Position = on | off
@@ -56,8 +57,20 @@ data Why {
 
 Why is cli.Cli { why as "--why TEXT" }
 
+data Terms {
+  length: Length?,  // let the pin run out after this long, such as 90s, 15m or 2h
+  why: Text?,       // a reason, for the journal
+}
+
+Terms is cli.Cli { length as "--for LENGTH", why as "--why TEXT" }
+
 fn Why.reason(self) -> Text {
   if @why is some(why) { "a person's choice ({why})" } else { "a person's choice" }
+}
+
+fn Terms.reason(self) -> Text {
+  reason = Why { why: @why }.reason()
+  if @length is some(lasting) { "{reason}, for {lasting}" } else { reason }
 }
 
 fn Options.folder_path(self) -> Path { @folder?.path() else "." }
@@ -133,7 +146,7 @@ fn saved_board(folder: Path) -> Board {
 fn show_status(folder: Path) {
   board = saved_board(folder)
   table = some(latest_table(folder)) catch _ { none }
-  io.write_stdout(status.report(board, table))
+  io.write_stdout(status.report(board, table, Clock.now()))
 }
 
 // Without dimmer.json, the table's services go unchecked.
@@ -143,7 +156,7 @@ fn latest_table(folder: Path) -> Features {
 }
 
 // Uses the table that the dimmer last took up, so that a mistake in the file can't hold up a pin.
-fn pin(folder: Path, feature: Str, position: Position, why: Why) {
+fn pin(folder: Path, feature: Str, position: Position, terms: Terms) {
   first_table = if store.read(folder).features.is_empty() {
     some(features.read(folder))
   } else {
@@ -152,7 +165,9 @@ fn pin(folder: Path, feature: Str, position: Position, why: Why) {
 
   store.change(folder, (edit board) => {
     if board.features.is_empty() and first_table is some(table) { board.adopt(table) }
-    board.pin(feature, position is :on, why.reason())
+    now = Clock.now()
+    deadline = terms.length.map(lasting => now + lasting.duration)
+    board.pin(feature, position is :on, terms.reason(), deadline)
   })
 }
 
@@ -171,7 +186,7 @@ fn main() -> u8 {
       :run => run(folder)
       :check => check(folder)
       :status => show_status(folder)
-      :pin(feature, position, why) => pin(folder, feature, position, why)
+      :pin(feature, position, terms) => pin(folder, feature, position, terms)
       :unpin(feature, why) => unpin(folder, feature, why)
     } catch e {
       return io.report(1, "dimmer: {e}")

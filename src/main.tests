@@ -572,6 +572,89 @@ test "a dimmed feature whose row is deleted and put back returns off, with its w
   })
 }
 
+// ## Pins with a time
+
+// Returns the feature's position and standing, as `status` gives them.
+fn status_of(name: Str) -> Text {
+  lines = run_command("status").stdout.lines()
+  row = lines.first_where(line => line.starts_with("{name} ")) else panic("{name} has no row")
+  row.words().list()[1..].join(" ")
+}
+
+test "pins on an earlier release's switches take a time, and a new pin replaces it" {
+  in_shop(() => {
+    edit_with_pins(bundles_pinned, "bundles,optional,10,recommendations,10\nreviews,optional,5,,25")
+    saved = read_file("state/switches.json") else ""
+    write_file("state/switches.json", saved.replace(`"reviews": true`, `"reviews": false`))
+
+    expect run_command("pin reviews on --for 2h --why promotion") == CommandResult {}
+    expect run_command("pin recommendations off --for 180s") == CommandResult {}
+    expect run_command("pin bundles off --for 0m").exit_code == 2
+    expect run_command("status") == CommandResult {
+      stdout: """
+        basket           on   required
+        recommendations  off  pinned, 3m left
+        bundles          off  pinned
+        reviews          on   pinned, 120m left
+
+        """,
+    }
+
+    expect run_command("pin recommendations off") == CommandResult {}
+    expect run_command("pin bundles off --for 720h") == CommandResult {}
+    expect run_command("pin reviews off --for 43201m").exit_code == 2
+    expect run_command("status") == CommandResult {
+      stdout: """
+        basket           on   required
+        recommendations  off  pinned
+        bundles          off  pinned, 43200m left
+        reviews          on   pinned, 120m left
+
+        """,
+    }
+
+    expect journal() == [
+      "reviews on: a person's choice (promotion), for 2h",
+      "reviews pinned: a person's choice (promotion), for 2h",
+      "recommendations off: a person's choice, for 180s",
+      "recommendations pinned: a person's choice, for 180s",
+      "recommendations pinned: a person's choice",
+      "bundles pinned: a person's choice, for 720h",
+    ]
+  })
+}
+
+test "a wrong length, or a timed pin that's refused, changes nothing" {
+  in_shop(() => {
+    _ = run_command("pin bundles on --for 1h")
+    _ = run_command("pin recommendations on --for 1h")
+    before = (read_file("state/switches.json"), journal())
+    for wrong in ["", "''", "2", "1.5h", "2d", "-2h", "721h"] {
+      expect run_command("pin bundles off --for {wrong}").exit_code == 2
+    }
+
+    expect run_command("unpin bundles --for 2h").exit_code == 2
+    for refused in ["basket on", "nothing on", "recommendations off"] {
+      expect run_command("pin {refused} --for 2h").exit_code == 1
+    }
+
+    expect (read_file("state/switches.json"), journal()) == before
+  })
+}
+
+test "status rounds a pin's time up to whole minutes, and stays at 0m while no dimmer runs" {
+  in_shop(() => {
+    _ = run_command("pin reviews off --for 121s")
+    for (passing, left) in [(0s, 3), (2s, 2), (118s, 1), (2s, 0), (1000h, 0)] {
+      move_clock(passing)
+      expect status_of("reviews") == "off pinned, {left}m left"
+    }
+
+    expect run_command("unpin reviews") == CommandResult {}
+    expect status_of("reviews") == "off dimmed"
+  })
+}
+
 // ## Replicas
 
 fn replica_json(name: Str) -> Text {

@@ -3,9 +3,9 @@ import unicode
 import ./board { Board }
 import ./features { Features }
 
-pub fn report(board: Board, table: Features?) -> Text {
+pub fn report(board: Board, table: Features?, now: Moment) -> Text {
   rows: List<List<Text>> = board.features.keys().map(name => {
-    [name, if board.is_on(name) { "on" } else { "off" }, standing(board, name)]
+    [name, if board.is_on(name) { "on" } else { "off" }, standing(board, name, now)]
   })
 
   var text = unicode.format_table(rows, [])
@@ -21,8 +21,12 @@ pub fn waiting_line(board: Board, table: Features) -> Text? {
   "features.csv is waiting: unpin {names.join(", ")}"
 }
 
-fn standing(board: Board, name: Str) -> Text {
+fn standing(board: Board, name: Str, now: Moment) -> Text {
   if board.features[name].is_required { return "required" }
+  if board.deadlines.get(name) is some(deadline) {
+    return "pinned, {minutes_left(deadline, now)}m left"
+  }
+
   if board.pinned.has(name) { return "pinned" }
   if board.trial == name { return "on trial" }
   if board.is_on(name) { return "optional" }
@@ -32,3 +36,5 @@ fn standing(board: Board, name: Str) -> Text {
     "dimmed"
   }
 }
+
+fn minutes_left(deadline: Moment, now: Moment) -> Int { max(deadline - now, 0s).round_up(1m) / 1m }
