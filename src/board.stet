@@ -52,10 +52,18 @@ pub type Board {
 
   claim if @trial is some(tried) { not @soon_required.has(tried) }
 
-  // Only a person changes a pin or a pinned switch.
-  claim every method except [pin, unpin] {
-    @pinned == old @pinned
-      and every name in @pinned { @switches.get(name) == (old @switches).get(name) }
+  // Only a person makes a pin, changes its time or moves a pinned switch.
+  claim every method except [pin] {
+    every name in @pinned {
+      (old @pinned).has(name)
+        and @deadlines.get(name) == (old @deadlines).get(name)
+        and @switches.get(name) == (old @switches).get(name)
+    }
+  }
+
+  // A pin lasts until a person takes it out, or it runs out.
+  claim every method except [unpin, lift_pins] {
+    every name in old @pinned { @pinned.has(name) }
   }
 
   // Only an edit changes what's required, or what a feature needs.
@@ -367,6 +375,22 @@ pub fn Board.unpin(edit self, name: Str, reason: Str) {
   @pinned.swap_remove(name)
   @deadlines.swap_remove(name)
   @entries.push(Entry { subject: name, event: :unpinned, reason })
+}
+
+// Hands back each switch whose pin has run out, as it stands. Returns false if there's none.
+pub fn Board.lift_pins(edit self, now: Moment) -> Bool {
+  claim if not result { identical(self, old self) }
+
+  due = @deadlines.keys().filter(name => @deadlines[name] <= now)
+  if due.is_empty() { return false }
+
+  @pinned = @pinned.difference(Set.of(due))
+  @deadlines.retain((_, deadline) => deadline > now)
+  @entries.append(due.map(name => {
+    Entry { subject: name, event: :unpinned, reason: "its pin has run out" }
+  }))
+
+  true
 }
 
 // Takes up a new table. If that would move or remove a pinned switch it fails, having taken up only

@@ -139,6 +139,28 @@ test "a feature can't be pinned on while its need is off or on trial" {
   expect board.trial is none and names_off(board) == ""
 }
 
+const noon = Moment.from_seconds(1_800_014_400)
+
+test "a pin is lifted from the moment that its time is up, and one with no time never is" {
+  var board = board_of(shop_rows)
+  board.pin("reviews", false, "", noon)
+  board.pin("bundles", true, "", noon + 1h)
+  board.pin("stock-badges", false, "")
+  _ = board.take_entries()
+  expect not board.lift_pins(noon - 1us)
+  expect board.lift_pins(noon) and told(edit board) == ["reviews unpinned: its pin has run out"]
+  expect board.lift_pins(noon + 1_000_000h) and board.pinned.keys() == ["stock-badges"]
+  expect names_off(board) == "reviews stock-badges"
+}
+
+test "a pin's time doesn't outlast it" {
+  var board = board_of(shop_rows)
+  board.pin("reviews", each(true, false), "", noon)
+  if each(true, false) { board.unpin("reviews", "") }
+  board.pin("reviews", each(true, false), "", each(none, some(noon + 1h)))
+  expect not board.lift_pins(noon)
+}
+
 test "a required or unknown feature can't be pinned" {
   var board = board_of(shop_rows)
   expect board.pin(each("basket", "nothing"), each(true, false), "") fails Problem { .. }

@@ -73,7 +73,7 @@ pub fn run(
   table: Features,
   read_lists: concurrent fn() -> Lists fails error.Error,
 ) {
-  // Pins are for people.
+  // Pins are for people. The dimmer only lifts those that have run out.
   claim Board.pin never called
   claim Board.unpin never called
 
@@ -169,7 +169,10 @@ fn catch_up(edit keeper: Keeper, setup: Config, edit seen: Observations) -> Text
 
       seen.note_measured(board)
       seen.note_switches(board, now)
-      has_acted = policy.step(edit board, seen, setup, now)
+
+      // A pin's own switch has been noted by now, however short the pin. Going round again lets a
+      // table that was waiting for it be taken up before the next step.
+      has_acted = board.lift_pins(Clock.now()) or policy.step(edit board, seen, setup, now)
     }))
   }
 

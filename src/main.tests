@@ -655,6 +655,90 @@ test "status rounds a pin's time up to whole minutes, and stays at 0m while no d
   })
 }
 
+test "once its pin runs out, a feature can be dimmed, or be tried" {
+  in_shop(() => {
+    _ = start_command("run")
+    _ = run_command("pin reviews on --for 3m")
+    _ = run_command("pin stock-badges off --for 3m")
+    _ = run_command("pin bundles on")
+    Peers.capacity["catalog"] = 80
+    trade_for(175s)
+    expect events() == "reviews pinned, stock-badges off, stock-badges pinned, bundles pinned"
+
+    trade_for(15s)
+    expect journal()[4..6]
+      == ["reviews", "stock-badges"].map(name => { "{name} unpinned: its pin has run out" })
+
+    expect status_of("reviews") == "off dimmed" and status_of("stock-badges") == "on on trial"
+    expect status_of("bundles") == "on pinned"
+  })
+}
+
+test "restarts, and services that hang, neither lengthen nor shorten a pin" {
+  in_shop(() => {
+    if each(true, false) {
+      for peer in ["catalog", "stock"] { set_peer(peer, :stall) }
+    }
+
+    _ = run_command("pin reviews on --for 100s")
+    is_killed = each(true, false)
+    for _ in 0..2 {
+      dimmer = start_command("run")
+      wait(20s)
+      dimmer.signal(if is_killed { :kill } else { :term })
+      wait(20s)
+    }
+
+    _ = start_command("run")
+    wait(19s)
+    expect status_of("reviews") == "on pinned, 1m left"
+    wait(11s)
+    expect journal().has("reviews unpinned: its pin has run out")
+  })
+}
+
+test "a pin goes by the date, whether that passes under a running dimmer or before it starts" {
+  in_shop(() => {
+    _ = run_command("pin reviews on --for 2h")
+    is_running = each(true, false)
+    if is_running { _ = start_command("run") }
+    for jump in [-24h, 25h, 1h] {
+      wait(10s)
+      expect events() == "reviews pinned"
+      move_clock(jump)
+    }
+
+    if not is_running { _ = start_command("run") }
+    wait(10s)
+    expect status_of("reviews") == "on optional"
+  })
+}
+
+test "an edit that waits for a pin is taken up as that runs out" {
+  in_shop(() => {
+    _ = run_command("pin bundles off --for 1m")
+    write_file("features.csv", waiting_table)
+    _ = start_command("run")
+    trade_for(55s)
+    expect run_command("status").stdout.ends_with("features.csv is waiting: unpin bundles\n")
+    trade_for(10s)
+    expect events() == "bundles off, bundles pinned, bundles unpinned, bundles removed"
+  })
+}
+
+test "a pin keeps its time if the switches are lost under a running dimmer" {
+  in_shop(() => {
+    _ = run_command("pin reviews on --for 1m")
+    _ = start_command("run")
+    trade_for(10s)
+    lose_switches(each(Loss.all))
+    trade_for(45s)
+    expect status_of("reviews") == "on pinned, 1m left"
+    trade_for(15s)
+    expect status_of("reviews") == "on optional"
+  })
+}
+
 // ## Replicas
 
 fn replica_json(name: Str) -> Text {
