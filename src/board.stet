@@ -10,11 +10,13 @@ pub type Board {
   pub readonly switches: Map<Text, Bool> = Map(),  // Checkout reads this one.
   pub readonly pinned: Set<Text> = Set(),
   pub readonly deadlines: Map<Text, Moment> = Map(),  // When each pin that has a time runs out.
+  // The features that a timed pin brought on in place of a trial, and that go off again after it.
+  pub readonly untried: Set<Text> = Set(),
   pub readonly trial: Text? = none,
   // The waits that failed trials have lengthened.
   pub readonly waits: Map<Text, time.Seconds> = Map(),
   pub readonly features: Features = Map(),
-  // The features that left the table while they were off or on trial.
+  // The features that left the table while they were off, on trial or untried.
   pub readonly away: Set<Text> = Set(),
   // What a table that's waiting for a pin requires, or needs for that.
   pub readonly soon_required: Set<Text> = Set(),
@@ -25,6 +27,7 @@ pub type Board {
   claim every name, _ in @features { @switches.has(name) }
   claim every name in @away { not @switches.has(name) }
   claim every name, _ in @deadlines { @pinned.has(name) }
+  claim every name in @untried { @switches.get(name) == true and @trial != name }
 
   claim every _, feature in @features {
     every need in feature.needs { @features.has(need) }
@@ -62,7 +65,7 @@ pub type Board {
   }
 
   // A pin lasts until a person takes it out, or it runs out.
-  claim every method except [unpin, lift_pins] {
+  claim every method except [unpin, end_pins, lift_pins] {
     every name in old @pinned { @pinned.has(name) }
   }
 
@@ -272,6 +275,7 @@ pub fn Board.dim(edit self, names: [Text], reason: Str) {
   }))
 
   @switches = switches
+  @untried = @untried.difference(going)
   if @trial is some(tried) and going.has(tried) { @trial = none }
 }
 
@@ -341,6 +345,7 @@ pub fn Board.pin(edit self, name: Str, is_on: Bool, reason: Str, deadline: Momen
     fail Problem { message: "{name} is required, so it's always on" }
   }
 
+  is_untried = is_on and deadline is not none and @owes_trial_after_pin(name)
   if is_on {
     for need in feature.needs {
       if not @is_on(need) or @trial == need {
@@ -361,6 +366,7 @@ pub fn Board.pin(edit self, name: Str, is_on: Bool, reason: Str, deadline: Momen
 
   @pinned.add(name)
   if deadline is some(end) { @deadlines[name] = end } else { @deadlines.swap_remove(name) }
+  if is_untried { @untried.add(name) } else { @untried.swap_remove(name) }
   @entries.push(Entry { subject: name, event: :pinned, reason })
 }
 
@@ -374,23 +380,61 @@ pub fn Board.unpin(edit self, name: Str, reason: Str) {
   if not @pinned.has(name) { fail Problem { message: "{name} isn't pinned" } }
   @pinned.swap_remove(name)
   @deadlines.swap_remove(name)
+  @untried.swap_remove(name)
   @entries.push(Entry { subject: name, event: :unpinned, reason })
 }
 
-// Hands back each switch whose pin has run out, as it stands. Returns false if there's none.
-pub fn Board.lift_pins(edit self, now: Moment) -> Bool {
+// Lifts each pin that has run out, and switches off again the untried features that no pin holds on
+// any longer. Returns false if there was nothing to do.
+pub fn Board.end_pins(edit self, now: Moment) -> Bool {
   claim if not result { identical(self, old self) }
 
-  due = @deadlines.keys().filter(name => @deadlines[name] <= now)
-  if due.is_empty() { return false }
+  // All are lifted first, so that a pin that's over holds nothing on.
+  lifted = @lift_pins(now)
+  loose = @untried.keys().filter(name => not @pinned.has(name))
+  if loose.is_empty() { return not lifted.is_empty() }
 
-  @pinned = @pinned.difference(Set.of(due))
-  @deadlines.retain((_, deadline) => deadline > now)
+  essential = essentials(@features).union(@soon_required)
+  held = @held_on()
+  excused = loose.filter(name => essential.has(name))
+  going = loose.filter(name => not held.has(name))
+  if lifted.is_empty() and excused.is_empty() and going.is_empty() { return false }
+
+  @entries.append(
+    loose.filter(name => essential.has(name) or (held.has(name) and lifted.has(name))).map(name => {
+      Entry { subject: name, event: :kept, reason: untried_reason(essential.has(name)) }
+    })
+  )
+
+  @untried = @untried.difference(Set.of(excused))
+  @dim(going, "its pin has run out, and it hasn't passed a trial") catch e {
+    panic("nothing that has to stay on needs these: {e}")
+  }
+
+  true
+}
+
+// Hands back each switch whose pin has run out, as it stands, and returns their names.
+fn Board.lift_pins(edit self, now: Moment) -> Set<Text> {
+  claim if result.is_empty() { identical(self, old self) }
+
+  due = @deadlines.keys().filter(name => @deadlines[name] <= now)
+  if due.is_empty() { return Set() }
+
+  lifted = Set.of(due)
+  @pinned = @pinned.difference(lifted)
+  @deadlines.retain((name, _) => not lifted.has(name))
   @entries.append(due.map(name => {
     Entry { subject: name, event: :unpinned, reason: "its pin has run out" }
   }))
 
-  true
+  lifted
+}
+
+// Returns the features that the dimmer has to leave on, and all that they need.
+fn Board.held_on(self) -> Set<Text> {
+  protected = @features.keys().filter(name => @is_on(name) and @is_protected(name))
+  with_missing_needs(@features, Map(), protected)
 }
 
 // Takes up a new table. If that would move or remove a pinned switch it fails, having taken up only
@@ -421,11 +465,14 @@ pub fn Board.adopt(edit self, table: Features) {
     succeeds and identical(self, Board { ..old self, soon_required: @soon_required })
   }
 
-  // A feature that leaves while it's off or on trial is remembered until it returns.
+  // A feature that leaves while it's off, on trial or untried is remembered until it returns.
   claim every name: Text {
     @away.has(name)
       == (not @switches.has(name)
-        and ((old @switches).get(name) == false or old @trial == name or (old @away).has(name)))
+        and ((old @switches).get(name) == false
+          or old @trial == name
+          or (old @untried).has(name)
+          or (old @away).has(name)))
   }
 
   // A feature that's off stays off, and one that's away returns off, unless something required
@@ -498,6 +545,7 @@ pub fn Board.adopt(edit self, table: Features) {
   }
 
   @away = @away_from(table)
+  @untried.retain(name => switches.get(name) == true)
   @switches = switches
   @trial = none
   @features = table
@@ -525,17 +573,20 @@ fn Board.left_off(self, table: Features, essential: Set<Text>) -> Set<Text> {
 // Returns the features that would be away if the table were taken up.
 fn Board.away_from(self, table: Features) -> Set<Text> {
   claim every name: Text {
-    result.has(name) == (@owes_trial(name) and not table.has(name))
+    result.has(name) == (@owes_trial_after_pin(name) and not table.has(name))
   }
 
   var away = @away.union(Set.of(@switches.keys()))
-  away.retain(name => @owes_trial(name) and not table.has(name))
+  away.retain(name => @owes_trial_after_pin(name) and not table.has(name))
   away
 }
 
 fn Board.owes_trial(self, name: Str) -> Bool {
   @switches.get(name) == false or @trial == name or @away.has(name)
 }
+
+// An untried feature owes one too, but an edit leaves it on, since a pin may still hold it.
+fn Board.owes_trial_after_pin(self, name: Str) -> Bool { @owes_trial(name) or @untried.has(name) }
 
 // Protects the essentials of a table that has to wait, and switches them on with the needs that
 // they have today. One that needs a feature that's pinned off, by either table, stays as it is.
@@ -769,6 +820,14 @@ fn required_reason(table: Features, name: Str) -> Str {
     "the table now requires it"
   } else {
     "a required feature now needs it"
+  }
+}
+
+fn untried_reason(is_required: Bool) -> Str {
+  if is_required {
+    "it hasn't passed a trial, but the table now requires it, or something that needs it"
+  } else {
+    "it hasn't passed a trial, but can't go off yet, since a pinned or required feature needs it"
   }
 }
 

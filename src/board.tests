@@ -147,9 +147,9 @@ test "a pin is lifted from the moment that its time is up, and one with no time 
   board.pin("bundles", true, "", noon + 1h)
   board.pin("stock-badges", false, "")
   _ = board.take_entries()
-  expect not board.lift_pins(noon - 1us)
-  expect board.lift_pins(noon) and told(edit board) == ["reviews unpinned: its pin has run out"]
-  expect board.lift_pins(noon + 1_000_000h) and board.pinned.keys() == ["stock-badges"]
+  expect not board.end_pins(noon - 1us)
+  expect board.end_pins(noon) and told(edit board) == ["reviews unpinned: its pin has run out"]
+  expect board.end_pins(noon + 1_000_000h) and board.pinned.keys() == ["stock-badges"]
   expect names_off(board) == "reviews stock-badges"
 }
 
@@ -158,7 +158,113 @@ test "a pin's time doesn't outlast it" {
   board.pin("reviews", each(true, false), "", noon)
   if each(true, false) { board.unpin("reviews", "") }
   board.pin("reviews", each(true, false), "", each(none, some(noon + 1h)))
-  expect not board.lift_pins(noon)
+  expect not board.end_pins(noon)
+}
+
+test "a feature that was off or on trial goes off as its pin runs out, with the wait that it had" {
+  var board = board_of(shop_rows)
+  board.dim(["recommendations"], "slow")
+  board.start_trial("recommendations", "")
+  board.fail_trial(1m, "")
+  if each(true, false) { board.start_trial("recommendations", "") }
+  board.pin("recommendations", true, "", noon)
+  board.start_trial("bundles", "")
+  if each(true, false) { board.pass_trial("") }
+  _ = board.take_entries()
+
+  expect board.end_pins(noon) and not board.end_pins(noon)
+  expect told(edit board) == [
+    "recommendations unpinned: its pin has run out",
+    "recommendations off: its pin has run out, and it hasn't passed a trial",
+    "bundles off: it can't be on without recommendations",
+  ]
+
+  expect board.can_try("recommendations")
+  expect board.wait("recommendations", 1m) == 2m and board.wait("bundles", 1m) == 1m
+}
+
+// What a person does to a feature between two timed pins on.
+table Between  | is_left_on: Bool {
+  nothing      | false
+  pin_off      | false
+  pin_for_good | true
+  unpin        | true
+}
+
+test "a renewed pin ends as the first would have, and any other goes by the switch that it found" {
+  var board = board_of(shop_rows)
+  (was_dimmed, between) = (each(true, false), each(Between.all))
+  if was_dimmed { board.dim(["reviews"], "slow") }
+  board.pin("reviews", true, "", noon)
+  match between {
+    :nothing => {}
+    :pin_off => board.pin("reviews", false, "", noon)
+    :pin_for_good => board.pin("reviews", true, "")
+    :unpin => board.unpin("reviews", "")
+  }
+
+  board.pin("reviews", true, "", noon + 1h)
+  expect not board.end_pins(noon) and board.end_pins(noon + 1h)
+  expect board.is_on("reviews") == (between.is_left_on or (between is :nothing and not was_dimmed))
+}
+
+// Returns a board where a was dimmed and is pinned on until noon. c needs b, which needs a.
+fn board_with_promotion() -> Board {
+  var board = board_of(chain_rows)
+  board.dim(["a"], "slow")
+  board.pin("a", true, "", noon)
+  _ = board.take_entries()
+  board
+}
+
+const chain_rows = "a,optional,1,,,\nb,optional,1,a,,\nc,optional,1,b,,\nheld,optional,1,,,"
+
+test "pins that run out together hold nothing on for each other" {
+  var board = board_with_promotion()
+  board.pin("b", true, "", noon + 1s)
+  expect board.end_pins(noon + 1s) and names_off(board) == "a b c" and board.pinned.is_empty()
+}
+
+test "a pin is lifted on time even if another pin needs its feature, which goes off after that" {
+  var board = board_with_promotion()
+  board.start_trial("b", "")
+  board.pass_trial("")
+  board.pin("c", true, "", noon + 1h)
+  _ = board.take_entries()
+  expect board.end_pins(noon) and not board.end_pins(noon) and names_off(board) == ""
+  expect told(edit board) == [
+    "a unpinned: its pin has run out",
+    "a kept: it hasn't passed a trial, but can't go off yet, since a pinned or required feature "
+      + "needs it",
+  ]
+
+  board.adopt(table_of(chain_rows + "\nnew,optional,1,,,"))
+  if each(true, false) { board.unpin("c", "") }
+  expect board.end_pins(noon + 1h) and names_off(board) == "a b c"
+}
+
+test "an untried feature that has left the table returns off" {
+  var board = board_with_promotion()
+  board.pin("b", true, "")
+  expect board.end_pins(noon)
+  board.adopt(table_of("b,optional,1,,,"))
+  board.adopt(table_of("a,optional,1,,,\nb,optional,1,,,"))
+  expect names_off(board) == "a"
+}
+
+test "a feature that a table now requires or needs is left on, even if that table is waiting" {
+  var board = board_with_promotion()
+  board.pin("held", false, "")
+  required = each("a", "c")
+  var rows = chain_rows.replace("{required},optional", "{required},required")
+  if each(true, false) { rows = rows.replace("held,optional,1,,,", "") }
+  board.adopt(table_of(rows)) catch _ {}
+  expect board.end_pins(noon) and board.is_on("a") and not board.pinned.has("a")
+  expect told(edit board).last()
+    == "a kept: it hasn't passed a trial, but the table now requires it, or something that needs it"
+
+  board.adopt(table_of(chain_rows))
+  expect not board.end_pins(noon) and board.is_on("a")
 }
 
 test "a required or unknown feature can't be pinned" {

@@ -172,7 +172,7 @@ fn catch_up(edit keeper: Keeper, setup: Config, edit seen: Observations) -> Text
 
       // A pin's own switch has been noted by now, however short the pin. Going round again lets a
       // table that was waiting for it be taken up before the next step.
-      has_acted = board.lift_pins(Clock.now()) or policy.step(edit board, seen, setup, now)
+      has_acted = board.end_pins(Clock.now()) or policy.step(edit board, seen, setup, now)
     }))
   }
 

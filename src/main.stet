@@ -23,7 +23,7 @@ import ./store
 claim never uses Board.start_trial except [policy.step]
 claim never uses Board.pass_trial except [policy.step]
 claim never uses Board.fail_trial except [policy.step]
-claim never uses Board.dim except [policy.step, Board.pin]
+claim never uses Board.dim except [policy.step, Board.pin, Board.end_pins]
 claim never uses Board.take_entries except [store.change, store.Keeper.change]
 
 claim never uses files except [

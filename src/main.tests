@@ -739,6 +739,57 @@ test "a pin keeps its time if the switches are lost under a running dimmer" {
   })
 }
 
+test "a dimmed feature goes off again as its pin runs out, and waits from then for its trial" {
+  in_shop(() => {
+    dim_reviews()
+    _ = run_command("pin reviews on --for 1m")
+    first = start_command("run")
+    trade_for(30s)
+    first.signal(:kill)
+    _ = run_command("pin reviews on --for 2m")
+    _ = start_command("run")
+    trade_for(115s)
+    expect status_of("reviews") == "on pinned, 1m left"
+
+    trade_for(1m)
+    expect status_of("reviews") == "off dimmed"
+    expect journal()[6..] == [
+      "reviews unpinned: its pin has run out",
+      "reviews off: its pin has run out, and it hasn't passed a trial",
+    ]
+
+    trade_for(20s)
+    expect status_of("reviews") == "on on trial"
+  })
+}
+
+test "a pin that comes and goes between two polls still starts the wait again" {
+  in_shop(() => {
+    dim_reviews()
+    _ = start_command("run")
+    wait(51s)
+    _ = run_command("pin reviews on --for 1s")
+    trade_for(1m)
+    expect later_events() == "reviews on, reviews pinned, reviews unpinned, reviews off"
+    trade_for(15s)
+    expect status_of("reviews") == "on on trial"
+  })
+}
+
+test "a feature that was made required while no dimmer ran doesn't go off with its pin" {
+  in_shop(() => {
+    dim_reviews()
+    _ = run_command("pin reviews on --for 1m")
+    if each(true, false) { _ = run_command("pin bundles off") }
+    write_file("features.csv", waiting_table)
+    move_clock(1h)
+    _ = start_command("run")
+    trade_for(10s)
+    expect events().contains("reviews unpinned, reviews kept")
+    expect not later_events().contains("reviews off")
+  })
+}
+
 // ## Replicas
 
 fn replica_json(name: Str) -> Text {
