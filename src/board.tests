@@ -402,12 +402,14 @@ test "a waiting table ends a trial only if it requires that feature" {
 // A person edits the table and pins, while the dimmer dims and tries features.
 
 type Subject = a | b | c
+type Polls = Int where 1 <= it <= 3
 
 type Happening =
   | toggle_row(Subject)
   | toggle_required(Subject)
   | toggle_need(Subject, Subject)
   | pin(Subject, Bool)
+  | pin_for(Subject, Bool, Polls)
   | unpin(Subject)
   | dim(Subject)
   | start_trial(Subject)
@@ -417,7 +419,13 @@ type Happening =
 type History = List<List<Happening>>
 
 // The board, and features.csv as the person has it and as the dimmer last read it.
-type Desk { board: Board, draft: Features, deleted: Set<Text> = Set(), latest: Features }
+type Desk {
+  board: Board,
+  draft: Features,
+  deleted: Set<Text> = Set(),
+  latest: Features,
+  now: Moment = noon,
+}
 
 fn Desk.new() -> Desk {
   rows = "a,optional,1,,,\nb,optional,1,a,,\nc,optional,1,,,"
@@ -434,6 +442,7 @@ fn Desk.act(edit self, happening: Happening) {
       if needs.find(need.name) is some(at) { needs.remove(at) } else { needs.push(need.name) }
     }
     :pin(subject, is_on) => @board.pin(subject.name, is_on, "")
+    :pin_for(subject, is_on, polls) => @board.pin(subject.name, is_on, "", @now + 5s * polls)
     :unpin(subject) => @board.unpin(subject.name, "")
     :dim(subject) => @board.dim([subject.name], "")
     :start_trial(subject) => @board.start_trial(subject.name, "")
@@ -453,6 +462,11 @@ fn Desk.poll(edit self) {
 
   @latest = table_of(rows.join("\n")) catch _ { @latest }
   @board.adopt(@latest) catch _ {}
+}
+
+fn Desk.end_pins(edit self) {
+  @now += 5s
+  _ = @board.end_pins(@now)
 }
 
 // Returns these features, and all that they need by any of the tables.
@@ -486,6 +500,10 @@ test "what the latest table requires never goes off, and only a pin keeps it off
 
     before = copy desk.board
     desk.poll()
+    desk.end_pins()
+    expect desk.required().all(name => desk.board.is_on(name) or not before.is_on(name))
+
+    desk.poll()  // The dimmer goes round again once it has lifted a pin.
     board = desk.board
     for name in desk.required() {
       if board.switches.get(name) == false {
@@ -502,6 +520,7 @@ test "a feature returns as it left, with its wait, and one that was on trial ret
 ) {
   var desk = Desk(), last_with = Map<Text, Board>()  // The last board that had each feature.
   for happenings in history {
+    desk.end_pins()
     for happening in happenings { desk.act(happening) }
     before = copy desk.board
     for name, _ in before.features { last_with[name] = before }
@@ -511,10 +530,73 @@ test "a feature returns as it left, with its wait, and one that was on trial ret
     for name, feature in board.features {
       if before.features.has(name) { continue }
       left = last_with[name]
-      may_be_on =
-        left.is_on(name) and left.trial != name and feature.needs.all(need => board.is_on(need))
+      may_be_on = left.is_on(name)
+        and left.trial != name
+        and not left.untried.has(name)
+        and feature.needs.all(need => board.is_on(need))
       expect board.is_on(name) == (may_be_on or desk.required().has(name))
       expect board.wait(name, 1m) == left.wait(name, 1m)
     }
+  }
+}
+
+// What a person expects of their pins, worked out from the switches that they saw as they pinned.
+type Diary { pins: Map<Text, Moment?> = Map(), going_back_off: Set<Text> = Set() }
+
+fn Diary.note(edit self, happening: Happening, before: Board, now: Moment) {
+  match happening {
+    :pin(subject, _) => {
+      @pins[subject.name] = none
+      @going_back_off.swap_remove(subject.name)
+    }
+    :pin_for(subject, _, polls) => {
+      @pins[subject.name] = now + 5s * polls
+      if not before.is_on(subject.name) or before.trial == subject.name {
+        @going_back_off.add(subject.name)
+      }
+    }
+    :unpin(subject) => {
+      @pins.swap_remove(subject.name)
+      @going_back_off.swap_remove(subject.name)
+    }
+    else => {}
+  }
+}
+
+// Returns the features that should be on once the pins that are over have gone.
+fn Diary.end_pins(edit self, desk: Desk) -> Set<Text> {
+  @pins.retain((_, end) => end is not some(time) or desk.now < time)
+  board = desk.board
+  (table, on) = (board.features, board.features.keys().filter(name => board.is_on(name)))
+  required = with_needs(on.filter(name => table[name].is_required), [table]).union(desk.required())
+  held = with_needs(on.filter(name => required.has(name) or @pins.has(name)), [table])
+  @going_back_off.retain(name => board.is_on(name) and (@pins.has(name) or not required.has(name)))
+  going = @going_back_off.difference(held)
+  Set.of(on.filter(name => not with_needs([name], [table]).has_any(going)))
+}
+
+test "each pin lasts just its time, and then takes off only what it spared a trial" (
+  history: History,
+) {
+  var desk = Desk(), diary = Diary {}
+  desk.board.dim(["a"], "slow")
+  for happenings in history + [[], [], []] {
+    for happening in happenings {
+      before = copy desk.board
+      desk.act(happening)
+      if desk.board.entries.size > before.entries.size { diary.note(happening, before, desk.now) }
+      diary.going_back_off.retain(name => desk.board.is_on(name))
+    }
+
+    desk.poll()
+    before = copy desk
+    desk.end_pins()
+    on = diary.end_pins(Desk { ..before, now: desk.now })
+    diary.going_back_off.retain(name => on.has(name))
+
+    board = desk.board
+    expect board.pinned == Set.of(diary.pins.keys()) and board.waits == before.board.waits
+    expect board.switches.all((name, is_on) => is_on == on.has(name))
+    expect json.decode<Board>(json.encode(board)) == Board { ..board, entries: [] }
   }
 }

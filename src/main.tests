@@ -790,6 +790,44 @@ test "a feature that was made required while no dimmer ran doesn't go off with i
   })
 }
 
+test "pins that are renewed just as the dimmer lifts them last their new time" {
+  in_shop(() => {
+    dim_reviews()
+    names = ["reviews", "bundles"]
+    for name in names { _ = run_command("pin {name} on --for 3s") }
+    _ = start_command("run")
+    wait(4990ms)
+    simulate(only: [], () => {
+      sim.set_max_delay(20ms)
+      pins = names.map(name => start_command("pin {name} on --for 20s"))
+      for pin in pins { expect pin.wait_for_exit(5s) == 0 }
+    })
+
+    wait(15s)
+    for name in names { expect status_of(name) == "on pinned, 1m left" }
+    wait(15s)
+    expect status_of("reviews") == "off dimmed" and status_of("bundles") == "on optional"
+  })
+}
+
+test "whatever fails as a pin runs out, its feature goes off, and the journal says so once" {
+  set_time_limit(120s)
+  in_shop(() => {
+    dim_reviews()
+    _ = run_command("pin reviews on --for 3s")
+    dimmer = start_command("run")
+    wait(4s)
+    simulate(() => wait(2s))
+
+    dimmer.signal(:kill)
+    move_clock(1000h)  // The date may have been put back.
+    _ = start_command("run")
+    trade_for(10s)
+    expect later_events() == "reviews on, reviews pinned, reviews unpinned, reviews off"
+    expect status_of("reviews") == "off dimmed"
+  })
+}
+
 // ## Replicas
 
 fn replica_json(name: Str) -> Text {

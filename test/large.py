@@ -29,8 +29,8 @@ class Metrics(BaseHTTPRequestHandler):
         page = filler * {"/s0": 1, "/huge": 2}.get(self.path, 0) + page
         self.send_response(200)
         self.send_header("Content-Length", str(len(page)))
-        self.end_headers()
-        with contextlib.suppress(ConnectionError):  # The dimmer hangs up on the huge page.
+        with contextlib.suppress(ConnectionError):  # It hangs up on the huge page, and as it stops.
+            self.end_headers()
             self.wfile.write(page)
 
     def log_message(self, *_):
@@ -107,6 +107,26 @@ assert shed * 5 >= sum(loads.values())
 command("pin", "f999", "off")
 assert not read_switches()["f0"] and read_switches()["f2000"]
 assert len(command("status").splitlines()) == 5000
+
+# Every feature's pin has run out at once, apart from one in the middle of the chain.
+saved = json.loads(Path("state/switches.json").read_text())
+timed = [name for name in needs if name != "f500"]
+saved["switches"] = {name: True for name in needs}
+saved["pinned"], saved["untried"] = list(needs), timed
+saved["deadlines"] = {name: "2020-01-01T00:00:00.000Z" for name in timed}
+Path("state/switches.json").write_text(json.dumps(saved))
+began_again = time.monotonic()
+with subprocess.Popen([program, "run"], stderr=subprocess.DEVNULL) as dimmer:
+    try:
+        while all(read_switches().values()):
+            assert time.monotonic() - began_again < 60, "no pin ran out"
+            time.sleep(0.2)
+    finally:
+        dimmer.terminate()
+
+assert dimmer.returncode == 0
+left_on = {name for name, is_on in read_switches().items() if is_on}
+assert left_on == {f"f{n}" for n in range(500, 1000)}
 
 # A page over 16 MiB says nothing of the load, so it mustn't be taken for a service's silence.
 Path("dimmer.json").write_text(Path("dimmer.json").read_text().replace('/s0"', '/huge"'))

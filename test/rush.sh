@@ -57,6 +57,14 @@ mv shop/state shop/lost
 grep -q 'written again' log
 if "$PROGRAM" -C shop run; then exit 1; fi
 
+# A pin runs out by the real clock, and its feature goes off again.
+"$PROGRAM" -C shop pin gift-wrap off
+"$PROGRAM" -C shop pin gift-wrap on --for 2s
+wait_for journal_has 'gift-wrap off: its pin has run out'
+"$PROGRAM" -C shop pin gift-wrap on --for 2h
+"$PROGRAM" -C shop status | grep -q 'gift-wrap  *on  *pinned, 120m left'
+"$PROGRAM" -C shop unpin gift-wrap
+
 kill -TERM $dimmer
 wait $dimmer
 unset dimmer
