@@ -69,6 +69,16 @@ pub type Board {
     every name in old @pinned { @pinned.has(name) }
   }
 
+  // Only a pin makes a feature untried.
+  claim every method except [pin] {
+    every name in @untried { (old @untried).has(name) }
+  }
+
+  // It stays so for as long as it's on, unless a person or the end of its pin says otherwise.
+  claim every method except [pin, unpin, end_pins] {
+    every name in old @untried { @untried.has(name) == @is_on(name) }
+  }
+
   // Only an edit changes what's required, or what a feature needs.
   claim every method except [adopt, require_meanwhile] {
     identical(@features, old @features) and identical(@soon_required, old @soon_required)
@@ -178,6 +188,28 @@ spec fn keeps_required(table: Features, kept: Set<Text>) -> Bool {
       not feature.is_required
     }
   }
+}
+
+spec fn has_run_out(board: Board, name: Str, now: Moment) -> Bool {
+  board.deadlines.get(name) is some(deadline) and now >= deadline
+}
+
+spec fn is_unpinning(entries: [Entry], name: Str) -> Bool {
+  any entry in entries { entry.subject == name and entry.event is :unpinned }
+}
+
+// Whether there's no way to switch the feature off, with all that needs it, that spares what's
+// protected.
+spec fn is_held_on(board: Board, name: Str) -> Bool {
+  every going: Set<Text> {
+    if has_dependents(board.features, going) and spares_protected(board, going) {
+      not going.has(name)
+    }
+  }
+}
+
+spec fn spares_protected(board: Board, going: Set<Text>) -> Bool {
+  every name in going { not (board.is_on(name) and board.is_protected(name)) }
 }
 
 pub spec fn went_off(before: Board, after: Board, name: Str) -> Bool {
@@ -322,6 +354,23 @@ pub fn Board.fail_trial(edit self, first_wait: Duration, reason: Str) {
 pub fn Board.pin(edit self, name: Str, is_on: Bool, reason: Str, deadline: Moment? = none) {
   claim if succeeds { @pinned.has(name) and @is_on(name) == is_on }
   claim if fails { identical(self, old self) }
+
+  // The new pin has its own time or none. It will take the feature off again just if it has a time,
+  // and spares it a trial or renews a pin that did.
+  claim if succeeds {
+    @deadlines.get(name) == deadline
+      and @untried.has(name)
+        == (is_on
+          and deadline is not none
+          and (not (old self).is_on(name) or old @trial == name or (old @untried).has(name)))
+  }
+
+  claim every other: Text {
+    other == name
+      or (@deadlines.get(other) == (old @deadlines).get(other)
+        and @untried.has(other) == ((old @untried).has(other) and @is_on(other)))
+  }
+
   claim every other in old @pinned {
     @pinned.has(other) and (other == name or @is_on(other) == (old self).is_on(other))
   }
@@ -377,6 +426,12 @@ pub fn Board.unpin(edit self, name: Str, reason: Str) {
     @pinned.has(other) == (other != name and (old @pinned).has(other))
   }
 
+  claim if succeeds {
+    every other: Text {
+      @untried.has(other) == (other != name and (old @untried).has(other))
+    }
+  }
+
   if not @pinned.has(name) { fail Problem { message: "{name} isn't pinned" } }
   @pinned.swap_remove(name)
   @deadlines.swap_remove(name)
@@ -389,6 +444,31 @@ pub fn Board.unpin(edit self, name: Str, reason: Str) {
 pub fn Board.end_pins(edit self, now: Moment) -> Bool {
   claim if not result { identical(self, old self) }
 
+  // A pin is lifted just when it has a time and that's up, and the journal says so.
+  claim every name in old @pinned {
+    @pinned.has(name) == not has_run_out(old self, name, now)
+      and (@pinned.has(name) or is_unpinning(added(old @entries, @entries), name))
+  }
+
+  // Nothing goes off but an untried feature that has no pin now, and what loses a need.
+  claim every name: Text {
+    if went_off(old self, self, name) {
+      ((old @untried).has(name) and not @pinned.has(name)) or lost_a_need(old self, self, name)
+    }
+  }
+
+  // Such a feature does go, unless that would take off one that's required or pinned.
+  claim every name in old @untried {
+    if @is_on(name) { is_held_on(self, name) }
+  }
+
+  // One that's left on still has to go later, unless a table requires it or needs it for that.
+  claim every name in old @untried {
+    if @is_on(name) and not @untried.has(name) {
+      not @pinned.has(name) and (is_essential(@features, name) or @soon_required.has(name))
+    }
+  }
+
   // All are lifted first, so that a pin that's over holds nothing on.
   lifted = @lift_pins(now)
   loose = @untried.keys().filter(name => not @pinned.has(name))
@@ -400,15 +480,33 @@ pub fn Board.end_pins(edit self, now: Moment) -> Bool {
   going = loose.filter(name => not held.has(name))
   if lifted.is_empty() and excused.is_empty() and going.is_empty() { return false }
 
-  @entries.append(
-    loose.filter(name => essential.has(name) or (held.has(name) and lifted.has(name))).map(name => {
-      Entry { subject: name, event: :kept, reason: untried_reason(essential.has(name)) }
-    })
-  )
+  // One that has to wait for another pin is told of once, as its own is lifted.
+  kept = loose.filter(name => essential.has(name) or (held.has(name) and lifted.has(name)))
+  @entries.append(kept.map(name => {
+    Entry { subject: name, event: :kept, reason: untried_reason(essential.has(name)) }
+  }))
 
+  spec before = self
   @untried = @untried.difference(Set.of(excused))
   @dim(going, "its pin has run out, and it hasn't passed a trial") catch e {
     panic("nothing that has to stay on needs these: {e}")
+  }
+
+  prove every name in loose {
+    if @is_on(name) { held.has(name) }
+  }
+
+  prove every name: Text {
+    if before.is_on(name) and before.is_protected(name) { @is_on(name) and @is_protected(name) }
+  }
+
+  prove every names: Set<Text> {
+    if spares_protected(self, names) { spares_protected(before, names) }
+  }
+
+  prove every name in held { is_held_on(self, name) }
+  prove every name in old @untried {
+    if @is_on(name) and not @untried.has(name) { excused.has(name) }
   }
 
   true
@@ -417,6 +515,11 @@ pub fn Board.end_pins(edit self, now: Moment) -> Bool {
 // Hands back each switch whose pin has run out, as it stands, and returns their names.
 fn Board.lift_pins(edit self, now: Moment) -> Set<Text> {
   claim if result.is_empty() { identical(self, old self) }
+  claim identical(@switches, old @switches) and identical(@untried, old @untried)
+  claim every name in old @pinned {
+    @pinned.has(name) == not has_run_out(old self, name, now)
+      and (@pinned.has(name) or is_unpinning(added(old @entries, @entries), name))
+  }
 
   due = @deadlines.keys().filter(name => @deadlines[name] <= now)
   if due.is_empty() { return Set() }
@@ -433,6 +536,8 @@ fn Board.lift_pins(edit self, now: Moment) -> Set<Text> {
 
 // Returns the features that the dimmer has to leave on, and all that they need.
 fn Board.held_on(self) -> Set<Text> {
+  claim every name in result { is_held_on(self, name) }
+
   protected = @features.keys().filter(name => @is_on(name) and @is_protected(name))
   with_missing_needs(@features, Map(), protected)
 }

@@ -150,6 +150,9 @@ fn catch_up(edit keeper: Keeper, setup: Config, edit seen: Observations) -> Text
 
   claim before policy.step(_, _, _, now) { last Clock.monotonic returned time and now == time }
 
+  // A pin's time goes by the date alone, so it doesn't matter when this run began.
+  claim before Board.end_pins(_, now) { last Clock.now returned date and now == date }
+
   var refusal: Text? = none, has_acted = true
   while has_acted and not tasks.is_canceled() {
     // A signal lets the step finish, so that the journal is complete when the dimmer exits.

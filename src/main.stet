@@ -24,6 +24,7 @@ claim never uses Board.start_trial except [policy.step]
 claim never uses Board.pass_trial except [policy.step]
 claim never uses Board.fail_trial except [policy.step]
 claim never uses Board.dim except [policy.step, Board.pin, Board.end_pins]
+claim never uses Board.end_pins except [daemon.run]
 claim never uses Board.take_entries except [store.change, store.Keeper.change]
 
 claim never uses files except [
@@ -157,6 +158,12 @@ fn latest_table(folder: Path) -> Features {
 
 // Uses the table that the dimmer last took up, so that a mistake in the file can't hold up a pin.
 fn pin(folder: Path, feature: Str, position: Position, terms: Terms) {
+  // The pin has the length that was asked for, from the date at which it's made.
+  claim before Board.pin(_, _, _, _, end) {
+    last Clock.now returned date
+      and if terms.length is some(asked) { end == date + asked.duration } else { end is none }
+  }
+
   first_table = if store.read(folder).features.is_empty() {
     some(features.read(folder))
   } else {

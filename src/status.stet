@@ -37,4 +37,12 @@ fn standing(board: Board, name: Str, now: Moment) -> Text {
   }
 }
 
-fn minutes_left(deadline: Moment, now: Moment) -> Int { max(deadline - now, 0s).round_up(1m) / 1m }
+fn minutes_left(deadline: Moment, now: Moment) -> Int {
+  claim if now >= deadline {
+    result == 0
+  } else {
+    1m * (result - 1) < deadline - now <= 1m * result
+  }
+
+  max(deadline - now, 0s).micros().ceil_div(1m.micros())
+}
