@@ -74,3 +74,86 @@ Each was seen. They follow the written rules, or no rule covers them, but they c
 
 The two open questions in NOTES.md, and the four settled limits in README.md, behave as written. For
 the replica at 8% slow to cost a feature, its sound partner need only miss one poll.
+
+## 2027-01-07, at 456df34
+A second review, of what the first didn't try. It has the same timings and table, unless a case says
+otherwise. The code hasn't changed, so the two bugs above are still open.
+
+These gave the right answers:
+- Tables swapped by a link, as a Kubernetes ConfigMap or a `current` release folder does it.
+- 300 kills of `run` and of a pin or unpin, at drawn moments. The journal matched the switches.
+- 80 drawn tables of 20 to 90 features with needs. Each choice was as cheap as an exact solver's.
+- 500 replicas with 0.9 MB pages, and pins on 5,000 features while 500 replicas answered unevenly.
+- SIGHUP, a pause of four windows, a page that drips in, misspelled or huge settings, and odd feature
+  names and reasons.
+
+### Bugs
+**1. If one series on a page restarts, its drop is taken off the others. A slow service can pass a
+trial, and a sound one can lose a feature.**
+- *Input A:* one page with four series, `worker="0"` to `"3"`. Each adds 100 responses a poll, 40 of
+  them slow. From the tenth poll on, one worker in turn restarts from 0 at each poll.
+- *Input B:* two series. One adds 1,000 responses a poll, 45 of them slow, and the other adds 50 fast
+  ones. At the twentieth poll the second restarts, and so goes from 950 to 50.
+- *Right answer:* A is never healthy, and no trial begins. B is never over 4.5% slow, and nothing
+  goes. NOTES.md says that when counts go down, "the responses since its last counts aren't counted".
+  Counting just the other series would give these answers too.
+- *What it did:* for A, `reviews kept: it passed its trial; catalog is healthy (0 of 0 responses …)`,
+  and every feature stayed on at 40% slow. For B, `reviews off: catalog is struggling (180 of 3250
+  responses …)`, where there were 4,200. Sixteen workers at 2% slow, each restarting after about
+  1,000 responses, also cost a feature within 30 s, on "32 of 553".
+
+**2. If run.lock has been deleted, losing state/ can undo every pin, with no warning.**
+- *Input:* a poll of 2 s and a window of 4 s. With the dimmer running, `pin bundles off`, and wait
+  two polls. Then `rm -r state run.lock`, and at once `pin reviews on`. It's the same if run.lock
+  went five polls earlier.
+- *Right answer:* bundles is still pinned off, by rule 10. README.md says "A pin made after the loss
+  waits for the file", and excepts only a dimmer that may not write run.lock. If run.lock is left
+  alone, that's what happens.
+- *What it did:* the pin exited with 0, and bundles was `on  optional`. The log said nothing, and
+  the new journal's only line was `reviews pinned`.
+- *Also:* once both lock files are deleted, or the folder is swapped for a copy of itself, a second
+  `run` starts beside the first. NOTES.md says "Only one dimmer runs in a folder."
+
+**3. The dimmer gets slower with every replica address that it has ever listed.**
+- *Input:* the release build, with a poll of 1 s. Catalog lists 500 replicas that refuse connections,
+  and stock is one sound url. Give the 500 new addresses 79 times, as deploys would. Then stop
+  editing, and `pin bundles on --for 2s`.
+- *Right answer:* as in a new run with such a list, which used 2% of a core, asked stock 30 times in
+  30 s, and lifted the pin 0.1 s late. README.md gives two polls for that.
+- *What it did:* it used a whole core, asked stock 3 times in 30 s, and lifted the pin 8 s late, with
+  nothing in the log about it. With the default timings, the 100th such edit took 12 s to take up, and
+  the 20th 0.6 s. Polls of replicas that kept their connections open stayed cheap, so this shows
+  most when a service is down.
+
+**4. A service that's exactly at a limit with a fraction can count as over it.**
+- *Input:* `"max_slow_percent": 2.3`, a window of 0.6 s, and 23 slow responses of 1,000 at each poll.
+- *Right answer:* healthy. README.md says that it struggles "if more of its responses are slow".
+- *What it did:* it dimmed every optional feature, for `69 of 3000 responses took over 0.25s, and the
+  limit is 2.3%`. It called 92 of 4,000 healthy.
+
+### For the owner to decide
+Each was seen. They follow the written rules, or no rule covers them, but they could hurt.
+1. **One service's relief can hold up another's for minutes.** Twelve features had a load of 10 on
+   catalog and 1 on stock, and badges (value 1) had 200 of stock's 252. Catalog was down, and stock
+   40% slow. Each step for catalog made stock settle again, so with the default timings badges went
+   5.5 minutes after stock was logged as struggling, and last of all. Should services take turns?
+2. **A deploy or a restart can cost a feature, though no replica missed a poll.** Three replicas were
+   8%, 1% and 1% slow, which is healthy, and the first answered 20 ms before the others. When all three
+   were replaced by others like them, its first window was judged alone, and reviews went off. That
+   was with the default timings. Restarting the dimmer in a trial failed it the same way, and doubled
+   the wait. Should a verdict wait for the rest of its poll?
+3. **Renaming a service while an edit waits stops all dimming for it.** I renamed catalog in both
+   files, took out a pinned row in the same edit, and restarted. The service was logged as
+   struggling, and nothing went off. `status` said only that the table was waiting.
+4. **With more replicas than it may open files, a service that hangs costs nothing.** With a hard
+   limit of 64 and 100 replicas, it "can't be measured", and state/ often couldn't be opened. That's
+   logged. A low soft limit did no harm.
+5. **Anything that holds a lock on state/ stops all dimming,** even a shared lock. It's logged after
+   10 s. So does a link out of state/ in place of switches.json, as with the journal above.
+6. **A page whose buckets aren't read at one instant is often unmeasured.** With no slow responses,
+   and `+Inf` ahead by 0 to 2, the service kept changing to "its counts began again, as at a restart".
+7. **A withdrawn edit can refuse a pin.** An edit that required reviews was waiting. I stopped the
+   dimmer and withdrew it. `pin reviews off` said that it's "required or pinned", while `status` and
+   features.csv had it as optional.
+8. **A page that stalls part-way is journaled with the wrong time,** as "the call's timeout (10 s by
+   default) ran out", when the dimmer gave it one poll.
