@@ -173,6 +173,34 @@ test "a series that's missing for one poll doesn't bring its past into the windo
   expect verdict_after(pages) == :healthy(Counts { total: 200.0, slow: 0.0 })
 }
 
+test "a slow service goes on struggling while its workers restart in turn" {
+  var gauge = Gauge(1s)
+  var workers: [(Str, Int, Int); 4] = [("a", 0, 0), ("b", 0, 0), ("c", 0, 0), ("d", 0, 0)]
+  for poll in 1..=40 {
+    for at, edit worker in workers {
+      if poll >= 10 and poll % 4 == at { worker = (worker.0, 0, 0) }
+      worker = (worker.0, worker.1 + 100, worker.2 + 40)
+    }
+
+    now = at_second(0) + 250ms * poll
+    verdict = gauge.read_alone(service_named("catalog"), listing(workers), now)?.verdict
+    if poll >= 5 { expect verdict is some(:slow(_)) }
+    if poll >= 13 { expect verdict == :slow(tally_of(1200, 480)) }
+  }
+}
+
+test "a sound service stays healthy when a fast worker restarts" {
+  var gauge = Gauge(1s)
+  for poll in 1..=30 {
+    fast = 50 * if poll < 20 { poll } else { poll - 19 }
+    page = listing([("busy", 1000 * poll, 45 * poll), ("fast", fast, 0)])
+    now = at_second(0) + 250ms * poll
+    verdict = gauge.read_alone(service_named("catalog"), page, now)?.verdict
+    total = if 20 <= poll < 24 { 4150 } else { 4200 }
+    if poll >= 5 { expect verdict == :healthy(tally_of(total, 180)) }
+  }
+}
+
 data Worker { fast: Few, slow: Few, is_listed: Bool }
 
 test "a window counts just what each series added between two pages that both list it" (
