@@ -234,6 +234,67 @@ test "a window counts just what each series added between two pages that both li
   }
 }
 
+// What a worker does between two polls.
+type Shift = idles | serves(fast: Few, slow: Few) | restarts(fast: Few, slow: Few)
+
+// Returns the workers as each poll finds them.
+fn pages_through(polls: [[Shift; 4]]) -> List<[(Str, Int, Int); 4]> {
+  var workers: [(Str, Int, Int); 4] = [("a", 9000, 900), ("b", 500, 0), ("c", 3, 3), ("d", 0, 0)]
+  var pages = List.filled(1, workers)
+  for shifts in polls {
+    for at, edit worker in workers {
+      match shifts[at] {
+        :idles => {}
+        :serves(fast, slow) => worker = (worker.0, worker.1 + fast + slow, worker.2 + slow)
+        :restarts(fast, slow) => worker = (worker.0, Int(fast) + slow, slow)
+      }
+    }
+
+    pages.push(workers)
+  }
+
+  pages
+}
+
+test "whichever series restart, each adds just what it would on a page of its own" (
+  polls: List<[Shift; 4]>,
+) {
+  var together = Gauge(30s), apart = List.filled(4, Gauge(30s))
+  for poll, workers in pages_through(polls) {
+    now = at_second(10 * poll)
+    alone = List.filled_by(4, at => {
+      replica_named(workers[at].0, apart[at].record("seconds", listing([workers[at]]), now))
+    })
+
+    whole = replica_named("all", together.record("seconds", listing(workers), now))
+    expect known_responses([whole]) == known_responses(alone)
+  }
+}
+
+test "the time between two polls is unknown just if half of the series that changed went down" (
+  polls: List<[Shift; 4]>,
+) {
+  var gauge = Gauge(10s)
+  pages = pages_through(polls)
+  for poll, workers in pages {
+    finding = gauge.record("seconds", listing(workers), at_second(10 * poll))
+    if poll == 0 { continue }
+
+    var changed = 0, down = 0
+    for at, (_, total, slow) in workers {
+      (_, total_before, slow_before) = pages[poll - 1][at]
+      if (total, slow) != (total_before, slow_before) { changed += 1 }
+      if slow < slow_before or total - slow < total_before - slow_before { down += 1 }
+    }
+
+    if down > 0 and down * 2 >= changed {
+      expect finding?.condition is some(:patchy(_))
+    } else {
+      expect finding?.condition is some(:measured(_))
+    }
+  }
+}
+
 // ## Several replicas
 
 fn tally_of(total: Int, slow: Int) -> Counts { Counts { total: F64(total), slow: F64(slow) } }
