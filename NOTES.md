@@ -29,6 +29,7 @@
 13. A response counts only once, and only between two polls of its own replica.
 14. The dimmer never lifts a pin before its time is up, or one that has no time.
 15. Restarting the dimmer neither lengthens nor shortens a pin.
+16. A series' restart never changes what another series adds.
 
 ## Other rules
 - A feature costs its own value and that of everything on that needs it, since those go with it. Of
@@ -46,8 +47,10 @@
 - A trial that can't be measured at its end fails, as does one whose service has left dimmer.json.
 - Any switch makes a feature's services wait to be measured, from when it's saved. That includes a
   pin, and a feature's joining or leaving the table.
-- When a replica's counts go down, as at its restart, the responses since its last counts aren't
-  counted. If that's over half of a window it isn't measured, but the rest still add to the sum.
+- When a series' count of fast or of slow responses goes down, as at its restart, only its own
+  responses since its last counts are left out. That time is unknown if half or more of the series
+  that changed went down. If over half of a replica's window is unknown it isn't measured, but the
+  responses that were counted still add to the sum.
 - A reading that's slow or healthy rests on the replicas that gave counts, one that's silent on the
   silent ones, and any other on all that aren't pending.
 - Two addresses are the same if they differ only in spelling, such as the host's case or a default

@@ -100,18 +100,21 @@ fn Gauge.add_failure(edit self, why: Str, now: MonotonicTime) -> Finding? {
 }
 
 // Only a series that's in both samples counts, since one that appears may bring its past along.
-// Counts go down when a replica restarts, and nothing tells how many responses there were then.
+// Its counts go down when it restarts, and nothing tells how many responses it had then.
 fn between(before: Sample, after: Sample) -> Interval {
-  var counts = Counts {}, is_comparable = false
+  var counts = Counts {}, is_comparable = false, went_up = 0, went_down = 0
   for labels, latest in after.totals {
     earlier = before.totals.get(labels) else continue
-    counts.add(Counts { total: latest.total - earlier.total, slow: latest.slow - earlier.slow })
     is_comparable = true
+    added = Counts { total: latest.total - earlier.total, slow: latest.slow - earlier.slow }
+    if not 0.0 <= added.slow <= added.total {
+      went_down += 1
+    } else if added.total > 0.0 {
+      went_up += 1
+      counts.add(added)
+    }
   }
 
-  if not (is_comparable and 0.0 <= counts.slow <= counts.total) {
-    return Interval { start: before.at }
-  }
-
-  Interval { start: before.at, counts, known: after.at - before.at }
+  is_known = is_comparable and (went_down == 0 or went_down < went_up)
+  Interval { start: before.at, counts, known: if is_known { after.at - before.at } else { 0s } }
 }
