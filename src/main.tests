@@ -986,6 +986,50 @@ test "a trial that knocks over one replica fails, even in its last seconds, and 
   })
 }
 
+// The peer answers 503, but for a page with no histogram at every fourth poll.
+fn crash_loop(peer: Str, polls: Int) {
+  for poll in 1..=polls {
+    set_peer_behavior(peer, if poll % 4 == 0 { Fault.unused.behavior } else { Fault.busy.behavior })
+    trade_for(5s)
+  }
+}
+
+test "a service in a crash loop is struggling" {
+  in_shop(() => {
+    dimmer = start_command("run")
+    trade_for(1m)
+    crash_loop("catalog", 12)
+    expect events() == "reviews off"
+    expect journal()[0].contains("catalog has stopped answering (HTTP status 503)")
+    expect not dimmer.stderr().contains("can't be measured")
+  })
+}
+
+test "a trial fails if one of two replicas goes into a crash loop" {
+  in_shop(() => {
+    list_replicas("a b")
+    dim_reviews()
+    _ = start_command("run")
+    trade_for(135s)
+    crash_loop("catalog-b", 16)
+    expect later_events() == "reviews on, reviews off"
+  })
+}
+
+test "a trial fails if a replica gives one cut-off page late in it, and then 503 for good" {
+  in_shop(() => {
+    list_replicas("a b")
+    dim_reviews()
+    _ = start_command("run")
+    trade_for(170s)
+    set_peer_behavior("catalog-b", Behavior { body: `seconds_bucket{le="0.2` })
+    trade_for(5s)
+    set_peer_behavior("catalog-b", Fault.busy.behavior)
+    trade_for(1m)
+    expect later_events() == "reviews on, reviews off"
+  })
+}
+
 // Returns the log's lines without their times.
 fn log_of(dimmer: HostProcess) -> List<Text> {
   dimmer.stderr().lines().filter_map(line => copy line.cut(' ').1)
