@@ -96,6 +96,15 @@ type Few = Int where 0 <= it <= 20
 data Poll { seconds: Few, fast: Few, slow: Few, reply: Reply }
 type Reply = counts | more_counts | nothing | nonsense | no_histogram
 
+fn Reply.answer(self, total: Int, slow: Int) -> Answer {
+  match self {
+    :counts | :more_counts => counted(total, slow)
+    :nothing => :silent("down")
+    :nonsense => :unreadable("404")
+    :no_histogram => :absent
+  }
+}
+
 // The claims on settling take a reading's `since` on trust.
 test "a reading tells of all that happened from its start on, and of nothing before" (
   polls: List<Poll>,
@@ -105,14 +114,8 @@ test "a reading tells of all that happened from its start on, and of nothing bef
   for poll in polls {
     second += poll.seconds + 1
     past.push((at_second(second), poll))
-    answer: Answer = match poll.reply {
-      :counts | :more_counts =>
-        counted(past.sum(((_, p)) => Int(p.fast) + p.slow), past.sum(((_, p)) => Int(p.slow)))
-      :nothing => :silent("down")
-      :nonsense => :unreadable("404")
-      :no_histogram => :absent
-    }
-
+    total = past.sum(((_, p)) => Int(p.fast) + p.slow)
+    answer = poll.reply.answer(total, past.sum(((_, p)) => Int(p.slow)))
     reading = gauge.read_alone(service, answer, at_second(second))
     is_counting = past.all(((_, p)) => p.reply is :counts | :more_counts)
     if is_counting {
@@ -130,6 +133,31 @@ test "a reading tells of all that happened from its start on, and of nothing bef
       :silent(_) => expect within.all(p => p.reply is :nothing)
       :unreadable(_) => expect within.all(p => p.reply is not :counts | :more_counts)
       :absent => expect within.all(p => p.reply is :no_histogram)
+    }
+  }
+}
+
+test "after a whole window with no counts, a replica is silent just if half of its polls were" (
+  polls: List<(Few, Reply)>,
+) {
+  var gauge = Gauge(20s), second = 0, failures = List<(Int, Reply)>()
+  for (seconds, reply) in polls {
+    second += seconds / 2 + 1
+    finding = gauge.record("seconds", reply.answer(0, 0), at_second(second))
+    if reply is :counts | :more_counts {
+      failures.clear()
+      continue
+    }
+
+    failures.push((second, reply))
+    window = failures.filter(((at, _)) => at > second - 20)
+    unanswered = window.count(((_, given)) => given is :nothing)
+    if second - failures[0].0 < 20 {
+      expect finding is none
+    } else if unanswered * 2 >= window.size {
+      expect finding?.condition == :silent("down")
+    } else {
+      expect finding?.condition is some(:absent | :unreadable(_))
     }
   }
 }

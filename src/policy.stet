@@ -52,6 +52,13 @@ pub fn step(edit board: Board, seen: Observations, setup: Config, now: Monotonic
       == has_earned_pass(old board, tried, seen, setup, now)
   }
 
+  // It never passes while a replica that was measured during it has stopped giving counts.
+  claim if (old board).trial is some(tried) and board.is_on(tried) and board.trial != tried {
+    every service in setup.services {
+      if board.leans_on(tried, service.name) { still_gives_counts(seen, service.name) }
+    }
+  }
+
   // Its feature only goes off by a failure, which lengthens its wait, or along with a need.
   claim if (old board).trial is some(tried) and not board.is_on(tried) {
     (has_earned_failure(old board, tried, seen, setup, now)
@@ -155,6 +162,14 @@ spec fn awaits_replica(board: Board, name: Str, seen: Observations, setup: Confi
   board.features.get(name) is some(feature) and any service in setup.services {
     feature.loads.has(service.name) and any replica in seen.replicas_of(service.name) {
       seen.measured.has(replica.id) and replica.finding is none
+    }
+  }
+}
+
+spec fn still_gives_counts(seen: Observations, service: Str) -> Bool {
+  every replica in seen.replicas_of(service) {
+    if seen.measured.has(replica.id) {
+      replica.finding?.condition is some(:measured(_) | :patchy(_))
     }
   }
 }
