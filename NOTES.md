@@ -30,6 +30,8 @@
 14. The dimmer never lifts a pin before its time is up, or one that has no time.
 15. Restarting the dimmer neither lengthens nor shortens a pin.
 16. A series' restart never changes what another series adds.
+17. No trial passes while a listed replica that was measured during it has stopped giving counts.
+    A new run only knows of those that it has measured itself.
 
 ## Other rules
 - A feature costs its own value and that of everything on that needs it, since those go with it. Of
@@ -37,9 +39,10 @@
 - Whatever a required or pinned-on feature needs stays on too.
 - Each step takes a set share of the load off a service, and another follows if that wasn't enough.
 - If all that may go is less than a step's relief, all of it goes.
-- A service with a `url` is one replica. A replica is silent once it has timed out, refused
-  connections or answered 429 or 5xx for a whole window, and a service is struggling if more than
-  half are. So a fault between the dimmer and a sound service costs features too.
+- A service with a `url` is one replica, in a trial too. It's struggling if that's silent, so a
+  fault between the dimmer and a sound service costs features too.
+- A window with no counts is timed from the first poll that got none. Its polls are those that ended
+  less than `window_seconds` ago, so a window of 1 s has four polls of 0.25 s.
 - A replica whose page can't be understood, or is over 16 MiB, is neither measured nor silent, so
   a service with only such pages costs no features and allows no trial.
 - A service that has lacked its histogram for a whole window may only be unused, so a trial may

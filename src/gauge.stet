@@ -16,13 +16,16 @@ pub type Gauge {
   window: Duration,
   latest: Sample? = none,
   intervals: Deque<Interval> = Deque(),
-  // When the polls began to get no counts, no answer and no histogram, if they still do.
+  // When the polls began to get no counts, and no histogram, if they still do.
   failing_since: MonotonicTime? = none,
-  silent_since: MonotonicTime? = none,
   absent_since: MonotonicTime? = none,
+  misses: Deque<Miss> = Deque(),  // The latest window's polls that got no counts.
 }
 
 data Sample { at: MonotonicTime, totals: Series }
+
+// A poll that got no counts, and why the replica didn't answer it, if it didn't.
+data Miss { at: MonotonicTime, silence: Text? }
 
 // The responses between two samples, and how much of that time they're known for.
 data Interval { start: MonotonicTime, counts: Counts = Counts {}, known: Duration = 0s }
@@ -37,13 +40,11 @@ pub fn Gauge.record(edit self, metric: Str, answer: Answer, now: MonotonicTime) 
   claim if result is some(finding) {
     now - finding.since >= old @window and match finding.condition {
       :measured(_) | :patchy(_) => answer is :counted(_)
-      :silent(_) => answer is :silent(_)
       :absent => answer is :absent
-      :unreadable(_) => answer is not :counted(_)
+      :silent(_) | :unreadable(_) => answer is not :counted(_)
     }
   }
 
-  @silent_since = if answer is :silent(_) { @silent_since else now } else { none }
   @absent_since = if answer is :absent { @absent_since else now } else { none }
   match answer {
     :counted(totals) => {
@@ -55,8 +56,9 @@ pub fn Gauge.record(edit self, metric: Str, answer: Answer, now: MonotonicTime) 
       }
     }
     // The counts may be back at the next poll, so a page without them doesn't say that they're 0.
-    :absent => @add_failure("it has no histogram named {metric}", now)
-    :silent(why) | :unreadable(why) => @add_failure(why, now)
+    :absent => @add_failure("it has no histogram named {metric}", now, is_silent: false)
+    :unreadable(why) => @add_failure(why, now, is_silent: false)
+    :silent(why) => @add_failure(why, now, is_silent: true)
   }
 }
 
@@ -79,7 +81,10 @@ fn Gauge.add_sample(edit self, totals: Series, now: MonotonicTime) -> Interval? 
   window
 }
 
-fn Gauge.add_failure(edit self, why: Str, now: MonotonicTime) -> Finding? {
+fn Gauge.add_failure(edit self, why: Str, now: MonotonicTime, is_silent: Bool) -> Finding? {
+  @misses.push_back(Miss { at: now, silence: if is_silent { why } else { none } })
+  @misses.retain(miss => now - miss.at < @window)
+
   began = @failing_since else now
   @failing_since = began
   if now - began < @window { return none }
@@ -88,8 +93,10 @@ fn Gauge.add_failure(edit self, why: Str, now: MonotonicTime) -> Finding? {
   @latest = none
   @intervals.clear()
 
-  condition: Condition = if @silent_since is some(at) and now - at >= @window {
-    :silent(why)
+  // A replica in a crash loop gives some other answer now and then, as it starts.
+  silences = @misses.filter_map(miss => miss.silence)
+  condition: Condition = if silences.last() is some(latest) and silences.size * 2 >= @misses.size {
+    :silent(latest)
   } else if @absent_since is some(at) and now - at >= @window {
     :absent
   } else {

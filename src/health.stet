@@ -69,8 +69,19 @@ pub fn Replica.is_pending(self) -> Bool { @finding is none }
 
 fn Replica.lacks_histogram(self) -> Bool { @finding?.condition is some(:absent) }
 
+// Says how the replica has gone a whole window without giving counts, if it has.
+pub fn Replica.outage(self, metric: Str) -> Text? {
+  lapse = "gave no counts for a whole window"
+  match try @finding?.condition {
+    :measured(_) | :patchy(_) => none
+    :silent(why) => "fell silent ({why})"
+    :absent => "{lapse} (it has no histogram named {metric})"
+    :unreadable(why) => "{lapse} ({why})"
+  }
+}
+
 // Returns why the replica is silent, if it is.
-pub fn Replica.silence(self) -> Text? {
+fn Replica.silence(self) -> Text? {
   if @finding?.condition is some(:silent(why)) { why } else { none }
 }
 

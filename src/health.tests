@@ -59,11 +59,13 @@ test "a missed poll gives no verdict, and loses no counts" {
   expect verdict_after([counted(0, 0), missed, counted(100, 50)]) is some(:slow(_))
 }
 
-test "a service has to be silent for a whole window to count as struggling" {
+test "a service is only silent after a whole window with no counts, half of it with no answer" {
   (silent, unreadable) = (Answer.silent("down"), Answer.unreadable("404"))
   expect verdict_after([silent, silent]) is none
   expect verdict_after([silent, silent, silent]) == :silent("down")
-  expect verdict_after([unreadable, unreadable, silent]) is some(:unreadable(_))
+  expect verdict_after([unreadable, unreadable, silent]) == :silent("down")
+  expect verdict_after([silent, silent, :absent]) == :silent("down")
+  expect verdict_after([silent, unreadable, unreadable]) is some(:unreadable(_))
   expect verdict_after([silent, silent, counted(0, 0), silent]) is none
 }
 
@@ -130,7 +132,10 @@ test "a reading tells of all that happened from its start on, and of nothing bef
       :healthy(told) => expect told == counts and (slow <= fast or slow <= 15)
       :slow(told) => expect told == counts and slow > fast and slow > 15
       :uncounted => panic("the counts never go down")
-      :silent(_) => expect within.all(p => p.reply is :nothing)
+      :silent(_) => {
+        expect within.all(p => p.reply is not :counts | :more_counts)
+        expect within.count(p => p.reply is :nothing) * 2 >= within.size
+      }
       :unreadable(_) => expect within.all(p => p.reply is not :counts | :more_counts)
       :absent => expect within.all(p => p.reply is :no_histogram)
     }

@@ -148,11 +148,13 @@ spec fn is_leaning_on_struggle(board: Board, name: Str, seen: Observations, setu
   }
 }
 
-// A listed replica of one of the feature's services was measured during the trial, and is silent.
+// A listed replica of one of the feature's services was measured during the trial, and has given no
+// counts for a whole window.
 spec fn has_lost_replica(board: Board, name: Str, seen: Observations, setup: Config) -> Bool {
   board.features.get(name) is some(feature) and any service in setup.services {
     feature.loads.has(service.name) and any replica in seen.replicas_of(service.name) {
-      seen.measured.has(replica.id) and replica.finding?.condition is some(:silent(_))
+      seen.measured.has(replica.id)
+        and replica.finding?.condition is some(:silent(_) | :absent | :unreadable(_))
     }
   }
 }
@@ -336,9 +338,9 @@ fn lost_replica(board: Board, tried: Str, seen: Observations, setup: Config) -> 
 
     replicas = seen.replicas_of(service.name)
     for replica in replicas {
-      if seen.measured.has(replica.id) and replica.silence() is some(why) {
+      if seen.measured.has(replica.id) and replica.outage(service.metric) is some(outage) {
         left = health.census(service, replicas)
-        return "{replica.id.label()} fell silent ({why}), leaving {service.name} with {left}"
+        return "{replica.id.label()} {outage}, leaving {service.name} with {left}"
       }
     }
   }
@@ -346,7 +348,7 @@ fn lost_replica(board: Board, tried: Str, seen: Observations, setup: Config) -> 
   none
 }
 
-// One that has been measured during the trial may be about to fall silent.
+// One that has been measured during the trial may have stopped giving counts.
 fn has_pending_replica(board: Board, tried: Str, seen: Observations, setup: Config) -> Bool {
   claim result == awaits_replica(board, tried, seen, setup)
 

@@ -191,6 +191,20 @@ test "a trial waits for a replica that it saw measured, and fails if that falls 
       + "its wait is now 120s"
 }
 
+test "a trial fails as soon as such a replica has given no counts for a window, whatever it answers" {
+  var rig = Rig(["reviews"])
+  (found, why) = each(
+    (gauge.Condition.absent, "it has no histogram named seconds"),
+    (gauge.Condition.unreadable("404"), "404"),
+  )
+
+  expect rig.run_with(60, [("c", sound)]) == "60 reviews on"
+  expect rig.run_with(100, [("c", found)]) == "65 reviews off"
+  expect rig.reasons[1].starts_with(
+    "its trial failed, since catalog/c gave no counts for a whole window ({why}), leaving catalog"
+  )
+}
+
 test "a trial passes once a pending replica is measured again, or has left the list" {
   var rig = Rig(["reviews"])
   expect rig.run_with(170, [("c", sound)]) == "60 reviews on"
