@@ -1,4 +1,5 @@
 // These tests run the real main on a simulated machine.
+import file_details
 import io
 import json
 import server/scenarios {
@@ -1543,5 +1544,52 @@ test "a journal that can't be written doesn't stop the dimming, and its lines ar
     expect Peers.off.keys() == ["reviews"]
     expect dimmer.stderr().count("the journal has to catch up later") == 1
     expect (read_file("state/switches.json") else "").contains("reviews off: catalog is struggling")
+  })
+}
+
+test "with a folder in the journal's place, a pin is made and the trouble is reported" {
+  in_shop(() => {
+    write_file("state/journal.log/keep", "")
+    for pin in ["recommendations off", "reviews off --for 2h"] {
+      pinned = run_command("pin {pin}")
+      expect pinned.exit_code == 1 and pinned.stdout == "" and pinned.stderr.contains("journal")
+    }
+
+    expect run_command("status").stdout == """
+      basket           on   required
+      recommendations  off  pinned
+      bundles          off  dimmed
+      reviews          off  pinned, 120m left
+      stock-badges     on   optional
+
+      """
+  })
+}
+
+fn link_journal(target: Path) {
+  main_host().run_function(() => {
+    file_details.make_symlink(target, "state/journal.log") catch e { panic("{e}") }
+  })
+}
+
+test "with the journal linked out of state/, the switches move and their lines wait" {
+  in_shop(() => {
+    _ = run_command("pin stock-badges on --for 20s")
+    write_file("logs/j.log", "")
+    remove_file("state/journal.log")
+    link_journal("../logs/j.log")
+    dimmer = start_command("run")
+    Peers.capacity["catalog"] = 80
+    trade_for(1m)
+    expect status_of("reviews") == "off dimmed" and status_of("stock-badges") == "on optional"
+    expect dimmer.stderr().count("the journal has to catch up later") == 1
+
+    pinned = run_command("pin bundles off")
+    expect pinned.exit_code == 1 and pinned.stderr.contains("the journal has to catch up later")
+    expect status_of("bundles") == "off pinned"
+
+    remove_file("state/journal.log")
+    trade_for(10s)
+    expect events() == "stock-badges unpinned, reviews off, bundles off, bundles pinned"
   })
 }
