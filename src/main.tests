@@ -65,8 +65,8 @@ fn in_shop(scene: fn()) {
 }
 
 // Returns the journal's lines without their times, apart from those for the first table.
-fn journal() -> List<Text> {
-  lines = (read_file("state/journal.log") else "").lines()
+fn journal(folder: Str = ".") -> List<Text> {
+  lines = (read_file("{folder}/state/journal.log") else "").lines()
   lines.filter(line => not line.ends_with("new in the table")).map(line => {
     copy (line.cut(' ').1 else panic("a line begins with its time"))
   })
@@ -1315,6 +1315,24 @@ test "a running dimmer writes its switches again if they're deleted, and logs th
 type Sequel = nothing | pin | second_dimmer | restart
 type Polls = Int where 0 <= it <= 10
 
+const twins: List<Text> = ["twin", "."]
+
+// Gives both folders the shop's files, with short timings, and bundles pinned off.
+fn set_up_twins() {
+  // None is a whole number of polls, where a millisecond's lag would put one folder a poll behind.
+  quick = `"window_seconds": 4, "settle_seconds": 1, "first_wait_seconds": 12, "trial_seconds": 18`
+  for at, folder in twins {
+    write_file(
+      "{folder}/dimmer.json",
+      shop_config()
+        .replace(`"services"`, quick + `, "services"`)
+        .replace("/metrics", "/{at}"),  // Each has counts of its own.
+    )
+    write_file("{folder}/features.csv", shop_table)
+    _ = run_command("-C {folder} pin bundles off")
+  }
+}
+
 // The twin is a second folder, where all the same things happen apart from the loss.
 test "whenever the switches are lost, and whatever follows, nothing else comes of it" (
   loss: Loss,
@@ -1324,23 +1342,8 @@ test "whenever the switches are lost, and whatever follows, nothing else comes o
 ) {
   set_time_limit(120s)
   in_shop(() => {
-    // None is a whole number of polls, where a millisecond's lag would put one folder a poll
-    // behind.
-    quick =
-      `"window_seconds": 4, "settle_seconds": 1, "first_wait_seconds": 12, "trial_seconds": 18`
-    folders = ["twin", "."]
-    for at, folder in folders {
-      write_file(
-        "{folder}/dimmer.json",
-        shop_config()
-          .replace(`"services"`, quick + `, "services"`)
-          .replace("/metrics", "/{at}"),  // Each has counts of its own.
-      )
-      write_file("{folder}/features.csv", shop_table)
-      _ = run_command("-C {folder} pin bundles off")
-    }
-
-    dimmers = folders.map(folder => start_command("-C {folder} run"))
+    set_up_twins()
+    dimmers = twins.map(folder => start_command("-C {folder} run"))
     wait(2s)
     Peers.capacity["catalog"] = 80
     trade_for(5s * rush)
@@ -1349,7 +1352,7 @@ test "whenever the switches are lost, and whatever follows, nothing else comes o
     expect read_file("state/switches.json") == read_file("twin/state/switches.json")
 
     lose_switches(loss)
-    for at, folder in folders {
+    for at, folder in twins {
       match sequel {
         :nothing => {}
         :pin => expect run_command("-C {folder} pin stock-badges off") == CommandResult {}
@@ -1591,5 +1594,74 @@ test "with the journal linked out of state/, the switches move and their lines w
     remove_file("state/journal.log")
     trade_for(10s)
     expect events() == "stock-badges unpinned, reviews off, bundles off, bundles pinned"
+  })
+}
+
+type Obstacle = nothing | folder | link_out | link_to_itself | forbidden | reader_with_lock
+
+// Keeps the dimmer from its journal while `scene` runs, and then puts that back as it was.
+fn with_obstacle(obstacle: Obstacle, scene: fn()) {
+  path: Path = "state/journal.log"
+  match obstacle {
+    :nothing => scene()
+    :forbidden => {
+      main_host().edit_disk(disk => disk.denied.push("state/journal.log"))
+      scene()
+      main_host().edit_disk(disk => disk.denied.clear())
+    }
+    :reader_with_lock => {
+      lock = main_host().run_function(() => io.lock(path, shared: true) catch e { panic("{e}") })
+      scene()
+      _ = take lock
+    }
+    :folder | :link_out | :link_to_itself => {
+      kept = read_file("state/journal.log") else ""
+      remove_file("state/journal.log")
+      if obstacle is :folder {
+        write_file("state/journal.log/keep", "")
+      } else {
+        link_journal(if obstacle is :link_out { "../j.log" } else { "journal.log" })
+      }
+
+      scene()
+      main_host().run_function(() => io.remove_tree(path) catch e { panic("{e}") })
+      write_file("state/journal.log", kept)
+    }
+  }
+}
+
+type Deed = rush | calm | timed_pin
+type Deeds = List<(Obstacle, Deed)> where it.size <= 3
+
+// The twin's journal is left alone.
+test "whatever is wrong with the journal, each switch moves on time and is told once in the end" (
+  deeds: Deeds,
+) {
+  set_time_limit(120s)
+  in_shop(() => {
+    set_up_twins()
+    for folder in twins { _ = start_command("-C {folder} run") }
+    wait(2s)
+    for (obstacle, deed) in deeds {
+      with_obstacle(obstacle, () => {
+        if deed is :timed_pin {
+          pins = twins.map(folder => start_command("-C {folder} pin reviews on --for 6s"))
+          exit_code = if obstacle is :nothing { 0 } else { 1 }
+          expect pins[0].wait_for_exit(100ms) == 0 and pins[1].wait_for_exit(100ms) == exit_code
+        } else {
+          for _, edit capacity in Peers.capacity {
+            capacity = if deed is :rush { 0 } else { 100 }
+          }
+        }
+
+        for _ in 0..4 {
+          trade_for(5s)
+          expect run_command("status") == run_command("-C twin status")
+        }
+      })
+    }
+
+    trade_for(5s)
+    expect journal() == journal("twin")
   })
 }
