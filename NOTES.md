@@ -32,6 +32,7 @@
 16. A series' restart never changes what another series adds.
 17. No trial passes while a listed replica that was measured during it has stopped giving counts.
     A new run only knows of those that it has measured itself.
+18. Trouble with the journal alone never stops a switch.
 
 ## Other rules
 - A feature costs its own value and that of everything on that needs it, since those go with it. Of
@@ -98,8 +99,7 @@
 - The rows of `status` go by the table in use, so a feature that only a waiting table requires is
   still listed as optional. If `status` can't read dimmer.json, it takes the table's services on trust.
 - If `check` can't read switches.json, it says so, and goes on to the services.
-- If the switches can't be saved, the dimmer logs it and tries again at each poll. If only the
-  journal can't be written, the switch is made, and its line waits in switches.json.
+- If the switches can't be saved, the dimmer logs it and tries again at each poll.
 - If the dimmer is killed as it writes the journal, and the journal is then moved away, the new one
   repeats those lines.
 - Only one dimmer runs in a folder.

@@ -138,10 +138,11 @@ fn act_on_news(edit keeper: Keeper, setup: Config, posted: tasks.Notify) {
   }
 
   // If the file has gone since the last poll, the next run would take that for a reset.
-  as_cleanup(() => keeper.change((edit _) => {})) catch e { log("{e}") }
+  trouble = as_cleanup(() => keeper.change((edit _) => {})?.message) catch e { some("{e}") }
+  if trouble is some(message) { log(message) }
 }
 
-// Takes every step that's due. Returns why the table has to wait, if it does.
+// Takes every step that's due. Returns why the journal or the table has to wait, if one does.
 fn catch_up(edit keeper: Keeper, setup: Config, edit seen: Observations) -> Text? {
   // Switches are timed, and steps are decided, by the clock, and with no switch still to be saved.
   claim before Observations.note_switches(_, board, now) {
@@ -153,10 +154,10 @@ fn catch_up(edit keeper: Keeper, setup: Config, edit seen: Observations) -> Text
   // A pin's time goes by the date alone, so it doesn't matter when this run began.
   claim before Board.end_pins(_, now) { last Clock.now returned date and now == date }
 
-  var refusal: Text? = none, has_acted = true
+  var trouble: Problem? = none, refusal: Text? = none, has_acted = true
   while has_acted and not tasks.is_canceled() {
     // A signal lets the step finish, so that the journal is complete when the dimmer exits.
-    as_cleanup(() => keeper.change((edit board) => {
+    trouble = as_cleanup(() => keeper.change((edit board) => {
       refusal = none
       board.adopt(News.latest_table()) catch e { refusal = e.message }
 
@@ -179,7 +180,7 @@ fn catch_up(edit keeper: Keeper, setup: Config, edit seen: Observations) -> Text
     }))
   }
 
-  refusal
+  trouble?.message else refusal
 }
 
 fn log(message: Str) { Log.line("{Clock.now()} {system.unquoted_line(message)}") }

@@ -1286,12 +1286,13 @@ test "a new run keeps the switches, the trial and the lengthened wait" {
 
 type Loss = file | folder
 
+// Unlike `remove_file`, this takes a folder or a link too.
+fn delete(path: Path) {
+  main_host().run_function(() => io.remove_tree(path) catch e { panic("{e}") })
+}
+
 fn lose_switches(loss: Loss) {
-  main_host().run_function(() => {
-    io.remove_tree(if loss is :file { "state/switches.json" } else { "state" }) catch e {
-      panic("{e}")
-    }
-  })
+  delete(if loss is :file { "state/switches.json" } else { "state" })
 }
 
 test "a running dimmer writes its switches again if they're deleted, and logs that" {
@@ -1591,7 +1592,7 @@ test "with the journal linked out of state/, the switches move and their lines w
     expect pinned.exit_code == 1 and pinned.stderr.contains("the journal has to catch up later")
     expect status_of("bundles") == "off pinned"
 
-    remove_file("state/journal.log")
+    delete("state/journal.log")
     trade_for(10s)
     expect events() == "stock-badges unpinned, reviews off, bundles off, bundles pinned"
   })
@@ -1624,7 +1625,7 @@ fn with_obstacle(obstacle: Obstacle, scene: fn()) {
       }
 
       scene()
-      main_host().run_function(() => io.remove_tree(path) catch e { panic("{e}") })
+      delete(path)
       write_file("state/journal.log", kept)
     }
   }

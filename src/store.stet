@@ -12,8 +12,9 @@ import ./problem { Problem }
 
 data Saved { board: format.Flat<Board>, unjournaled: Unjournaled? = none }
 
-// Lines that may not have reached the journal, and the offset in it where they belong.
-data Unjournaled { lines: Text, offset: Size }
+// Lines that may not have reached the journal, and the offset in it where they belong. They have
+// none until its size can be found, and aren't written before then.
+data Unjournaled { lines: Text, offset: Size? = none }
 
 Saved is Json { is_saved = true }
 
@@ -33,7 +34,8 @@ pub fn change(folder: Path, edit_board: fn(edit Board) fails Problem | io.Error)
     turn = take_turn(folder)
     var found = load(folder)
     if found is not none or not is_dimmer_running(folder) {
-      return apply(folder, edit found, edit_board)
+      if apply(folder, edit found, edit_board) is some(trouble) { fail trouble }
+      return
     }
 
     _ = take turn  // The dimmer needs a turn, to write the file.
@@ -67,8 +69,9 @@ pub fn Keeper.new(folder: Path) -> Keeper {
   keeper
 }
 
-// Makes the dimmer's change, having first written the file again if it's gone.
-pub fn Keeper.change(edit self, edit_board: fn(edit Board) fails Problem | io.Error) {
+// Makes the dimmer's change, having first written the file again if it's gone. Returns any trouble
+// that didn't stop it.
+pub fn Keeper.change(edit self, edit_board: fn(edit Board) fails Problem | io.Error) -> Problem? {
   _turn = take_turn(@folder)
   if load(@folder) is some(found) {
     @known = found
@@ -115,17 +118,26 @@ fn take_turn(folder: Path) -> io.Lock {
 }
 
 // Every change goes through here, during a turn. `known` is what the file has, before and after.
-// If `edit_board` fails, nothing is saved.
-fn apply(folder: Path, edit known: Saved?, edit_board: fn(edit Board) fails Problem | io.Error) {
+// If `edit_board` fails, nothing is saved. Trouble with the journal stops nothing, and is returned.
+fn apply(
+  folder: Path,
+  edit known: Saved?,
+  edit_board: fn(edit Board) fails Problem | io.Error,
+) -> Problem? {
   was = known else Saved.new()
   var saved = copy was
   edit_board(edit saved.board.value)
 
   now = Clock.now()
   for entry in saved.board.value.take_entries() {
-    var due = saved.unjournaled.take() else Unjournaled { lines: "", offset: journal_size(folder) }
+    var due = saved.unjournaled.take() else Unjournaled { lines: "" }
     due.lines.add(line(entry, now))
     saved.unjournaled = due
+  }
+
+  var trouble: io.Error? = none
+  if edit saved.unjournaled is some(due) and due.offset is none {
+    { due.offset = journal_size(folder) } catch e { trouble = e }
   }
 
   // Lines that were left over are saved again too, since that run's save may not have been synced.
@@ -134,14 +146,18 @@ fn apply(folder: Path, edit known: Saved?, edit_board: fn(edit Board) fails Prob
     known = copy saved
   }
 
-  if saved.unjournaled.take() is some(due) {
-    add_to_journal(folder, due) catch e {
-      fail Problem { message: "the switches are saved, but the journal has to catch up later: {e}" }
-    }
-
-    save(folder, saved)
-    known = saved
+  due = try saved.unjournaled.take()
+  if due.offset is some(offset) {
+    add_to_journal(folder, due.lines, offset) catch e { trouble = e }
   }
+
+  if trouble is some(e) {
+    return Problem { message: "the switches are saved, but the journal has to catch up later: {e}" }
+  }
+
+  save(folder, saved)
+  known = saved
+  none
 }
 
 fn line(entry: Entry, now: Moment) -> Text {
@@ -167,18 +183,19 @@ fn journal_size(folder: Path) -> Size {
   if io.stat("{folder}/state/journal.log") is some(file) { file.size } else { 0 }
 }
 
-fn add_to_journal(folder: Path, due: Unjournaled) {
-  var journal = io.open_appender("{folder}/state/journal.log")
+fn add_to_journal(folder: Path, lines: Str, offset: Size) {
+  // Waiting for another program's lock on it would hold up every switch.
+  var journal = io.open_appender("{folder}/state/journal.log", wait: 0s)
 
   // An interrupted try may have left some of the lines, with zeros where a power cut tore them.
   // Anything else there isn't ours to erase.
-  added = journal.size - due.offset
-  if 0 < added <= due.lines.size
-      and journal.file.read_exact(due.offset, added) is some(found)
-      and every at in 0..added { found[at] == due.lines[at] or found[at] == 0 } {
-    journal.cut_to(due.offset)
+  added = journal.size - offset
+  if 0 < added <= lines.size
+      and journal.file.read_exact(offset, added) is some(found)
+      and every at in 0..added { found[at] == lines[at] or found[at] == 0 } {
+    journal.cut_to(offset)
   }
 
-  journal.add(due.lines)
+  journal.add(lines)
   journal.sync()
 }

@@ -27,7 +27,7 @@ test "catching up adds the lines, and erases nothing that was there" (
   text = earlier.map(number => "line {number}\n").join("")
   io.make_folders("state")
   io.save(journal, text)
-  add_to_journal(".", Unjournaled { lines: due_lines, offset })
+  add_to_journal(".", due_lines, offset)
   expect io.read_text(journal) == text + due_lines
 }
 
@@ -40,6 +40,6 @@ test "catching up writes over what an interrupted try left" (survives: List<Bool
 
   io.make_folders("state")
   io.save(journal, torn)
-  add_to_journal(".", Unjournaled { lines: due_lines, offset: 16 })
+  add_to_journal(".", due_lines, 16)
   expect io.read_text(journal) == "an earlier line\n" + due_lines
 }

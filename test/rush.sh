@@ -84,9 +84,13 @@ rm shop/state/journal.log
 mkdir shop/state/journal.log
 if "$PROGRAM" -C shop unpin bundles; then exit 1; fi
 rmdir shop/state/journal.log
+ln -s ../elsewhere.log shop/state/journal.log
+if "$PROGRAM" -C shop unpin recommendations; then exit 1; fi
+rm shop/state/journal.log
 "$PROGRAM" -C shop unpin stock-badges
 cut -d ' ' -f 2- shop/state/journal.log > told
 diff - told <<'END'
 bundles unpinned: a person's choice
+recommendations unpinned: a person's choice
 stock-badges unpinned: a person's choice
 END
