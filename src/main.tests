@@ -1031,6 +1031,25 @@ test "a trial fails if a replica gives one cut-off page late in it, and then 503
   })
 }
 
+test "no trial begins in a rush, though the slow replica of two misses every twelfth poll" {
+  in_shop(() => {
+    list_replicas("a b")
+    Peers.capacity["catalog-a"] = 0
+    _ = start_command("run")
+    for poll in 1..=48 {
+      set_peer("catalog-a", if poll % 12 == 0 { :status(503) } else { :ok })
+      trade_for(5s)
+    }
+
+    expect events() == "reviews off, recommendations off, bundles off"
+
+    set_peer("catalog-a", :ok)
+    Peers.capacity["catalog-a"] = 100
+    trade_for(1m)
+    expect events() == "reviews off, recommendations off, bundles off, recommendations on"
+  })
+}
+
 // Returns the log's lines without their times.
 fn log_of(dimmer: HostProcess) -> List<Text> {
   dimmer.stderr().lines().filter_map(line => copy line.cut(' ').1)
