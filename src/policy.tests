@@ -1,8 +1,10 @@
 import ./board { Entry }
 import ./features { Features }
+import ./fleet { Fleet }
 import ./gauge { Finding }
 import ./helpers { at_second, board_of, replica_named, service_named, shop_rows, table_of }
 import ./histogram { Counts }
+import ./probe { Answer, Probe }
 
 const healthy = Verdict.healthy(Counts { total: 600.0, slow: 0.0 })
 const slow = Verdict.slow(Counts { total: 600.0, slow: 90.0 })
@@ -239,6 +241,57 @@ test "a replica of a service that the feature doesn't lean on has no say in its 
   var rig = Rig(["stock-badges"])
   expect rig.run_with(100, [("c", sound)]) == "60 stock-badges on"
   expect rig.run_with(180, [("c", each(none, some(dead)))]) == "180 stock-badges kept"
+}
+
+// What a replica does at one poll. It has served 100 more responses, even if it doesn't tell.
+table Turn     | slow: F64 {
+  fast         | 0.0
+  a_bit_slow   | 12.0
+  very_slow    | 40.0
+  missed       | 0.0
+  no_histogram | 0.0
+}
+
+// Reviews have waited long enough all through, so each poll shows whether their trial could begin.
+test "a trial is held back just while pending replicas' last responses would be over the limit" (
+  polls: List<[Turn; 3]>,
+) {
+  var rig = Rig(["reviews"])
+  catalog = service_named("catalog")
+  probes = ["a", "b", "c"].map(name => {
+    Probe { replica: replica_named(name, none).id, url: "http://shop/{name}" }
+  })
+
+  var fleet = Fleet(catalog, 10s, probes), totals = [Counts {}; 3], last_added = [Counts {}; 3]
+  for poll, turns in polls {
+    now = at_second(60 + 5 * poll)
+    var supposed = Counts {}
+    for at, turn in turns {
+      totals[at].add(Counts { total: 100.0, slow: turn.slow })
+      answer: Answer = match turn {
+        :missed => :silent("down")
+        :no_histogram => :absent
+        else => :counted(Map.of_pairs([("", totals[at])]))
+      }
+
+      fleet.record(probes[at].replica, answer, now)
+      match fleet.replicas()[at].finding?.condition {
+        some(:measured(counts) | :patchy(counts)) => last_added[at] = counts
+        some(_) => continue
+        none => {}
+      }
+
+      supposed.add(last_added[at])
+    }
+
+    reading = health.judge(catalog, fleet.replicas())
+    rig.seen.note_reading("catalog", reading)
+    rig.seen.note_replicas("catalog", fleet.replicas())
+    rig.seen.note_switches(rig.board, now)
+    expect (next_trial(rig.board, rig.seen, rig.setup, now) == "reviews")
+      == (reading?.verdict is some(:healthy(_) | :absent)
+        and supposed.slow * 20.0 <= supposed.total)
+  }
 }
 
 // ## Whole histories
