@@ -61,6 +61,8 @@
   port. Two names for one host aren't noticed.
 - A replica that's measured as a trial begins has been measured during it. That's remembered until
   the trial ends, even if the replica leaves the list and returns, though its counts start afresh.
+- The responses that a pending replica last added are those of its latest window with counts, even
+  if an outage came between. One that has just joined or returned to the list has added none.
 - A replica that joins is first asked at its service's next poll.
 - A mistake anywhere in dimmer.json holds up all of its lists. A service that's taken out of it keeps
   its last list until a restart.

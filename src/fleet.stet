@@ -2,6 +2,7 @@
 import ./config { Service }
 import ./gauge { Finding, Gauge }
 import ./health { Replica }
+import ./histogram { Counts }
 import ./probe { Answer, Probe, ReplicaId }
 
 pub type Fleet {
@@ -11,7 +12,13 @@ pub type Fleet {
   logged: health.Kind? = none,
 }
 
-data Member { probe: Probe, gauge: Gauge, finding: Finding? = none, is_logged_silent: Bool = false }
+data Member {
+  probe: Probe,
+  gauge: Gauge,
+  finding: Finding? = none,
+  last_added: Counts = Counts {},
+  is_logged_silent: Bool = false,
+}
 
 pub fn Fleet.new(service: Service, window: Duration, probes: [Probe]) -> Fleet {
   var fleet = Fleet { service, window }
@@ -28,7 +35,9 @@ pub fn Fleet.relist(edit self, probes: [Probe]) {
     if (old @members).get(id) is some(was) {
       identical(member, was)
     } else {
-      identical(member.gauge, Gauge(@window)) and member.finding is none
+      identical(member.gauge, Gauge(@window))
+        and member.finding is none
+        and member.last_added == Counts {}
     }
   }
 
@@ -44,7 +53,11 @@ pub fn Fleet.relist(edit self, probes: [Probe]) {
 pub fn Fleet.probes(self) -> List<Probe> { @members.map((_, member) => member.probe) }
 
 pub fn Fleet.replicas(self) -> List<Replica> {
-  @members.map((id, member) => Replica { id, finding: member.finding })
+  @members.map((id, member) => Replica {
+    id,
+    finding: member.finding,
+    last_added: member.last_added,
+  })
 }
 
 pub fn Fleet.record(edit self, id: ReplicaId, answer: Answer, now: MonotonicTime) {
@@ -55,6 +68,7 @@ pub fn Fleet.record(edit self, id: ReplicaId, answer: Answer, now: MonotonicTime
 
   edit member = @members.get(id) else return  // It left the list while it was being asked.
   member.finding = member.gauge.record(@service.metric, answer, now)
+  if member.finding?.counts() is some(counts) { member.last_added = counts }
 }
 
 // Returns a line for each change in health since the last call.

@@ -12,6 +12,10 @@ pub type Condition =
 // The condition rests only on what has happened from `since` on.
 pub data Finding { condition: Condition, since: MonotonicTime }
 
+pub fn Finding.counts(self) -> Counts? {
+  if @condition is :measured(counts) | :patchy(counts) { counts } else { none }
+}
+
 pub type Gauge {
   window: Duration,
   latest: Sample? = none,

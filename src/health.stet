@@ -4,8 +4,11 @@ import ./gauge { Condition, Finding }
 import ./histogram { Counts }
 import ./probe { ReplicaId }
 
-// One that has no finding is pending.
-pub data Replica { id: ReplicaId, finding: Finding? }
+pub data Replica {
+  id: ReplicaId,
+  finding: Finding?,               // One that has none is pending.
+  last_added: Counts = Counts {},  // The responses in the latest finding that had counts.
+}
 
 pub type Verdict =
   | healthy(Counts)
@@ -85,9 +88,7 @@ fn Replica.silence(self) -> Text? {
   if @finding?.condition is some(:silent(why)) { why } else { none }
 }
 
-fn Replica.counts(self) -> Counts? {
-  if @finding?.condition is some(:measured(counts) | :patchy(counts)) { counts } else { none }
-}
+fn Replica.counts(self) -> Counts? { (try @finding).counts() }
 
 // Returns none if the service has no verdict yet.
 pub fn judge(service: Service, replicas: [Replica]) -> Reading? {
@@ -179,6 +180,17 @@ fn known_responses(replicas: [Replica]) -> Counts {
   }
 
   all
+}
+
+// Returns whether the service would be over its limit if each pending replica still added the
+// responses that it last added.
+pub fn may_be_slow(service: Service, replicas: [Replica]) -> Bool {
+  var all = known_responses(replicas)
+  for replica in replicas {
+    if replica.is_pending() { all.add(replica.last_added) }
+  }
+
+  is_over_limit(all, service)
 }
 
 fn is_over_limit(counts: Counts, service: Service) -> Bool {

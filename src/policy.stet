@@ -229,7 +229,7 @@ spec fn has_earned_failure(
 }
 
 // The feature is free to come back, it has been off for its whole wait, and each service that it
-// leans on has a settled reading with no sign of trouble.
+// leans on has a settled reading with no sign of trouble, and isn't in doubt.
 spec fn is_due(
   board: Board,
   name: Str,
@@ -249,7 +249,14 @@ spec fn is_due(
       seen.readings.get(service) is some(reading)
         and reading.verdict is :healthy(_) | :absent
         and is_settled(seen, service, reading, setup.settle)
+        and not is_in_doubt(service, seen, setup)
     }
+}
+
+spec fn is_in_doubt(name: Str, seen: Observations, setup: Config) -> Bool {
+  any service in setup.services {
+    service.name == name and health.may_be_slow(service, seen.replicas_of(service.name))
+  }
 }
 
 spec fn is_first_due(
@@ -408,9 +415,19 @@ fn next_trial(board: Board, seen: Observations, setup: Config, now: MonotonicTim
     every name: Text { not is_due(board, name, seen, setup, now) }
   }
 
+  in_doubt = services_in_doubt(seen, setup)
   ready = board.features.keys()
-    .filter(name => board.can_try(name) and is_ready(board, name, seen, setup, now))
+    .filter(name => board.can_try(name) and is_ready(board, name, seen, in_doubt, setup, now))
   copy ready.min_by(name => (-Int(board.features[name].value), name[..]))
+}
+
+// A service can look healthy just because its slow replica has missed a poll.
+fn services_in_doubt(seen: Observations, setup: Config) -> List<Text> {
+  claim every name: Text { result.has(name) == is_in_doubt(name, seen, setup) }
+
+  setup.services
+    .filter(service => health.may_be_slow(service, seen.replicas_of(service.name)))
+    .map(service => service.name)
 }
 
 // A service with no histogram may only be unused, and then it takes a trial to measure it.
@@ -418,6 +435,7 @@ fn is_ready(
   board: Board,
   name: Str,
   seen: Observations,
+  in_doubt: [Text],
   setup: Config,
   now: MonotonicTime,
 ) -> Bool {
@@ -426,5 +444,6 @@ fn is_ready(
     and feature.loads.all((service, _) => {
       seen.settled_reading(service, setup.settle) is some(reading)
         and reading.verdict is :healthy(_) | :absent
+        and not in_doubt.has(service)
     })
 }
