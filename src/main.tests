@@ -1456,6 +1456,54 @@ test "a dimmer that can only write in state/ still runs, and takes its lock agai
   })
 }
 
+test "deleting state/ and run.lock, and pinning at once, undoes no earlier pin" {
+  in_shop(() => {
+    _ = start_command("run")
+    _ = run_command("pin bundles off")
+    wait(11s)
+    delete("state")
+    delete("run.lock")
+    _ = run_command("pin reviews on")
+    trade_for(10s)
+    expect status_of("bundles") == "off pinned"
+  })
+}
+
+fn expect_no_room_for_a_dimmer() {
+  another = start_command("run")
+  expect another.wait_for_exit(100ms) == 1
+  expect another.stderr() == "dimmer: another dimmer is running in this folder\n"
+}
+
+test "a second dimmer is refused two polls after both lock files were deleted" {
+  in_shop(() => {
+    _ = start_command("run")
+    wait(11s)
+    delete("state/run.lock")
+    delete("run.lock")
+    trade_for(10s)
+    expect_no_room_for_a_dimmer()
+  })
+}
+
+test "a lock file that nobody holds doesn't hold up the first pin" {
+  in_shop(() => {
+    write_file("run.lock", "")
+    expect run_command("pin reviews off") == CommandResult {}
+    expect status_of("reviews") == "off pinned" and status_of("bundles") == "on optional"
+  })
+}
+
+test "with no lock files, a pin is added to an earlier release's switches" {
+  in_shop(() => {
+    edit_with_pins(bundles_pinned, "bundles,optional,10,recommendations,10\nreviews,optional,5,,25")
+    saved = read_file("state/switches.json") else ""
+    write_file("state/switches.json", saved.replace(`"reviews": true`, `"reviews": false`))
+    expect run_command("pin reviews on") == CommandResult {}
+    expect run_command("status") == status_with("pinned", "")
+  })
+}
+
 test "deleting the switches while no dimmer runs is a reset" {
   in_shop(() => {
     _ = run_command("pin bundles off")
