@@ -1486,6 +1486,72 @@ test "a second dimmer is refused two polls after both lock files were deleted" {
   })
 }
 
+type LockFate = deleted | replaced | kept
+data Sweep { loss: Loss?, inner_lock: LockFate, outer_lock: LockFate }
+type Sweeps = List<(Sweep, Sequel)> where it.size <= 3
+
+fn clean_up(sweep: Sweep) {
+  if sweep.loss is some(loss) { lose_switches(loss) }
+  if sweep.inner_lock is not :kept { delete("state/run.lock") }
+  if sweep.inner_lock is :replaced { write_file("state/run.lock", "") }
+  if sweep.outer_lock is not :kept { delete("run.lock") }
+  if sweep.outer_lock is :replaced { write_file("run.lock", "") }
+}
+
+// The journal may have been lost, but what it last says of each switch has to be so.
+fn expect_journal_is_true() {
+  switches =
+    json.parse(read_file("state/switches.json") else "").at("switches").decode<Map<Text, Bool>>()
+  lines = (read_file("state/journal.log") else "").lines()
+  for name, is_on in switches {
+    told = lines.last_where(line => line.contains(" {name} on:") or line.contains(" {name} off:"))
+    if told is some(line) { expect line.contains(" {name} on:") == is_on }
+  }
+}
+
+test "whichever of its files go, two polls later the dimmer has its pins and its folder back" (
+  sweeps: Sweeps,
+) {
+  set_time_limit(120s)
+  in_shop(() => {
+    _ = run_command("pin bundles off")
+    var dimmer = start_command("run")
+    wait(1s)
+    for round, (sweep, sequel) in sweeps {
+      logged = dimmer.stderr().size
+      clean_up(sweep)
+      match sequel {
+        :nothing => {}
+        :second_dimmer => {
+          second = start_command("run")
+          trade_for(10s)
+          expect status_of("bundles") == "off pinned"
+          second.signal(:kill)
+        }
+        :pin | :restart => {
+          position = if round % 2 == 0 { "off" } else { "on" }
+          expect run_command("pin reviews {position}") == CommandResult {}
+          if sequel is :restart { dimmer.signal(:term) }
+          trade_for(10s)
+          is_lost = dimmer.stderr()[logged..].contains("the new pin on reviews is lost")
+          expect (status_of("reviews") == "{position} pinned") == not is_lost
+          expect sweep.loss is not none or not is_lost
+          if sequel is :restart { dimmer = start_command("run") }
+        }
+      }
+
+      trade_for(10s)
+      expect status_of("bundles") == "off pinned"
+      expect_journal_is_true()
+      expect_no_room_for_a_dimmer()
+    }
+
+    Peers.capacity["stock"] = 0
+    trade_for(1m)
+    expect Peers.off.has("stock-badges")
+  })
+}
+
 test "a lock file that nobody holds doesn't hold up the first pin" {
   in_shop(() => {
     write_file("run.lock", "")
