@@ -22,7 +22,9 @@
 8. The dimmer never switches off a feature that my latest valid table requires, even while that
    table waits for a pin.
 9. Taking a row out and putting it back never spares a feature its trial, or shortens its wait.
-10. Losing the switches file under a running dimmer undoes no pin that it had seen.
+10. Losing the switches file under a running dimmer undoes no pin that it had seen. If the lock files
+    go too, those pins are back within two polls. A pin made meanwhile is then logged as lost, which
+    is an exception to rule 1.
 11. A service is never called healthy unless at least half of its replicas are measured.
 12. Losing up to half of a service's replicas never by itself costs a feature, except the one on
     trial. Known responses that are over the limit are a struggle, whatever replicas were lost.
@@ -104,4 +106,5 @@
 - If the switches can't be saved, the dimmer logs it and tries again at each poll.
 - If the dimmer is killed as it writes the journal, and the journal is then moved away, the new one
   repeats those lines.
-- Only one dimmer runs in a folder.
+- Only one dimmer works a folder's switches at a time.
+- If state/run.lock can't be made again, the dimmer logs that and goes on.

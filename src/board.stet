@@ -269,6 +269,24 @@ pub fn Board.take_entries(edit self) -> List<Entry> {
   replace(edit @entries, [])
 }
 
+// Returns the entries that tell of this board's taking the place of another.
+pub fn Board.explain_replacing(self, other: Board, reason: Str) -> List<Entry> {
+  explain(other.switches, @switches, _ => reason) + @pins_lost_from(other).map(name => Entry {
+    subject: name,
+    event: if @pinned.has(name) { :pinned } else { :unpinned },
+    reason: "its new pin is lost, since {reason}",
+  })
+}
+
+// Returns the features whose pin on the other board isn't just the same on this one.
+pub fn Board.pins_lost_from(self, other: Board) -> List<Text> {
+  other.pinned.keys().filter(name => {
+    not @pinned.has(name)
+      or @is_on(name) != other.is_on(name)
+      or @deadlines.get(name) != other.deadlines.get(name)
+  })
+}
+
 // Switches these features off, along with all that needs them.
 pub fn Board.dim(edit self, names: [Text], reason: Str) {
   claim every name: Text {

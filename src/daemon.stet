@@ -13,7 +13,7 @@ import ./observations { Observations }
 import ./policy
 import ./probe { Answer, Lists, Probe, ReplicaId }
 import ./problem { Problem }
-import ./store { Keeper }
+import ./store { AnotherDimmer, Keeper }
 
 // Only the latest news is kept, so the pollers never wait, and a late step doesn't act on old news.
 type Noticeboard {
@@ -132,7 +132,12 @@ fn watch_lists(folder: Path, period: Duration, read_lists: fn() -> Lists fails e
 fn act_on_news(edit keeper: Keeper, setup: Config, posted: tasks.Notify) {
   var seen = Observations(), logged: Text? = none
   while posted.wait_until(forever, () => News.mark_read()) {
-    trouble = catch_up(edit keeper, setup, edit seen) catch e { some("{e}") }
+    trouble = catch_up(edit keeper, setup, edit seen) catch e {
+      // This one stands by, and will have to time everything afresh if the other stops.
+      if e is AnotherDimmer(_) { seen = Observations() }
+      some("{e}")
+    }
+
     if trouble != logged { log(trouble else "the trouble is over") }
     logged = trouble
   }

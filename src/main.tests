@@ -1305,9 +1305,16 @@ test "a new run keeps the switches, the trial and the lengthened wait" {
 
 type Loss = file | folder
 
-// Unlike `remove_file`, this takes a folder or a link too.
+// Unlike `remove_file`, this takes a folder or a link too. It tries again if the dimmer puts a file
+// back in a folder that it's emptying.
 fn delete(path: Path) {
-  main_host().run_function(() => io.remove_tree(path) catch e { panic("{e}") })
+  main_host().run_function(() => {
+    {
+      io.remove_tree(path) catch io.Error { reason: :not_empty, .. } { io.remove_tree(path) }
+    } catch e {
+      panic("{e}")
+    }
+  })
 }
 
 fn lose_switches(loss: Loss) {
@@ -1337,7 +1344,7 @@ type Polls = Int where 0 <= it <= 10
 
 const twins: List<Text> = ["twin", "."]
 
-// Gives both folders the shop's files, with short timings, and bundles pinned off.
+// Gives both folders the shop's files, with short timings, and one board with bundles pinned off.
 fn set_up_twins() {
   // None is a whole number of polls, where a millisecond's lag would put one folder a poll behind.
   quick = `"window_seconds": 4, "settle_seconds": 1, "first_wait_seconds": 12, "trial_seconds": 18`
@@ -1349,7 +1356,11 @@ fn set_up_twins() {
         .replace("/metrics", "/{at}"),  // Each has counts of its own.
     )
     write_file("{folder}/features.csv", shop_table)
-    _ = run_command("-C {folder} pin bundles off")
+  }
+
+  _ = run_command("pin bundles off")
+  for name in ["switches.json", "journal.log"] {
+    write_file("twin/state/{name}", read_file("state/{name}") else panic("the pin wrote it"))
   }
 }
 
@@ -1458,14 +1469,38 @@ test "a dimmer that can only write in state/ still runs, and takes its lock agai
 
 test "deleting state/ and run.lock, and pinning at once, undoes no earlier pin" {
   in_shop(() => {
-    _ = start_command("run")
+    dimmer = start_command("run")
     _ = run_command("pin bundles off")
     wait(11s)
+    saved = read_file("state/switches.json")
     delete("state")
     delete("run.lock")
     _ = run_command("pin reviews on")
     trade_for(10s)
     expect status_of("bundles") == "off pinned"
+    expect read_file("state/switches.json") == saved
+
+    reason = "state/switches.json was gone and begun afresh, so it has been written again as it was"
+    expect log_of(dimmer) == [reason, "the new pin on reviews is lost, so make it again"]
+    expect journal() == [
+      "reviews pinned: a person's choice",
+      "bundles off: {reason}",
+      "reviews unpinned: its new pin is lost, since {reason}",
+    ]
+  })
+}
+
+test "an earlier release's board is put back too, and the new board's waiting lines are kept" {
+  in_shop(() => {
+    edit_with_pins(bundles_pinned, "bundles,optional,10,recommendations,10\nreviews,optional,5,,25")
+    _ = start_command("run")
+    wait(1s)
+    delete("state")
+    delete("run.lock")
+    with_obstacle(:forbidden, () => { _ = run_command("pin bundles on") })
+    trade_for(10s)
+    expect status_of("bundles") == "off pinned"
+    expect events() == "bundles pinned, bundles off, bundles pinned"
   })
 }
 
@@ -1483,6 +1518,41 @@ test "a second dimmer is refused two polls after both lock files were deleted" {
     delete("run.lock")
     trade_for(10s)
     expect_no_room_for_a_dimmer()
+  })
+}
+
+test "if a second dimmer gets in, the first stands by, and times the trial afresh once that stops" {
+  in_shop(() => {
+    dim_reviews()
+    first = start_command("run")
+    wait(1s)
+    trade_for(70s)
+    expect later_events() == "reviews on"
+
+    delete("state/run.lock")
+    delete("run.lock")
+    second = start_command("run")
+    trade_for(115s)
+    expect log_of(first).last() == "another dimmer is running in this folder"
+
+    second.signal(:kill)
+    trade_for(115s)
+    expect later_events() == "reviews on"
+    trade_for(15s)
+    expect later_events() == "reviews on, reviews kept"
+  })
+}
+
+test "a lock file that can't be made again is logged, and stops no switch" {
+  in_shop(() => {
+    dimmer = start_command("run")
+    wait(1s)
+    delete("state/run.lock")
+    main_host().edit_disk(disk => disk.denied.push("state/run.lock"))
+    Peers.capacity["catalog"] = 80
+    trade_for(1m)
+    expect events() == "reviews off"
+    expect dimmer.stderr().count("a lock file can't be made again") == 1
   })
 }
 

@@ -2,15 +2,21 @@
 //
 // A change is saved along with its lines for the journal, which are copied over afterward. So after
 // a crash no switch lacks its explanation, and the journal tells of none that didn't happen.
+import file_details
 import format
 import io
 import json { Json }
 import printf
+import system
 import tasks
 import ./board { Board, Entry }
 import ./problem { Problem }
 
-data Saved { board: format.Flat<Board>, unjournaled: Unjournaled? = none }
+data Saved {
+  board: format.Flat<Board>,
+  begun: Moment? = none,  // When the board was made from nothing. Earlier releases didn't say.
+  unjournaled: Unjournaled? = none,
+}
 
 // Lines that may not have reached the journal, and the offset in it where they belong. They have
 // none until its size can be found, and aren't written before then.
@@ -18,10 +24,26 @@ data Unjournaled { lines: Text, offset: Size? = none }
 
 Saved is Json { is_saved = true }
 
-fn Saved.new() -> Saved { Saved { board: format.Flat(Board.new()) } }
+fn Saved.new() -> Saved {
+  Saved { board: format.Flat(Board.new()), begun: Clock.now() }
+}
+
+fn Saved.was_begun_after(self, other: Saved) -> Bool {
+  begun = @begun else return false
+  earlier = other.begun else return true
+  begun > earlier
+}
+
+fn Saved.add_lines(edit self, lines: Str) {
+  var due = @unjournaled.take() else Unjournaled { lines: "" }
+  due.lines.add(lines)
+  @unjournaled = due
+}
 
 // Returns an empty board if none has been saved.
-pub fn read(folder: Path) -> Board { (load(folder) else Saved.new()).board.value }
+pub fn read(folder: Path) -> Board {
+  if load(folder) is some(saved) { saved.board.value } else { Board.new() }
+}
 
 // How long a command waits for a running dimmer to write a missing file: three default polls.
 const patience = 15s
@@ -60,6 +82,12 @@ pub type Keeper {
   outer_lock: io.Lock? = none,
 }
 
+pub type AnotherDimmer {}
+
+pub AnotherDimmer is Shown {
+  fn text(self) -> LogLine { "another dimmer is running in this folder" }
+}
+
 // Fails if another dimmer is running, or the file is damaged.
 pub fn Keeper.new(folder: Path) -> Keeper {
   _turn = take_turn(folder)
@@ -69,19 +97,51 @@ pub fn Keeper.new(folder: Path) -> Keeper {
   keeper
 }
 
-// Makes the dimmer's change, having first written the file again if it's gone. Returns any trouble
-// that didn't stop it.
+// Makes the dimmer's change, having first put back its file and its locks if they're gone. Returns
+// any trouble that didn't stop it.
 pub fn Keeper.change(edit self, edit_board: fn(edit Board) fails Problem | io.Error) -> Problem? {
   _turn = take_turn(@folder)
+  @read_or_put_back()  // This comes first, so that a dimmer that has taken the locks gets the pins.
+
+  var lock_trouble: Problem? = none
+  @lock_folder() catch io.Error(e) {
+    lock_trouble = Problem { message: "a lock file can't be made again: {e}" }
+  }
+
+  apply(@folder, edit @known, edit_board) else lock_trouble
+}
+
+// A command begins a new board if the file and both locks go within one poll. Of two boards the
+// older is kept, so that two dimmers would agree on which.
+fn Keeper.read_or_put_back(edit self) {
   if load(@folder) is some(found) {
-    @known = found
+    if @known is some(known) and found.was_begun_after(known) {
+      @known = put_back(@folder, copy known, found)
+    } else {
+      @known = found
+    }
   } else if @known is some(known) {
     save(@folder, known)
     Log.line("{Clock.now()} state/switches.json was gone, so it has been written again")
-    @lock_folder()
+  }
+}
+
+// Saves the known board over the new one, with lines that tell what that changes.
+fn put_back(folder: Path, take known: Saved, new: Saved) -> Saved {
+  now = Clock.now()
+  reason = "state/switches.json was gone and begun afresh, so it has been written again as it was"
+  if new.unjournaled is some(due) { known.add_lines(due.lines) }
+  for entry in known.board.value.explain_replacing(new.board.value, reason) {
+    known.add_lines(line(entry, now))
   }
 
-  apply(@folder, edit @known, edit_board)
+  save(folder, known)
+  Log.line("{now} {system.unquoted_line(reason)}")
+  for name in known.board.value.pins_lost_from(new.board.value) {
+    Log.line("{now} the new pin on {name} is lost, so make it again")
+  }
+
+  known
 }
 
 fn Keeper.lock_folder(edit self) {
@@ -92,13 +152,23 @@ fn Keeper.lock_folder(edit self) {
       ..,
     } {}
   } catch io.Error { reason: :busy, .. } {
-    fail Problem { message: "another dimmer is running in this folder" }
+    // Two dimmers with a lock each would keep each other out for good.
+    @inner_lock = none
+    @outer_lock = none
+    fail AnotherDimmer {}
   }
 }
 
-// A lock on a file that has been deleted keeps nobody out.
+// A lock on a file that has been deleted or replaced keeps nobody out.
 fn hold(path: Path, edit lock: io.Lock?) {
-  if lock is none or not io.exists(path) { lock = io.lock(path, 0s) }
+  if lock is some(held)
+      and file_details.metadata(path, follow: true) is some(named)
+      and named.is_same_file(file_details.metadata_of(held.file)) {
+    return
+  }
+
+  lock = none
+  lock = io.lock(path, 0s)
 }
 
 // Only ask during a turn, or the asking could keep a dimmer from starting.
@@ -129,11 +199,7 @@ fn apply(
   edit_board(edit saved.board.value)
 
   now = Clock.now()
-  for entry in saved.board.value.take_entries() {
-    var due = saved.unjournaled.take() else Unjournaled { lines: "" }
-    due.lines.add(line(entry, now))
-    saved.unjournaled = due
-  }
+  for entry in saved.board.value.take_entries() { saved.add_lines(line(entry, now)) }
 
   var trouble: io.Error? = none
   if edit saved.unjournaled is some(due) and due.offset is none {

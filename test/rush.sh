@@ -57,6 +57,14 @@ mv shop/state shop/lost
 grep -q 'written again' log
 if "$PROGRAM" -C shop run; then exit 1; fi
 
+# They outlast the loss of run.lock with it too. The dimmer is paused so that the pin comes first.
+flock shop/state kill -STOP $dimmer
+rm -r shop/state shop/run.lock
+"$PROGRAM" -C shop pin reviews off
+kill -CONT $dimmer
+wait_for journal_has 'reviews unpinned: its new pin is lost'
+if "$PROGRAM" -C shop run; then exit 1; fi
+
 # A pin runs out by the real clock, and its feature goes off again.
 "$PROGRAM" -C shop pin gift-wrap off
 "$PROGRAM" -C shop pin gift-wrap on --for 2s
