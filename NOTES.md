@@ -1,11 +1,8 @@
 # Notes
 
 ## Open questions about the spec
-- A feature that should go off as its pin runs out may be needed by another that's still pinned on.
-  Rules 1 and 2 then keep it on. Its pin is lifted on time, and it goes off once no pin holds it on,
-  taking along what needs it, even one that you've just unpinned. Should it be left on instead?
-- A feature that's pinned on with no time, and then again with one, was on just before that pin. So
-  it's left on when that runs out, even if it was dimmed before the first pin. Should it go off?
+- A second `run` can still start just after both lock files are deleted. The first dimmer then stands
+  by, so that checkout is still watched if the second is stopped. Should the first exit instead?
 
 ## Rules that must always hold
 1. The dimmer never switches a required feature, or one that I pinned.
@@ -84,7 +81,10 @@
   then. If it's required by then, or something required needs it, it's left on as by `unpin`. That
   goes for a waiting table too, by rule 8.
 - While only another's pin holds such a feature on, `status` lists it as optional. It still goes off
-  after a new timed pin on, and counts as off if it leaves the table, by rule 9.
+  after a new timed pin on, and counts as off if it leaves the table, by rule 9. When it goes off, it
+  takes along what needs it, even one that you've just unpinned.
+- A feature that's pinned on with no time, and then again with one, is left on when that runs out,
+  even if it was dimmed before the first pin.
 - `status` lists a required feature as required, even if it has a pin with a time.
 - Pins go by the table that the dimmer last took up, and work whether or not it's running.
 - A feature that's new in the table starts on, unless a need is off. One that becomes required is
