@@ -64,12 +64,58 @@ fn in_shop(scene: fn()) {
   scenarios.run(main, autostart: false, files: files, scene)
 }
 
+// What an earlier release knew of the switches. It saved no times, and no date of beginning.
+data EarlierBoard {
+  off: List<Text> = [],
+  pinned: List<Text> = [],
+  trial: Text? = none,
+  waits: Map<Text, Int> = Map(),
+}
+
+// Writes the switches as that release saved them, and the table that it had taken up.
+fn write_earlier_state(board: EarlierBoard) {
+  names = ["basket", "recommendations", "bundles", "reviews"]
+  switches: Map<Text, Bool> = Map.of(names, name => (name, not board.off.has(name)))
+  trial = if board.trial is some(name) { "\"trial\": \"{name}\"," } else { "" }
+  write_file(
+    "state/switches.json",
+    """
+      \{"switches": {json.encode(switches)}, "pinned": {json.encode(board.pinned)}, {trial}
+      "waits": {json.encode(board.waits)}, "features": \{
+      "basket": \{"is_required": true, "value": 0, "needs": [], "loads": \{"catalog": 40}},
+      "recommendations": \{"is_required": false, "value": 30, "needs": [], "loads": \{"catalog": 25}},
+      "bundles": \{"is_required": false, "value": 10, "needs": ["recommendations"], "loads": \{"catalog": 10}},
+      "reviews": \{"is_required": false, "value": 5, "needs": [], "loads": \{"catalog": 25}}}}
+      """,
+  )
+  write_last_rows("bundles,optional,10,recommendations,10\nreviews,optional,5,,25")
+}
+
+// Writes that table, with these rows in place of those of bundles and reviews.
+fn write_last_rows(rows: Str) {
+  write_file(
+    "features.csv",
+    """
+      feature,kind,value,needs,load:catalog
+      basket,required,,,40
+      recommendations,optional,30,,25
+      {rows}
+
+      """,
+  )
+}
+
 // Returns the journal's lines without their times, apart from those for the first table.
 fn journal(folder: Str = ".") -> List<Text> {
   lines = (read_file("{folder}/state/journal.log") else "").lines()
   lines.filter(line => not line.ends_with("new in the table")).map(line => {
     copy (line.cut(' ').1 else panic("a line begins with its time"))
   })
+}
+
+// Returns whether the command failed with these words, and printed nothing else.
+fn is_refusal(command: CommandResult, words: Str) -> Bool {
+  command.exit_code == 1 and command.stdout == "" and command.stderr.contains(words)
 }
 
 test "check asks every service at once" {
@@ -131,6 +177,13 @@ test "check says what's wrong with the files" {
   })
 }
 
+test "check refuses a table whose needs form a circle" {
+  in_shop(() => {
+    write_file("features.csv", shop_table.replace("optional,30,,", "optional,30,bundles,"))
+    expect is_refusal(run_command("check"), "circle")
+  })
+}
+
 test "a pin reaches checkout's file, the status and the journal" {
   in_shop(() => {
     expect run_command("status").stderr == "dimmer: there are no switches here yet\n"
@@ -167,11 +220,42 @@ test "a pin that's refused changes nothing" {
   })
 }
 
+test "a feature on trial has to be pinned on before one that needs it, and that ends the trial" {
+  in_shop(() => {
+    write_earlier_state(EarlierBoard {
+      off: ["bundles", "reviews"],
+      trial: "recommendations",
+      waits: Map.of_pairs([("reviews", 240)]),
+    })
+
+    on_trial = """
+      basket           on   required
+      recommendations  on   on trial
+      bundles          off  dimmed
+      reviews          off  dimmed, with its wait lengthened to 240s
+
+      """
+    expect run_command("status") == CommandResult { stdout: on_trial }
+    expect is_refusal(run_command("pin bundles on"), "recommendations")
+    expect run_command("pin recommendations on") == CommandResult {}
+    expect run_command("status") == CommandResult { stdout: on_trial.replace("on trial", "pinned") }
+  })
+}
+
+test "neither a required feature, nor one that a pinned one needs, can be pinned off" {
+  in_shop(() => {
+    write_earlier_state(EarlierBoard { pinned: ["bundles"] })
+    expect is_refusal(run_command("pin recommendations off"), "bundles")
+    expect is_refusal(run_command("pin basket off"), "required")
+  })
+}
+
 test "a damaged file of switches is reported and left alone" {
   in_shop(() => {
-    write_file("state/switches.json", "\{")
-    expect run_command("pin reviews off").stderr.contains("switches.json is damaged")
-    expect read_file("state/switches.json") == "\{"
+    damaged = each(`{`, `{"switches": {"basket": tr`)
+    write_file("state/switches.json", damaged)
+    expect is_refusal(run_command("pin reviews off"), "switches.json is damaged")
+    expect read_file("state/switches.json") == damaged
   })
 }
 
@@ -218,33 +302,11 @@ test "whatever fails, the journal tells of a switch once if it happened, and oth
 
 // ## An edit that waits
 
-// Writes the switches as an earlier release saved them, with bundles off, and then edits the table.
-fn edit_with_pins(pinned: Str, rows: Str) {
-  write_file(
-    "state/switches.json",
-    """
-      \{"switches": \{"basket": true, "recommendations": true, "bundles": false, "reviews": true},
-      "pinned": [{pinned}], "waits": \{}, "features": \{
-      "basket": \{"is_required": true, "value": 0, "needs": [], "loads": \{"catalog": 40}},
-      "recommendations": \{"is_required": false, "value": 30, "needs": [], "loads": \{"catalog": 25}},
-      "bundles": \{"is_required": false, "value": 10, "needs": ["recommendations"], "loads": \{"catalog": 10}},
-      "reviews": \{"is_required": false, "value": 5, "needs": [], "loads": \{"catalog": 25}}}}
-      """,
-  )
-  write_file(
-    "features.csv",
-    """
-      feature,kind,value,needs,load:catalog
-      basket,required,,,40
-      recommendations,optional,30,,25
-      {rows}
-
-      """,
-  )
+// Leaves bundles off and these features pinned, and then edits the table's last rows.
+fn edit_with_pins(pinned: [Text], rows: Str) {
+  write_earlier_state(EarlierBoard { off: ["bundles"], pinned })
+  write_last_rows(rows)
 }
-
-const bundles_pinned = `"bundles"`
-const both_pinned = `"reviews", "bundles"`
 
 fn status_with(reviews: Str, last_line: Str) -> CommandResult {
   CommandResult {
@@ -260,11 +322,11 @@ fn status_with(reviews: Str, last_line: Str) -> CommandResult {
 
 test "status names the pins that an edit waits for, in the order of its rows" {
   in_shop(() => {
-    edit_with_pins(bundles_pinned, "reviews,optional,5,,25")
+    edit_with_pins(["bundles"], "reviews,optional,5,,25")
     expect run_command("status")
       == status_with("optional", "features.csv is waiting: unpin bundles\n")
 
-    edit_with_pins(both_pinned, "bundles,required,10,recommendations,10")
+    edit_with_pins(["reviews", "bundles"], "bundles,required,10,recommendations,10")
     expect run_command("status")
       == status_with("pinned", "features.csv is waiting: unpin bundles, reviews\n")
     expect run_command("unpin reviews") == CommandResult {}
@@ -272,7 +334,7 @@ test "status names the pins that an edit waits for, in the order of its rows" {
       == status_with("optional", "features.csv is waiting: unpin bundles\n")
 
     edit_with_pins(
-      both_pinned,
+      ["reviews", "bundles"],
       "bundles,optional,10,recommendations,10\nreviews,optional,5,bundles,25",
     )
     expect run_command("status")
@@ -282,10 +344,10 @@ test "status names the pins that an edit waits for, in the order of its rows" {
 
 test "status says nothing of a table that moves no pin, has a mistake or is missing" {
   in_shop(() => {
-    edit_with_pins(both_pinned, "bundles,optional,99,,10\nreviews,optional,5,,25")
+    edit_with_pins(["reviews", "bundles"], "bundles,optional,99,,10\nreviews,optional,5,,25")
     expect run_command("status") == status_with("pinned", "")
 
-    edit_with_pins(bundles_pinned, "reviews,optional,5,bundles,25")
+    edit_with_pins(["bundles"], "reviews,optional,5,bundles,25")
     expect run_command("status") == status_with("optional", "")
 
     write_file("features.csv", waiting_table.replace("load:stock", "load:stok"))
@@ -298,7 +360,7 @@ test "status says nothing of a table that moves no pin, has a mistake or is miss
 
 test "status does without dimmer.json" {
   in_shop(() => {
-    edit_with_pins(bundles_pinned, "reviews,optional,5,,25")
+    edit_with_pins(["bundles"], "reviews,optional,5,,25")
     if each(true, false) { remove_file("dimmer.json") } else { write_file("dimmer.json", "\{") }
     expect run_command("status")
       == status_with("optional", "features.csv is waiting: unpin bundles\n")
@@ -307,7 +369,7 @@ test "status does without dimmer.json" {
 
 test "check fails for an edit that waits, and prints nothing else" {
   in_shop(() => {
-    edit_with_pins(bundles_pinned, "reviews,required,5,,25")
+    edit_with_pins(["bundles"], "reviews,required,5,,25")
     expect run_command("check")
       == CommandResult { exit_code: 1, stderr: "dimmer: features.csv is waiting: unpin bundles\n" }
 
@@ -584,9 +646,7 @@ fn status_of(name: Str) -> Text {
 
 test "pins on an earlier release's switches take a time, and a new pin replaces it" {
   in_shop(() => {
-    edit_with_pins(bundles_pinned, "bundles,optional,10,recommendations,10\nreviews,optional,5,,25")
-    saved = read_file("state/switches.json") else ""
-    write_file("state/switches.json", saved.replace(`"reviews": true`, `"reviews": false`))
+    write_earlier_state(EarlierBoard { off: ["bundles", "reviews"], pinned: ["bundles"] })
 
     expect run_command("pin reviews on --for 2h --why promotion") == CommandResult {}
     expect run_command("pin recommendations off --for 180s") == CommandResult {}
@@ -1492,7 +1552,7 @@ test "deleting state/ and run.lock, and pinning at once, undoes no earlier pin" 
 
 test "an earlier release's board is put back too, and the new board's waiting lines are kept" {
   in_shop(() => {
-    edit_with_pins(bundles_pinned, "bundles,optional,10,recommendations,10\nreviews,optional,5,,25")
+    write_earlier_state(EarlierBoard { off: ["bundles"], pinned: ["bundles"] })
     _ = start_command("run")
     wait(1s)
     delete("state")
@@ -1632,9 +1692,7 @@ test "a lock file that nobody holds doesn't hold up the first pin" {
 
 test "with no lock files, a pin is added to an earlier release's switches" {
   in_shop(() => {
-    edit_with_pins(bundles_pinned, "bundles,optional,10,recommendations,10\nreviews,optional,5,,25")
-    saved = read_file("state/switches.json") else ""
-    write_file("state/switches.json", saved.replace(`"reviews": true`, `"reviews": false`))
+    write_earlier_state(EarlierBoard { off: ["bundles", "reviews"], pinned: ["bundles"] })
     expect run_command("pin reviews on") == CommandResult {}
     expect run_command("status") == status_with("pinned", "")
   })
