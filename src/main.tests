@@ -105,12 +105,38 @@ fn write_last_rows(rows: Str) {
   )
 }
 
+// Returns the switches as checkout reads them, or none if their file is missing.
+fn saved_switches() -> Map<Text, Bool>? {
+  json.parse(try read_file("state/switches.json")).at("switches").decode<Map<Text, Bool>>()
+}
+
+fn switches() -> Map<Text, Bool> { saved_switches() else panic("the switches have been saved") }
+
+data JournalLine { subject: Text, event: Text, reason: Text }
+
+// Returns none for a line that's torn.
+fn JournalLine.parse(line: Str) -> JournalLine? {
+  (heading, reason) = line.cut_text(": ")
+  [_time, subject, event] = heading.split(' ').list() else return none
+  if (try reason).is_blank() { return none }
+  JournalLine { subject, event, reason: try reason }
+}
+
+// Returns whether the line puts its feature on, or none if it moves no switch.
+fn JournalLine.position(self) -> Bool? {
+  if @event is "on" | "off" { @event == "on" } else { none }
+}
+
+fn read_journal(folder: Str = ".") -> List<JournalLine> {
+  lines = (read_file("{folder}/state/journal.log") else "").lines()
+  lines.map(line => JournalLine.parse(line) else panic("the journal has a torn line"))
+}
+
 // Returns the journal's lines without their times, apart from those for the first table.
 fn journal(folder: Str = ".") -> List<Text> {
-  lines = (read_file("{folder}/state/journal.log") else "").lines()
-  lines.filter(line => not line.ends_with("new in the table")).map(line => {
-    copy (line.cut(' ').1 else panic("a line begins with its time"))
-  })
+  read_journal(folder)
+    .filter(line => line.reason != "it's new in the table")
+    .map(line => "{line.subject} {line.event}: {line.reason}")
 }
 
 // Returns whether the command failed with these words, and printed nothing else.
@@ -197,9 +223,7 @@ test "a pin reaches checkout's file, the status and the journal" {
 
       """
 
-    saved = json.parse(read_file("state/switches.json") else "")
-    expect not saved.at("switches").at("bundles").bool()
-    expect saved.at("switches").at("reviews").bool()
+    expect not switches()["bundles"] and switches()["reviews"]
 
     expect run_command("unpin recommendations") == CommandResult {}
     expect journal() == [
@@ -429,10 +453,9 @@ test "status and check name pins just when the dimmer waits, and unpinning them 
 fn trade_for(time: Duration) {
   for _ in 0..time.seconds() / 5 {
     wait(5s)
-    saved = json.parse(read_file("state/switches.json") else continue)
-    switches = saved.at("switches").decode<Map<Text, Bool>>()
-    Peers.off = Set.of(shop_features.filter(name => switches.get(name) != true))
-    expect switches["basket"] and (switches["recommendations"] or not switches["bundles"])
+    found = saved_switches() else continue
+    Peers.off = Set.of(shop_features.filter(name => found.get(name) != true))
+    expect found["basket"] and (found["recommendations"] or not found["bundles"])
   }
 }
 
@@ -613,8 +636,7 @@ test "a dimmed feature whose row is deleted and put back returns off, with its w
 
     write_file("features.csv", shop_table.replace("reviews,optional,5,,25,\n", ""))
     trade_for(3m)
-    saved = json.parse(read_file("state/switches.json") else "")
-    expect not saved.at("switches").decode<Map<Text, Bool>>().has("reviews")
+    expect not switches().has("reviews")
     expect not run_command("status").stdout.contains("reviews")
     if each(true, false) {
       dimmer.signal(:kill)
@@ -1630,12 +1652,10 @@ fn clean_up(sweep: Sweep) {
 
 // The journal may have been lost, but what it last says of each switch has to be so.
 fn expect_journal_is_true() {
-  switches =
-    json.parse(read_file("state/switches.json") else "").at("switches").decode<Map<Text, Bool>>()
-  lines = (read_file("state/journal.log") else "").lines()
-  for name, is_on in switches {
-    told = lines.last_where(line => line.contains(" {name} on:") or line.contains(" {name} off:"))
-    if told is some(line) { expect line.contains(" {name} on:") == is_on }
+  lines = read_journal()
+  for name, is_on in switches() {
+    told = lines.last_where(line => line.subject == name and line.position() is not none)
+    if told is some(line) { expect line.position() == is_on }
   }
 }
 
@@ -1763,16 +1783,14 @@ test "a switch that a full disk held up is measured from when it was saved" {
 
 // Returns the switches as the journal tells them, and checks that it tells of no switch twice.
 fn switches_by_journal() -> Map<Text, Bool> {
-  var switches = Map<Text, Bool>()
-  for line in (read_file("state/journal.log") else "").lines() {
-    [_, name, event, _, ..] = line.words().list() else panic("the journal has a torn line")
-    if event is "on:" | "off:" {
-      expect switches.get(name) != (event == "on:")
-      switches[name] = event == "on:"
-    }
+  var told = Map<Text, Bool>()
+  for line in read_journal() {
+    is_on = line.position() else continue
+    expect told.get(line.subject) != is_on
+    told[line.subject] = is_on
   }
 
-  switches
+  told
 }
 
 test "whatever fails while the dimmer and a person both switch, the journal explains it all" {
@@ -1794,9 +1812,7 @@ test "whatever fails while the dimmer and a person both switch, the journal expl
     expect run_command("pin stock-badges off").exit_code == 0
     trade_for(30s)
     expect Peers.off == Set.of(["recommendations", "bundles", "reviews", "stock-badges"])
-
-    saved = json.parse(read_file("state/switches.json") else "")
-    expect switches_by_journal() == saved.at("switches").decode<Map<Text, Bool>>()
+    expect switches_by_journal() == switches()
   })
 }
 
