@@ -1,7 +1,7 @@
 // These tests run the real main on a simulated machine.
 import file_details
 import io
-import json
+import json { Json }
 import server/scenarios {
   Behavior, FakeResponse, PeerRequest, Peers, peer_address, start_command, wait, move_clock,
   set_disk_fault, set_peer, set_peer_behavior, CommandResult, HostProcess, check_all_or_nothing,
@@ -52,15 +52,45 @@ const waiting_table = shop_table
   .replace("bundles,optional,10,recommendations,10,\n", "")
   .replace("reviews,optional", "reviews,required")
 
-fn shop_config() -> Text {
-  services = ["catalog", "stock"].map(name => """
-    \{"name": "{name}", "url": "{peer_address(name)}/metrics", "metric": "seconds", "slow_seconds": 0.25}
-    """)
-  "\{\"services\": [{services.join(", ")}]}"
+// dimmer.json as a person writes it, mistakes and all. What's none is left out.
+data Settings {
+  services: List<ServiceSettings>,
+  poll_seconds: Int? = none,
+  window_seconds: Int? = none,
+  settle_seconds: Int? = none,
+  first_wait_seconds: Int? = none,
+  trial_seconds: Int? = none,
+}
+
+data ServiceSettings {
+  name: Text,
+  url: Text? = none,
+  replicas: List<Listing>? = none,
+  metric: Text = "seconds",
+  slow_seconds: F64 = 0.25,
+  max_slow_percent: Int? = none,
+}
+
+data Listing { name: Text, url: Text }
+
+Settings is Json
+
+fn url_of(peer: Str, page: Str = "metrics") -> Text { "{peer_address(peer)}/{page}" }
+
+// Returns the shop's settings, with the default timings. Each page has counts of its own.
+fn shop_settings(page: Str = "metrics") -> Settings {
+  Settings {
+    services: ["catalog", "stock"].map(name => ServiceSettings { name, url: url_of(name, page) }),
+  }
+}
+
+fn write_settings(settings: Settings, folder: Str = ".") {
+  write_file("{folder}/dimmer.json", json.encode(settings))
 }
 
 fn in_shop(scene: fn()) {
-  files: [(Str, [u8])] = [("features.csv", shop_table), ("dimmer.json", shop_config())]
+  settings = json.encode(shop_settings())
+  files: [(Str, [u8])] = [("features.csv", shop_table), ("dimmer.json", settings)]
   scenarios.run(main, autostart: false, files: files, scene)
 }
 
@@ -183,7 +213,7 @@ test "check tells a service that's silent from one that can't be read" (fault: F
 // Returns what check says of a folder whose settings have this mistake.
 fn complaint(correct: Str, mistaken: Str) -> Text {
   write_file("other/features.csv", shop_table)
-  write_file("other/dimmer.json", shop_config().replace(correct, mistaken))
+  write_file("other/dimmer.json", json.encode(shop_settings()).replace(correct, mistaken))
   checked = run_command("-C other check")
   expect checked.exit_code == 1 and checked.stdout == ""
   checked.stderr
@@ -913,25 +943,25 @@ test "whatever fails as a pin runs out, its feature goes off, and the journal sa
 
 // ## Replicas
 
-fn replica_json(name: Str) -> Text {
-  `{"name": "` + name + `", "url": "` + peer_address("catalog-{name}") + `/metrics"}`
+fn catalog_replicas(names: Str) -> List<Listing> {
+  names.words().map(name => Listing { name, url: url_of("catalog-{name}") })
 }
 
-// Returns the shop's settings, with this in place of the catalog's url. Each time is a little short
-// of its default, a whole number of polls, to which a millisecond's lag would add another.
-fn config_with(members: Str) -> Text {
-  times =
-    `"window_seconds": 28, "settle_seconds": 13, "first_wait_seconds": 58, "trial_seconds": 118`
-  shop_config()
-    .replace(`"services"`, times + `, "services"`)
-    .replace("\"url\": \"{peer_address("catalog")}/metrics\", ", members)
+// Returns the shop's settings, with these in place of the catalog's url. Each time is a little
+// short of its default, a whole number of polls, to which a millisecond's lag would add another.
+fn with_catalog_at(url: Text? = none, replicas: List<Listing>? = none) -> Settings {
+  Settings {
+    services: [ServiceSettings { name: "catalog", url, replicas }, shop_settings().services[1]],
+    window_seconds: 28,
+    settle_seconds: 13,
+    first_wait_seconds: 58,
+    trial_seconds: 118,
+  }
 }
 
-fn config_listing(names: Str) -> Text {
-  config_with("\"replicas\": [{names.words().map(name => replica_json(name)).join(", ")}], ")
-}
+fn with_replicas(names: Str) -> Settings { with_catalog_at(replicas: catalog_replicas(names)) }
 
-fn list_replicas(names: Str) { write_file("dimmer.json", config_listing(names)) }
+fn list_replicas(names: Str) { write_settings(with_replicas(names)) }
 
 test "check asks every replica at once, and has a line for each in the listed order" {
   in_shop(() => {
@@ -964,11 +994,9 @@ test "check fails unless every replica gave its counts" (fault: Fault) {
 
 test "two services may list the same replica, and a list of one has its line too" {
   in_shop(() => {
-    stock_url = "\"url\": \"{peer_address("stock")}/metrics\""
-    write_file(
-      "dimmer.json",
-      config_listing("a b").replace(stock_url, "\"replicas\": [{replica_json("a")}]"),
-    )
+    var settings = with_replicas("a b")
+    settings.services[1] = ServiceSettings { name: "stock", replicas: catalog_replicas("a") }
+    write_settings(settings)
     for peer in ["catalog-a", "catalog-b"] { set_peer(peer, :down) }
     refused = "it doesn't answer: not sent, because the connection failed: connection refused"
     expect run_command("check").stdout.lines()[1..]
@@ -976,25 +1004,35 @@ test "two services may list the same replica, and a list of one has its line too
   })
 }
 
-table Mistake  | members: Str                               | complaint: Str {
-  neither      | ""                                         | "catalog has to have either a url or replicas, and not both"
-  both         | `"url": "http://h/a", "replicas": [{"name": "b", "url": "http://h/b"}], ` | "catalog has to have either a url or replicas, and not both"
-  empty        | `"replicas": [], `                         | "catalog has to have a replica"
-  two_words    | `"replicas": [{"name": "a b", "url": "http://h/a"}], ` | "the name of each replica of catalog has to be one word"
-  ftp          | `"replicas": [{"name": "a", "url": "ftp://h/a"}], ` | "the url of catalog/a has to be an http or https address"
-  blank        | `"replicas": [{"name": "a", "url": ""}], ` | "the url of catalog/a has to be an http or https address"
-  same_name    | `"replicas": [{"name": "a", "url": "http://h/a"}, {"name": "a", "url": "http://h/b"}], ` | "two replicas of catalog have the same name"
-  same_address | `"replicas": [{"name": "a", "url": "http://h/a"}, {"name": "b", "url": "http://h/a"}], ` | "two replicas of catalog have the same address"
-  respelled    | `"replicas": [{"name": "a", "url": "http://h"}, {"name": "b", "url": "http://H:80/"}], ` | "two replicas of catalog have the same address"
+// Returns settings that give the catalog these replicas, each as a name and an address.
+fn listing(replicas: [(Str, Str)], url: Text? = none) -> Settings {
+  with_catalog_at(url, replicas.map(((name, address)) => Listing { name, url: address }))
 }
 
 test "a mistake in a service's replicas stops check and run, and names the service" {
   in_shop(() => {
-    for mistake in Mistake.all {
-      write_file("dimmer.json", config_with(mistake.members))
+    either = "catalog has to have either a url or replicas, and not both"
+    not_http = "the url of catalog/a has to be an http or https address"
+    same_address = "two replicas of catalog have the same address"
+    mistakes: List<(Settings, Str)> = [
+      (with_catalog_at(), either),
+      (listing([("b", "http://h/b")], url: "http://h/a"), either),
+      (listing([]), "catalog has to have a replica"),
+      (listing([("a b", "http://h/a")]), "the name of each replica of catalog has to be one word"),
+      (listing([("a", "ftp://h/a")]), not_http),
+      (listing([("a", "")]), not_http),
+      (
+        listing([("a", "http://h/a"), ("a", "http://h/b")]),
+        "two replicas of catalog have the same name",
+      ),
+      (listing([("a", "http://h/a"), ("b", "http://h/a")]), same_address),
+      (listing([("a", "http://h"), ("b", "http://H:80/")]), same_address),
+    ]
+
+    for (settings, message) in mistakes {
+      write_settings(settings)
       for command in ["check", "run"] {
-        expect run_command(command)
-          == CommandResult { exit_code: 1, stderr: "dimmer: {mistake.complaint}\n" }
+        expect run_command(command) == CommandResult { exit_code: 1, stderr: "dimmer: {message}\n" }
       }
     }
   })
@@ -1260,16 +1298,12 @@ test "edits to the list restart no settling, wait or trial" {
 
 test "a url can be moved, or become a list, while the dimmer runs" {
   in_shop(() => {
-    write_file("dimmer.json", config_with("\"url\": \"{peer_address("catalog-a")}/metrics\", "))
+    write_settings(with_catalog_at(url_of("catalog-a")))
     _ = start_command("run")
     trade_for(1m)
     Peers.capacity["catalog-b"] = 0
     is_list = each(true, false)
-    if is_list {
-      list_replicas("b")
-    } else {
-      write_file("dimmer.json", config_with("\"url\": \"{peer_address("catalog-b")}/metrics\", "))
-    }
+    if is_list { list_replicas("b") } else { write_settings(with_catalog_at(url_of("catalog-b"))) }
 
     trade_for(50s)
     census = if is_list { ", with 1 of 1 replica measured" } else { "" }
@@ -1288,11 +1322,11 @@ test "a mistake in an edit is logged, and the last good lists stay in use until 
     list_replicas("b")
     trade_for(20s)
     (mistaken, logged) = each(
-      (config_listing("c c"), "two replicas of catalog have the same name"),
-      (config_listing("c").replace(": 28", ": 0"), "more than 0"),
+      (with_replicas("c c"), "two replicas of catalog have the same name"),
+      (Settings { ..with_replicas("c"), window_seconds: 0 }, "more than 0"),
     )
 
-    write_file("dimmer.json", mistaken)
+    write_settings(mistaken)
     before = ["a", "b"].map(name => polls_of(name))
     trade_for(3m)
     expect dimmer.stderr().contains(logged) and polls_of("c") == 0
@@ -1309,13 +1343,14 @@ test "other settings, and adding or removing a service, wait for a restart" {
     list_replicas("a")
     _ = start_command("run")
     trade_for(1m)
-    write_file(
-      "dimmer.json",
-      config_listing("b")
-        .replace(`"name": "stock"`, `"name": "search"`)
-        .replace(`"metric": "seconds"`, `"metric": "other", "max_slow_percent": 90`)
-        .replace(": 28", ": 600"),
-    )
+    var edited = Settings { ..with_replicas("b"), window_seconds: 600 }
+    edited.services[1].name = "search"
+    for edit service in edited.services {
+      service.metric = "other"
+      service.max_slow_percent = 90
+    }
+
+    write_settings(edited)
     trade_for(1m)
     expect polls_of("b") > 0
 
@@ -1428,15 +1463,17 @@ const twins: List<Text> = ["twin", "."]
 
 // Gives both folders the shop's files, with short timings, and one board with bundles pinned off.
 fn set_up_twins() {
-  // None is a whole number of polls, where a millisecond's lag would put one folder a poll behind.
-  quick = `"window_seconds": 4, "settle_seconds": 1, "first_wait_seconds": 12, "trial_seconds": 18`
   for at, folder in twins {
-    write_file(
-      "{folder}/dimmer.json",
-      shop_config()
-        .replace(`"services"`, quick + `, "services"`)
-        .replace("/metrics", "/{at}"),  // Each has counts of its own.
-    )
+    // None is a whole number of polls, where a millisecond's lag would put one a poll behind.
+    quick = Settings {
+      ..shop_settings(page: "{at}"),
+      window_seconds: 4,
+      settle_seconds: 1,
+      first_wait_seconds: 12,
+      trial_seconds: 18,
+    }
+
+    write_settings(quick, folder)
     write_file("{folder}/features.csv", shop_table)
   }
 
@@ -1489,7 +1526,7 @@ test "whenever the switches are lost, and whatever follows, nothing else comes o
 
 test "a pin isn't made on a new board while the dimmer has yet to write the lost one" {
   in_shop(() => {
-    write_file("dimmer.json", shop_config().replace(`"services"`, `"poll_seconds": 60, "services"`))
+    write_settings(Settings { ..shop_settings(), poll_seconds: 60 })
     _ = run_command("pin bundles off")
     _ = start_command("run")
     wait(1s)
@@ -1796,8 +1833,7 @@ fn switches_by_journal() -> Map<Text, Bool> {
 test "whatever fails while the dimmer and a person both switch, the journal explains it all" {
   set_time_limit(120s)
   in_shop(() => {
-    quick = `"window_seconds": 4, "settle_seconds": 0, "services"`
-    write_file("dimmer.json", shop_config().replace(`"services"`, quick))
+    write_settings(Settings { ..shop_settings(), window_seconds: 4, settle_seconds: 0 })
     Peers.capacity["catalog"] = 0
     dimmer = start_command("run")
     wait(4s)
