@@ -1,177 +1,31 @@
 // These tests run the real main on a simulated machine.
-import file_details
-import io
-import json { Json }
+import json
 import server/scenarios {
-  Behavior, FakeResponse, PeerRequest, Peers, peer_address, start_command, wait, move_clock,
-  set_disk_fault, set_peer, set_peer_behavior, CommandResult, HostProcess, check_all_or_nothing,
-  check_concurrent, main_host, read_file, remove_file, run_command, write_file,
+  Behavior, CommandResult, Peers, check_all_or_nothing, check_concurrent, main_host, move_clock,
+  read_file, remove_file, run_command, set_disk_fault, set_peer, set_peer_behavior, start_command,
+  wait, write_file,
 }
 import sim
-import ./helpers
+import ./scenes/shop {
+  Fault, Polls, Shop, set_up_twins, shop_table, trade_for, twins, waiting_table,
+}
+import ./scenes/shop_config {
+  Listing, ServiceSettings, Settings, catalog_replicas, list_replicas, shop_settings, url_of,
+  with_catalog_at, with_replicas, write_settings,
+}
+import ./scenes/shop_folder {
+  EarlierBoard, Loss, Obstacle, delete, dim_reviews, events, is_refusal, journal, later_events,
+  link_journal, log_of, lose_switches, read_journal, status_of, switches, with_obstacle,
+  write_earlier_state, write_last_rows,
+}
 
 with scenarios
-
-// The services. Each handles 1,000 requests between polls, and 300 of them are slow if the features
-// that are on put more load on it than it has capacity for. A peer such as catalog-a is a replica,
-// which has its service's capacity unless it's given its own.
-shared type Shop {
-  capacity: Map<Text, Int> = Map.of_pairs([("catalog", 100), ("stock", 100)]),
-  counts: Map<Text, (Int, Int)> = Map(),
-  off: Set<Text> = Set(),  // The features that checkout last saw off, or with no switch.
-}
-
-Shop is Peers {
-  fn respond(edit self, request: PeerRequest) -> FakeResponse {
-    service = request.peer.cut('-').0
-    capacity = @capacity.get(request.peer) else @capacity[service]
-    var load = 0
-    for name, feature in helpers.table_of(helpers.shop_rows) catch e { panic("{e}") } {
-      if not @off.has(name) { load += feature.loads.get(service) else 0 }
-    }
-
-    edit counts = @counts.get_or_insert("{request.peer} {request.route}", (0, 0))
-    counts = (counts.0 + if load > capacity { 700 } else { 1000 }, counts.1 + 1000)
-    FakeResponse {
-      body: """
-        seconds_bucket\{le="0.25"} {counts.0}
-        seconds_bucket\{le="+Inf"} {counts.1}
-
-        """,
-    }
-  }
-}
-
 with Peers = Shop {}
 
-const shop_table = helpers.header + helpers.shop_rows
-const shop_features: List<Text> = ["recommendations", "bundles", "reviews", "stock-badges"]
-
-// Deletes bundles' row, and makes reviews required.
-const waiting_table = shop_table
-  .replace("bundles,optional,10,recommendations,10,\n", "")
-  .replace("reviews,optional", "reviews,required")
-
-// dimmer.json as a person writes it, mistakes and all. What's none is left out.
-data Settings {
-  services: List<ServiceSettings>,
-  poll_seconds: Int? = none,
-  window_seconds: Int? = none,
-  settle_seconds: Int? = none,
-  first_wait_seconds: Int? = none,
-  trial_seconds: Int? = none,
-}
-
-data ServiceSettings {
-  name: Text,
-  url: Text? = none,
-  replicas: List<Listing>? = none,
-  metric: Text = "seconds",
-  slow_seconds: F64 = 0.25,
-  max_slow_percent: Int? = none,
-}
-
-data Listing { name: Text, url: Text }
-
-Settings is Json
-
-fn url_of(peer: Str, page: Str = "metrics") -> Text { "{peer_address(peer)}/{page}" }
-
-// Returns the shop's settings, with the default timings. Each page has counts of its own.
-fn shop_settings(page: Str = "metrics") -> Settings {
-  Settings {
-    services: ["catalog", "stock"].map(name => ServiceSettings { name, url: url_of(name, page) }),
-  }
-}
-
-fn write_settings(settings: Settings, folder: Str = ".") {
-  write_file("{folder}/dimmer.json", json.encode(settings))
-}
-
-fn in_shop(scene: fn()) {
+pub fn in_shop(scene: fn()) {
   settings = json.encode(shop_settings())
   files: [(Str, [u8])] = [("features.csv", shop_table), ("dimmer.json", settings)]
   scenarios.run(main, autostart: false, files: files, scene)
-}
-
-// What an earlier release knew of the switches. It saved no times, and no date of beginning.
-data EarlierBoard {
-  off: List<Text> = [],
-  pinned: List<Text> = [],
-  trial: Text? = none,
-  waits: Map<Text, Int> = Map(),
-}
-
-// Writes the switches as that release saved them, and the table that it had taken up.
-fn write_earlier_state(board: EarlierBoard) {
-  names = ["basket", "recommendations", "bundles", "reviews"]
-  switches: Map<Text, Bool> = Map.of(names, name => (name, not board.off.has(name)))
-  trial = if board.trial is some(name) { "\"trial\": \"{name}\"," } else { "" }
-  write_file(
-    "state/switches.json",
-    """
-      \{"switches": {json.encode(switches)}, "pinned": {json.encode(board.pinned)}, {trial}
-      "waits": {json.encode(board.waits)}, "features": \{
-      "basket": \{"is_required": true, "value": 0, "needs": [], "loads": \{"catalog": 40}},
-      "recommendations": \{"is_required": false, "value": 30, "needs": [], "loads": \{"catalog": 25}},
-      "bundles": \{"is_required": false, "value": 10, "needs": ["recommendations"], "loads": \{"catalog": 10}},
-      "reviews": \{"is_required": false, "value": 5, "needs": [], "loads": \{"catalog": 25}}}}
-      """,
-  )
-  write_last_rows("bundles,optional,10,recommendations,10\nreviews,optional,5,,25")
-}
-
-// Writes that table, with these rows in place of those of bundles and reviews.
-fn write_last_rows(rows: Str) {
-  write_file(
-    "features.csv",
-    """
-      feature,kind,value,needs,load:catalog
-      basket,required,,,40
-      recommendations,optional,30,,25
-      {rows}
-
-      """,
-  )
-}
-
-// Returns the switches as checkout reads them, or none if their file is missing.
-fn saved_switches() -> Map<Text, Bool>? {
-  json.parse(try read_file("state/switches.json")).at("switches").decode<Map<Text, Bool>>()
-}
-
-fn switches() -> Map<Text, Bool> { saved_switches() else panic("the switches have been saved") }
-
-data JournalLine { subject: Text, event: Text, reason: Text }
-
-// Returns none for a line that's torn.
-fn JournalLine.parse(line: Str) -> JournalLine? {
-  (heading, reason) = line.cut_text(": ")
-  [_time, subject, event] = heading.split(' ').list() else return none
-  if (try reason).is_blank() { return none }
-  JournalLine { subject, event, reason: try reason }
-}
-
-// Returns whether the line puts its feature on, or none if it moves no switch.
-fn JournalLine.position(self) -> Bool? {
-  if @event is "on" | "off" { @event == "on" } else { none }
-}
-
-fn read_journal(folder: Str = ".") -> List<JournalLine> {
-  lines = (read_file("{folder}/state/journal.log") else "").lines()
-  lines.map(line => JournalLine.parse(line) else panic("the journal has a torn line"))
-}
-
-// Returns the journal's lines without their times, apart from those for the first table.
-fn journal(folder: Str = ".") -> List<Text> {
-  read_journal(folder)
-    .filter(line => line.reason != "it's new in the table")
-    .map(line => "{line.subject} {line.event}: {line.reason}")
-}
-
-// Returns whether the command failed with these words, and printed nothing else.
-fn is_refusal(command: CommandResult, words: Str) -> Bool {
-  command.exit_code == 1 and command.stdout == "" and command.stderr.contains(words)
 }
 
 test "check asks every service at once" {
@@ -190,16 +44,6 @@ test "check asks every service at once" {
 
     expect Clock.monotonic() - began < 5s
   })
-}
-
-table Fault | behavior: Behavior                  | finding: Str {
-  hung      | Behavior { response: :stall }       | "it doesn't answer"
-  down      | Behavior { response: :down }        | "it doesn't answer"
-  busy      | Behavior { response: :status(503) } | "it doesn't answer: HTTP status 503"
-  moved     | Behavior { response: :status(404) } | "its counts can't be read: HTTP status 404"
-  html      | Behavior { body: "<html>" }         | "its counts can't be read: its page isn't metrics"
-  sign_in   | Behavior { body: "<html>\n" }       | "its counts can't be read: its page isn't metrics"
-  unused    | Behavior { body: "up 1\n" }         | "it has no histogram named seconds"
 }
 
 test "check tells a service that's silent from one that can't be read" (fault: Fault) {
@@ -354,8 +198,6 @@ test "whatever fails, the journal tells of a switch once if it happened, and oth
   })
 }
 
-// ## An edit that waits
-
 // Leaves bundles off and these features pinned, and then edits the table's last rows.
 fn edit_with_pins(pinned: [Text], rows: Str) {
   write_earlier_state(EarlierBoard { off: ["bundles"], pinned })
@@ -476,20 +318,6 @@ test "status and check name pins just when the dimmer waits, and unpinning them 
     expect dimmer.stderr().contains("the trouble is over") == not named.is_empty()
   })
 }
-
-// ## The running dimmer
-
-// Lets time pass. Checkout reads its switches every five seconds, and never finds a rule broken.
-fn trade_for(time: Duration) {
-  for _ in 0..time.seconds() / 5 {
-    wait(5s)
-    found = saved_switches() else continue
-    Peers.off = Set.of(shop_features.filter(name => found.get(name) != true))
-    expect found["basket"] and (found["recommendations"] or not found["bundles"])
-  }
-}
-
-fn events() -> Text { journal().map(line => line.cut(':').0).join(", ") }
 
 test "a rush costs the cheapest feature, which fails a trial and comes back afterward" {
   in_shop(() => {
@@ -685,15 +513,6 @@ test "a dimmed feature whose row is deleted and put back returns off, with its w
     trade_for(20s)
     expect journal()[5].starts_with("reviews on: on trial for 120s, after a wait of 120s")
   })
-}
-
-// ## Pins with a time
-
-// Returns the feature's position and standing, as `status` gives them.
-fn status_of(name: Str) -> Text {
-  lines = run_command("status").stdout.lines()
-  row = lines.first_where(line => line.starts_with("{name} ")) else panic("{name} has no row")
-  row.words().list()[1..].join(" ")
 }
 
 test "pins on an earlier release's switches take a time, and a new pin replaces it" {
@@ -941,28 +760,6 @@ test "whatever fails as a pin runs out, its feature goes off, and the journal sa
   })
 }
 
-// ## Replicas
-
-fn catalog_replicas(names: Str) -> List<Listing> {
-  names.words().map(name => Listing { name, url: url_of("catalog-{name}") })
-}
-
-// Returns the shop's settings, with these in place of the catalog's url. Each time is a little
-// short of its default, a whole number of polls, to which a millisecond's lag would add another.
-fn with_catalog_at(url: Text? = none, replicas: List<Listing>? = none) -> Settings {
-  Settings {
-    services: [ServiceSettings { name: "catalog", url, replicas }, shop_settings().services[1]],
-    window_seconds: 28,
-    settle_seconds: 13,
-    first_wait_seconds: 58,
-    trial_seconds: 118,
-  }
-}
-
-fn with_replicas(names: Str) -> Settings { with_catalog_at(replicas: catalog_replicas(names)) }
-
-fn list_replicas(names: Str) { write_settings(with_replicas(names)) }
-
 test "check asks every replica at once, and has a line for each in the listed order" {
   in_shop(() => {
     list_replicas("west east")
@@ -1076,17 +873,6 @@ test "losing half of the replicas costs nothing, and losing more does" {
   })
 }
 
-// Leaves reviews off, so that a run tries it after a minute.
-fn dim_reviews() {
-  _ = run_command("pin reviews off")
-  _ = run_command("unpin reviews")
-}
-
-// Returns the events after those of `dim_reviews`.
-fn later_events() -> Text {
-  events().trim_prefix("reviews off, reviews pinned, reviews unpinned").trim_prefix(", ")
-}
-
 test "a trial that knocks over one replica fails, even in its last seconds, and costs no more" {
   in_shop(() => {
     list_replicas("a b c")
@@ -1170,11 +956,6 @@ test "no trial begins in a rush, though the slow replica of two misses every twe
   })
 }
 
-// Returns the log's lines without their times.
-fn log_of(dimmer: HostProcess) -> List<Text> {
-  dimmer.stderr().lines().filter_map(line => copy line.cut(' ').1)
-}
-
 test "the log says once when a replica falls silent, and when it's measured again" {
   in_shop(() => {
     list_replicas("a b")
@@ -1210,8 +991,6 @@ test "a replica that hangs holds up no other" {
     expect polls_of("b") >= 15
   })
 }
-
-// ## Scaling
 
 // Returns how often a replica of the catalog has given its counts.
 fn polls_of(name: Str) -> Int {
@@ -1395,8 +1174,6 @@ test "whatever becomes of up to half of the replicas, and of their listing, no f
   })
 }
 
-// ## Failures
-
 test "a new run keeps the switches, the trial and the lengthened wait" {
   in_shop(() => {
     first = start_command("run")
@@ -1420,24 +1197,6 @@ test "a new run keeps the switches, the trial and the lengthened wait" {
   })
 }
 
-type Loss = file | folder
-
-// Unlike `remove_file`, this takes a folder or a link too. It tries again if the dimmer puts a file
-// back in a folder that it's emptying.
-fn delete(path: Path) {
-  main_host().run_function(() => {
-    {
-      io.remove_tree(path) catch io.Error { reason: :not_empty, .. } { io.remove_tree(path) }
-    } catch e {
-      panic("{e}")
-    }
-  })
-}
-
-fn lose_switches(loss: Loss) {
-  delete(if loss is :file { "state/switches.json" } else { "state" })
-}
-
 test "a running dimmer writes its switches again if they're deleted, and logs that" {
   in_shop(() => {
     _ = run_command("pin bundles off")
@@ -1457,31 +1216,6 @@ test "a running dimmer writes its switches again if they're deleted, and logs th
 
 // What happens after a loss, before the dimmer's next poll.
 type Sequel = nothing | pin | second_dimmer | restart
-type Polls = Int where 0 <= it <= 10
-
-const twins: List<Text> = ["twin", "."]
-
-// Gives both folders the shop's files, with short timings, and one board with bundles pinned off.
-fn set_up_twins() {
-  for at, folder in twins {
-    // None is a whole number of polls, where a millisecond's lag would put one a poll behind.
-    quick = Settings {
-      ..shop_settings(page: "{at}"),
-      window_seconds: 4,
-      settle_seconds: 1,
-      first_wait_seconds: 12,
-      trial_seconds: 18,
-    }
-
-    write_settings(quick, folder)
-    write_file("{folder}/features.csv", shop_table)
-  }
-
-  _ = run_command("pin bundles off")
-  for name in ["switches.json", "journal.log"] {
-    write_file("twin/state/{name}", read_file("state/{name}") else panic("the pin wrote it"))
-  }
-}
 
 // The twin is a second folder, where all the same things happen apart from the loss.
 test "whenever the switches are lost, and whatever follows, nothing else comes of it" (
@@ -1883,12 +1617,6 @@ test "with a folder in the journal's place, a pin is made and the trouble is rep
   })
 }
 
-fn link_journal(target: Path) {
-  main_host().run_function(() => {
-    file_details.make_symlink(target, "state/journal.log") catch e { panic("{e}") }
-  })
-}
-
 test "with the journal linked out of state/, the switches move and their lines wait" {
   in_shop(() => {
     _ = run_command("pin stock-badges on --for 20s")
@@ -1909,39 +1637,6 @@ test "with the journal linked out of state/, the switches move and their lines w
     trade_for(10s)
     expect events() == "stock-badges unpinned, reviews off, bundles off, bundles pinned"
   })
-}
-
-type Obstacle = nothing | folder | link_out | link_to_itself | forbidden | reader_with_lock
-
-// Keeps the dimmer from its journal while `scene` runs, and then puts that back as it was.
-fn with_obstacle(obstacle: Obstacle, scene: fn()) {
-  path: Path = "state/journal.log"
-  match obstacle {
-    :nothing => scene()
-    :forbidden => {
-      main_host().edit_disk(disk => disk.denied.push("state/journal.log"))
-      scene()
-      main_host().edit_disk(disk => disk.denied.clear())
-    }
-    :reader_with_lock => {
-      lock = main_host().run_function(() => io.lock(path, shared: true) catch e { panic("{e}") })
-      scene()
-      _ = take lock
-    }
-    :folder | :link_out | :link_to_itself => {
-      kept = read_file("state/journal.log") else ""
-      remove_file("state/journal.log")
-      if obstacle is :folder {
-        write_file("state/journal.log/keep", "")
-      } else {
-        link_journal(if obstacle is :link_out { "../j.log" } else { "journal.log" })
-      }
-
-      scene()
-      delete(path)
-      write_file("state/journal.log", kept)
-    }
-  }
 }
 
 type Deed = rush | calm | timed_pin
