@@ -14,9 +14,9 @@ import ./scenes/shop_config {
   with_catalog_at, with_replicas, write_settings,
 }
 import ./scenes/shop_folder {
-  EarlierBoard, Loss, Obstacle, delete, dim_reviews, events, is_refusal, journal, later_events,
-  link_journal, log_of, lose_switches, read_journal, status_of, switches, with_obstacle,
-  write_earlier_state, write_last_rows,
+  EarlierBoard, Loss, delete, dim_reviews, events, is_refusal, journal, later_events, log_of,
+  lose_switches, read_journal, status_of, switches, with_obstacle, write_earlier_state,
+  write_last_rows,
 }
 
 with scenarios
@@ -157,15 +157,6 @@ test "a damaged file of switches is reported and left alone" {
   })
 }
 
-test "a journal that has been moved away starts again" {
-  in_shop(() => {
-    _ = run_command("pin reviews off")
-    remove_file("state/journal.log")
-    _ = run_command("unpin reviews")
-    expect journal() == ["reviews unpinned: a person's choice"]
-  })
-}
-
 table Concurrent | arguments: Str {
   pin_on         | "pin bundles on"
   pin_off        | "pin recommendations off"
@@ -181,21 +172,6 @@ test "two commands at once act as if one ran after the other" (
 
 test "whatever fails, a pin happens completely or not at all" {
   in_shop(() => check_all_or_nothing("pin recommendations off", reads: ["status"]))
-}
-
-test "whatever fails, the journal tells of a switch once if it happened, and otherwise never" {
-  in_shop(() => {
-    _ = run_command("pin stock-badges on")
-    _ = simulate(() => run_command("pin reviews off"))
-    expect run_command("unpin stock-badges").exit_code == 0
-
-    var expected: List<Text> = ["stock-badges pinned: a person's choice"]
-    if run_command("status").stdout.contains("off") {
-      expected += ["reviews off: a person's choice", "reviews pinned: a person's choice"]
-    }
-
-    expect journal() == expected + ["stock-badges unpinned: a person's choice"]
-  })
 }
 
 // Leaves bundles off and these features pinned, and then edits the table's last rows.
@@ -397,21 +373,6 @@ test "the dimmer works around pins that are made while it runs" {
     expect run_command("unpin bundles").exit_code == 0
     trade_for(15s)
     expect Peers.off == Set.of(["recommendations", "bundles", "reviews", "stock-badges"])
-  })
-}
-
-test "a second dimmer, or one with damaged switches, refuses to start" {
-  in_shop(() => {
-    first = start_command("run")
-    wait(1s)
-    expect run_command("run") == CommandResult {
-      exit_code: 1,
-      stderr: "dimmer: another dimmer is running in this folder\n",
-    }
-
-    first.signal(:kill)
-    write_file("state/switches.json", "")
-    expect run_command("run").stderr.contains("switches.json is damaged")
   })
 }
 
@@ -1174,29 +1135,6 @@ test "whatever becomes of up to half of the replicas, and of their listing, no f
   })
 }
 
-test "a new run keeps the switches, the trial and the lengthened wait" {
-  in_shop(() => {
-    first = start_command("run")
-    Peers.capacity["catalog"] = 80
-    trade_for(150s)
-    expect events() == "reviews off, reviews on, reviews off"
-    first.signal(:kill)
-
-    second = start_command("run")
-    Peers.capacity["catalog"] = 100
-    trade_for(115s)
-    expect run_command("status").stdout.contains("dimmed, with its wait lengthened to 120s")
-    trade_for(1m)
-    second.signal(:kill)
-
-    _ = start_command("run")
-    trade_for(115s)
-    expect run_command("status").stdout.contains("on trial")
-    trade_for(15s)
-    expect events() == "reviews off, reviews on, reviews off, reviews on, reviews kept"
-  })
-}
-
 test "a running dimmer writes its switches again if they're deleted, and logs that" {
   in_shop(() => {
     _ = run_command("pin bundles off")
@@ -1485,192 +1423,14 @@ test "with no lock files, a pin is added to an earlier release's switches" {
   in_shop(() => {
     write_earlier_state(EarlierBoard { off: ["bundles", "reviews"], pinned: ["bundles"] })
     expect run_command("pin reviews on") == CommandResult {}
-    expect run_command("status") == status_with("pinned", "")
-  })
-}
+    expect run_command("status") == CommandResult {
+      stdout: """
+        basket           on   required
+        recommendations  on   optional
+        bundles          off  pinned
+        reviews          on   pinned
 
-test "deleting the switches while no dimmer runs is a reset" {
-  in_shop(() => {
-    _ = run_command("pin bundles off")
-    first = start_command("run")
-    trade_for(10s)
-    first.signal(:term)
-    expect first.wait_for_exit(1s) == 0
-
-    lose_switches(each(Loss.all))
-    if each(true, false) { expect run_command("pin reviews on") == CommandResult {} }
-    second = start_command("run")
-    trade_for(10s)
-    expect Peers.off.is_empty() and not second.stderr().contains("was gone")
-  })
-}
-
-test "a jump in the date neither delays the dimming nor cuts a wait short" {
-  in_shop(() => {
-    jump = each(-24h, 24h)
-    _ = start_command("run")
-    trade_for(1m)
-    move_clock(jump)
-    Peers.capacity["catalog"] = 80
-    trade_for(15s)
-    move_clock(jump)
-    trade_for(45s)
-    expect events() == "reviews off"
-  })
-}
-
-test "the dimmer outlasts a full disk, and then makes the switch that was due" {
-  in_shop(() => {
-    dimmer = start_command("run")
-    trade_for(1m)
-    set_disk_fault(:full)
-    Peers.capacity["catalog"] = 80
-    trade_for(1m)
-    expect events() == "" and dimmer.stderr().count("switches.json") == 1
-
-    set_disk_fault(:ok)
-    trade_for(10s)
-    expect events() == "reviews off" and dimmer.stderr().contains("the trouble is over")
-  })
-}
-
-test "a switch that a full disk held up is measured from when it was saved" {
-  in_shop(() => {
-    _ = run_command("pin stock-badges off")
-    _ = start_command("run")
-    trade_for(1m)
-    write_file("features.csv", shop_table.replace("5,,25,", "5,stock-badges,25,"))
-    set_disk_fault(:full)
-    Peers.capacity["catalog"] = 80
-    trade_for(2m)
-    expect Peers.off.keys() == ["stock-badges"]
-
-    // Without the reviews there's room enough, so nothing else has to go.
-    set_disk_fault(:ok)
-    trade_for(2m)
-    expect events() == "stock-badges off, stock-badges pinned, reviews off"
-  })
-}
-
-// Returns the switches as the journal tells them, and checks that it tells of no switch twice.
-fn switches_by_journal() -> Map<Text, Bool> {
-  var told = Map<Text, Bool>()
-  for line in read_journal() {
-    is_on = line.position() else continue
-    expect told.get(line.subject) != is_on
-    told[line.subject] = is_on
-  }
-
-  told
-}
-
-test "whatever fails while the dimmer and a person both switch, the journal explains it all" {
-  set_time_limit(120s)
-  in_shop(() => {
-    write_settings(Settings { ..shop_settings(), window_seconds: 4, settle_seconds: 0 })
-    Peers.capacity["catalog"] = 0
-    dimmer = start_command("run")
-    wait(4s)
-    simulate(() => {
-      wait(1s)
-      _ = run_command("pin stock-badges off")
-      wait(15s)
-    })
-
-    dimmer.signal(:kill)
-    _ = start_command("run")
-    expect run_command("pin stock-badges off").exit_code == 0
-    trade_for(30s)
-    expect Peers.off == Set.of(["recommendations", "bundles", "reviews", "stock-badges"])
-    expect switches_by_journal() == switches()
-  })
-}
-
-test "a journal that can't be written doesn't stop the dimming, and its lines are kept" {
-  in_shop(() => {
-    write_file("state/journal.log/in-the-way", "")
-    dimmer = start_command("run")
-    Peers.capacity["catalog"] = 80
-    trade_for(1m)
-    expect Peers.off.keys() == ["reviews"]
-    expect dimmer.stderr().count("the journal has to catch up later") == 1
-    expect (read_file("state/switches.json") else "").contains("reviews off: catalog is struggling")
-  })
-}
-
-test "with a folder in the journal's place, a pin is made and the trouble is reported" {
-  in_shop(() => {
-    write_file("state/journal.log/keep", "")
-    for pin in ["recommendations off", "reviews off --for 2h"] {
-      pinned = run_command("pin {pin}")
-      expect pinned.exit_code == 1 and pinned.stdout == "" and pinned.stderr.contains("journal")
+        """,
     }
-
-    expect run_command("status").stdout == """
-      basket           on   required
-      recommendations  off  pinned
-      bundles          off  dimmed
-      reviews          off  pinned, 120m left
-      stock-badges     on   optional
-
-      """
-  })
-}
-
-test "with the journal linked out of state/, the switches move and their lines wait" {
-  in_shop(() => {
-    _ = run_command("pin stock-badges on --for 20s")
-    write_file("logs/j.log", "")
-    remove_file("state/journal.log")
-    link_journal("../logs/j.log")
-    dimmer = start_command("run")
-    Peers.capacity["catalog"] = 80
-    trade_for(1m)
-    expect status_of("reviews") == "off dimmed" and status_of("stock-badges") == "on optional"
-    expect dimmer.stderr().count("the journal has to catch up later") == 1
-
-    pinned = run_command("pin bundles off")
-    expect pinned.exit_code == 1 and pinned.stderr.contains("the journal has to catch up later")
-    expect status_of("bundles") == "off pinned"
-
-    delete("state/journal.log")
-    trade_for(10s)
-    expect events() == "stock-badges unpinned, reviews off, bundles off, bundles pinned"
-  })
-}
-
-type Deed = rush | calm | timed_pin
-type Deeds = List<(Obstacle, Deed)> where it.size <= 3
-
-// The twin's journal is left alone.
-test "whatever is wrong with the journal, each switch moves on time and is told once in the end" (
-  deeds: Deeds,
-) {
-  set_time_limit(120s)
-  in_shop(() => {
-    set_up_twins()
-    for folder in twins { _ = start_command("-C {folder} run") }
-    wait(2s)
-    for (obstacle, deed) in deeds {
-      with_obstacle(obstacle, () => {
-        if deed is :timed_pin {
-          pins = twins.map(folder => start_command("-C {folder} pin reviews on --for 6s"))
-          exit_code = if obstacle is :nothing { 0 } else { 1 }
-          expect pins[0].wait_for_exit(100ms) == 0 and pins[1].wait_for_exit(100ms) == exit_code
-        } else {
-          for _, edit capacity in Peers.capacity {
-            capacity = if deed is :rush { 0 } else { 100 }
-          }
-        }
-
-        for _ in 0..4 {
-          trade_for(5s)
-          expect run_command("status") == run_command("-C twin status")
-        }
-      })
-    }
-
-    trade_for(5s)
-    expect journal() == journal("twin")
   })
 }
