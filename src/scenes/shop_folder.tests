@@ -3,7 +3,8 @@ import file_details
 import io
 import json
 import server/scenarios {
-  CommandResult, HostProcess, main_host, read_file, remove_file, run_command, write_file,
+  CommandResult, HostProcess, main_host, read_file, remove_file, run_command, start_command,
+  write_file,
 }
 
 // ## Reading it
@@ -54,6 +55,12 @@ pub fn status_of(name: Str) -> Text {
 // Returns the log's lines without their times.
 pub fn log_of(dimmer: HostProcess) -> List<Text> {
   dimmer.stderr().lines().filter_map(line => copy line.cut(' ').1)
+}
+
+pub fn expect_no_room_for_a_dimmer() {
+  another = start_command("run")
+  expect another.wait_for_exit(100ms) == 1
+  expect another.stderr() == "dimmer: another dimmer is running in this folder\n"
 }
 
 // Returns whether the command failed with these words, and printed nothing else.
