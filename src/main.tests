@@ -1,17 +1,17 @@
 // These tests run the real main on a simulated machine.
 import json
 import server/scenarios {
-  Behavior, CommandResult, Peers, check_all_or_nothing, check_concurrent, move_clock, read_file,
-  remove_file, run_command, set_peer, set_peer_behavior, start_command, wait, write_file,
+  CommandResult, Peers, check_all_or_nothing, check_concurrent, move_clock, read_file, remove_file,
+  run_command, set_peer, set_peer_behavior, start_command, wait, write_file,
 }
 import sim
-import ./scenes/shop { Fault, Polls, Shop, shop_table, trade_for, waiting_table }
+import ./scenes/shop { Fault, Shop, shop_table, trade_for, waiting_table }
 import ./scenes/shop_config {
-  Listing, ServiceSettings, Settings, catalog_replicas, list_replicas, shop_settings, url_of,
+  Listing, ServiceSettings, Settings, catalog_replicas, list_replicas, shop_settings,
   with_catalog_at, with_replicas, write_settings,
 }
 import ./scenes/shop_folder {
-  EarlierBoard, Loss, dim_reviews, events, is_refusal, journal, later_events, log_of, lose_switches,
+  EarlierBoard, Loss, dim_reviews, events, is_refusal, journal, later_events, lose_switches,
   status_of, switches, write_earlier_state, write_last_rows,
 }
 
@@ -789,344 +789,5 @@ test "a mistake in a service's replicas stops check and run, and names the servi
         expect run_command(command) == CommandResult { exit_code: 1, stderr: "dimmer: {message}\n" }
       }
     }
-  })
-}
-
-test "a rush at the replicas costs one step at a time, and its feature comes back" {
-  in_shop(() => {
-    list_replicas("a b c")
-    _ = start_command("run")
-    trade_for(2m)
-    expect events() == ""
-
-    Peers.capacity["catalog"] = 80
-    trade_for(1m)
-    expect events() == "reviews off"
-
-    Peers.capacity["catalog"] = 100
-    trade_for(3m)
-    expect events() == "reviews off, reviews on, reviews kept"
-    expect journal()[2]
-      == "reviews kept: it passed its trial; catalog is healthy "
-        + "(0 of 18000 responses took over 0.25s, and the limit is 5%), with 3 of 3 replicas measured"
-  })
-}
-
-test "losing half of the replicas costs nothing, and losing more does" {
-  in_shop(() => {
-    list_replicas("a b c d")
-    _ = start_command("run")
-    trade_for(1m)
-    set_peer("catalog-a", :down)
-    set_peer("catalog-b", :stall)
-    trade_for(3m)
-    expect events() == ""
-
-    set_peer("catalog-c", :status(503))
-    trade_for(40s)
-    expect events() == "reviews off"
-    expect journal()[0].contains("with 1 of 4 replicas measured (0 of 6000 responses")
-    expect journal()[0].contains("and a, b, c silent; a load of 25")
-  })
-}
-
-test "a trial that knocks over one replica fails, even in its last seconds, and costs no more" {
-  in_shop(() => {
-    list_replicas("a b c")
-    dim_reviews()
-    _ = start_command("run")
-    trade_for(each(65s, 175s))
-    expect later_events() == "reviews on"
-
-    set_peer("catalog-c", each(:down, :stall))
-    trade_for(45s)
-    expect later_events() == "reviews on, reviews off"
-    expect journal()[4].contains("since catalog/c fell silent")
-    expect journal()[4].ends_with("its wait is now 116s")
-
-    // It's silent all through the next trial.
-    trade_for(5m)
-    expect later_events() == "reviews on, reviews off, reviews on, reviews kept"
-  })
-}
-
-// The peer answers 503, but for a page with no histogram at every fourth poll.
-fn crash_loop(peer: Str, polls: Int) {
-  for poll in 1..=polls {
-    set_peer_behavior(peer, if poll % 4 == 0 { Fault.unused.behavior } else { Fault.busy.behavior })
-    trade_for(5s)
-  }
-}
-
-test "a service in a crash loop is struggling" {
-  in_shop(() => {
-    dimmer = start_command("run")
-    trade_for(1m)
-    crash_loop("catalog", 12)
-    expect events() == "reviews off"
-    expect journal()[0].contains("catalog has stopped answering (HTTP status 503)")
-    expect not dimmer.stderr().contains("can't be measured")
-  })
-}
-
-test "a trial fails if one of two replicas goes into a crash loop" {
-  in_shop(() => {
-    list_replicas("a b")
-    dim_reviews()
-    _ = start_command("run")
-    trade_for(135s)
-    crash_loop("catalog-b", 16)
-    expect later_events() == "reviews on, reviews off"
-  })
-}
-
-test "a trial fails if a replica gives one cut-off page late in it, and then 503 for good" {
-  in_shop(() => {
-    list_replicas("a b")
-    dim_reviews()
-    _ = start_command("run")
-    trade_for(170s)
-    set_peer_behavior("catalog-b", Behavior { body: `seconds_bucket{le="0.2` })
-    trade_for(5s)
-    set_peer_behavior("catalog-b", Fault.busy.behavior)
-    trade_for(1m)
-    expect later_events() == "reviews on, reviews off"
-  })
-}
-
-test "no trial begins in a rush, though the slow replica of two misses every twelfth poll" {
-  in_shop(() => {
-    list_replicas("a b")
-    Peers.capacity["catalog-a"] = 0
-    _ = start_command("run")
-    for poll in 1..=48 {
-      set_peer("catalog-a", if poll % 12 == 0 { :status(503) } else { :ok })
-      trade_for(5s)
-    }
-
-    expect events() == "reviews off, recommendations off, bundles off"
-
-    set_peer("catalog-a", :ok)
-    Peers.capacity["catalog-a"] = 100
-    trade_for(1m)
-    expect events() == "reviews off, recommendations off, bundles off, recommendations on"
-  })
-}
-
-test "the log says once when a replica falls silent, and when it's measured again" {
-  in_shop(() => {
-    list_replicas("a b")
-    dimmer = start_command("run")
-    trade_for(1m)
-    before = log_of(dimmer).size
-    for peer in ["catalog-b", "stock"] { set_peer(peer, :status(503)) }
-    trade_for(1m)
-    for peer in ["catalog-b", "stock"] { set_peer(peer, :ok) }
-    trade_for(25s)
-    expect log_of(dimmer)[before..].sorted() == [
-      "catalog/b has fallen silent (HTTP status 503)",
-      "stock has stopped answering (HTTP status 503)",
-    ]
-
-    trade_for(1m)
-    expect log_of(dimmer)[before + 2..].sorted() == [
-      "catalog/b is measured again",
-      "stock is healthy (0 of 6000 responses took over 0.25s, and the limit is 5%)",
-    ]
-  })
-}
-
-test "a replica that hangs holds up no other" {
-  in_shop(() => {
-    list_replicas("a b")
-    set_peer("catalog-a", :stall)
-    _ = start_command("run")
-    trade_for(1m)
-    Peers.capacity["catalog"] = 80
-    trade_for(15s)
-    expect events() == "reviews off"
-    expect polls_of("b") >= 15
-  })
-}
-
-// Returns how often a replica of the catalog has given its counts.
-fn polls_of(name: Str) -> Int {
-  Peers.counts.filter((key, _) => key.starts_with("catalog-{name} ")).values().sum(c => c.1) / 1000
-}
-
-test "a replica that joins is counted from its first poll, and one that leaves is asked no more" {
-  in_shop(() => {
-    list_replicas("a b")
-    _ = start_command("run")
-    trade_for(1m)
-    Peers.counts["catalog-c [\"GET\", \"metrics\"]"] = (0, 900_000)  // It has had a slow past.
-    list_replicas("a c")
-    trade_for(15s)
-    asked = polls_of("b")
-    trade_for(2m)
-    expect events() == "" and polls_of("b") == asked and polls_of("c") > 920
-
-    Peers.capacity["catalog-c"] = 0
-    trade_for(20s)
-    expect journal()[0].contains("of 12000 responses")
-  })
-}
-
-test "a slow replica stops counting as it leaves" {
-  in_shop(() => {
-    list_replicas("a b")
-    Peers.capacity["catalog-b"] = 0
-    _ = start_command("run")
-    trade_for(50s)
-    expect events() == "reviews off"
-
-    trade_for(25s)
-    list_replicas("a")
-    trade_for(5m)
-    expect events() == "reviews off, reviews on, reviews kept"
-  })
-}
-
-test "a deploy that replaces every replica, one by one or all at once, costs nothing" {
-  in_shop(() => {
-    list_replicas("a b")
-    _ = start_command("run")
-    trade_for(1m)
-    if each(true, false) {
-      set_peer("catalog-a", :down)
-      trade_for(1m)
-      list_replicas("c b")
-      trade_for(15s)
-    }
-
-    set_peer("catalog-b", :down)
-    list_replicas("c d")
-    trade_for(3m)
-    expect events() == "" and polls_of("d") > 30
-  })
-}
-
-// Returns the second by which each event had happened, in a rush that ends at the first switch.
-fn timeline(lists: [Str]) -> List<Int> {
-  var seconds = List<Int>()
-  list_replicas("a b")
-  Peers.capacity["catalog"] = 80
-  dimmer = start_command("run")
-  wait(2s)
-  for tick in 1..=50 {
-    if tick % 3 == 0 { list_replicas(lists[tick / 3 % lists.size]) }
-    trade_for(5s)
-    if journal().size > seconds.size { seconds.push(5 * tick) }
-    if not seconds.is_empty() { Peers.capacity["catalog"] = 100 }
-  }
-
-  dimmer.signal(:kill)
-  seconds
-}
-
-test "edits to the list restart no settling, wait or trial" {
-  in_shop(() => {
-    lists: List<Str> = if each(true, false) { ["a b"] } else { ["a b", "c b a", "b d a"] }
-    expect timeline(lists) == [45, 105, 225]
-    expect events() == "reviews off, reviews on, reviews kept"
-  })
-}
-
-test "a url can be moved, or become a list, while the dimmer runs" {
-  in_shop(() => {
-    write_settings(with_catalog_at(url_of("catalog-a")))
-    _ = start_command("run")
-    trade_for(1m)
-    Peers.capacity["catalog-b"] = 0
-    is_list = each(true, false)
-    if is_list { list_replicas("b") } else { write_settings(with_catalog_at(url_of("catalog-b"))) }
-
-    trade_for(50s)
-    census = if is_list { ", with 1 of 1 replica measured" } else { "" }
-    expect journal()[0].starts_with(
-      "reviews off: catalog is struggling "
-        + "(1800 of 6000 responses took over 0.25s, and the limit is 5%){census}; a load"
-    )
-  })
-}
-
-test "a mistake in an edit is logged, and the last good lists stay in use until it's mended" {
-  in_shop(() => {
-    list_replicas("a")
-    dimmer = start_command("run")
-    trade_for(10s)
-    list_replicas("b")
-    trade_for(20s)
-    (mistaken, logged) = each(
-      (with_replicas("c c"), "two replicas of catalog have the same name"),
-      (Settings { ..with_replicas("c"), window_seconds: 0 }, "more than 0"),
-    )
-
-    write_settings(mistaken)
-    before = ["a", "b"].map(name => polls_of(name))
-    trade_for(3m)
-    expect dimmer.stderr().contains(logged) and polls_of("c") == 0
-    expect polls_of("a") == before[0] and polls_of("b") >= before[1] + 35
-
-    list_replicas("c")
-    trade_for(20s)
-    expect polls_of("c") > 0
-  })
-}
-
-test "other settings, and adding or removing a service, wait for a restart" {
-  in_shop(() => {
-    list_replicas("a")
-    _ = start_command("run")
-    trade_for(1m)
-    var edited = Settings { ..with_replicas("b"), window_seconds: 600 }
-    edited.services[1].name = "search"
-    for edit service in edited.services {
-      service.metric = "other"
-      service.max_slow_percent = 90
-    }
-
-    write_settings(edited)
-    trade_for(1m)
-    expect polls_of("b") > 0
-
-    for service in ["catalog", "stock"] { Peers.capacity[service] = 80 }
-    trade_for(20s)
-    expect Peers.off == Set.of(["reviews", "stock-badges"])
-  })
-}
-
-type Spare = c | d
-type Mishap = hang(Spare) | refuse(Spare) | recover(Spare) | list(has_c: Bool, has_d: Bool)
-type Mishaps = List<(Mishap, Polls)> where it.size <= 5
-
-// The pollers, the watcher and the task that acts all run at once, in an order that's drawn too.
-test "whatever becomes of up to half of the replicas, and of their listing, no feature goes" (
-  mishaps: Mishaps,
-) {
-  set_time_limit(120s)
-  in_shop(() => {
-    list_replicas("a b c d")
-    _ = start_command("run")
-    trade_for(45s)
-    simulate(only: [], () => {
-      sim.set_max_delay(20ms)
-      for (mishap, polls) in mishaps {
-        match mishap {
-          :hang(spare) => set_peer("catalog-{spare.name}", :stall, optional: true)
-          :refuse(spare) => set_peer("catalog-{spare.name}", :down, optional: true)
-          :recover(spare) => set_peer("catalog-{spare.name}", :ok, optional: true)
-          :list(has_c, has_d) =>
-            list_replicas("a b {if has_c { "c" } else { "" }} {if has_d { "d" } else { "" }}")
-        }
-
-        trade_for(5s * polls)
-      }
-    })
-
-    expect events() == ""
-    Peers.capacity["catalog"] = 80
-    trade_for(20s)
-    expect events() == "reviews off"
   })
 }

@@ -57,6 +57,11 @@ pub fn trade_for(time: Duration) {
   }
 }
 
+// Returns how often a replica of the catalog has given its counts.
+pub fn polls_of(name: Str) -> Int {
+  Peers.counts.filter((key, _) => key.starts_with("catalog-{name} ")).values().sum(c => c.1) / 1000
+}
+
 // The ways in which a peer can fail to give its counts, and what `check` says of each.
 pub table Fault | behavior: Behavior                  | finding: Str {
   hung          | Behavior { response: :stall }       | "it doesn't answer"
