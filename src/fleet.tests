@@ -1,4 +1,4 @@
-import ./helpers { at_second, service_named }
+import ./helpers { at_second, one_series, service_named }
 import ./histogram { Counts }
 
 type Host = a | b | c
@@ -38,7 +38,7 @@ test "through any edits, each response counts once, between two polls of its own
         counts = Counts { total: F64(Int(fast) + slow), slow: F64(slow) }
         totals[Int(host)].add(counts)
         served[Int(host)].push(Served { until: at_second(second), counts })
-        answer = Answer.counted(Map.of_pairs([("", totals[Int(host)])]))
+        answer = one_series(totals[Int(host)])
         fleet.record(probe_of(host, listing[Int(host)]).replica, answer, at_second(second))
       }
       :miss(host, seconds) => {

@@ -1,5 +1,5 @@
 import ./gauge { Gauge }
-import ./helpers { at_second, replica_named, service_named }
+import ./helpers { at_second, one_series, replica_named, service_named, tally_of }
 import ./probe { Answer }
 
 // ## One replica
@@ -8,9 +8,7 @@ fn Gauge.read_alone(edit self, service: Service, answer: Answer, now: MonotonicT
   judge(service, [replica_named("a", @record(service.metric, answer, now))])
 }
 
-fn counted(total: Int, slow: Int) -> Answer {
-  :counted(Map.of_pairs([("", Counts { total: F64(total), slow: F64(slow) })]))
-}
+fn counted(total: Int, slow: Int) -> Answer { one_series(tally_of(total, slow)) }
 
 // Records an answer every ten seconds with a window of twenty, and returns the last reading.
 fn reading_after(answers: [Answer]) -> Reading? {
@@ -329,8 +327,6 @@ test "the time between two polls is unknown just if half of the series that chan
 }
 
 // ## Several replicas
-
-fn tally_of(total: Int, slow: Int) -> Counts { Counts { total: F64(total), slow: F64(slow) } }
 
 const sound = Condition.measured(tally_of(1000, 10))
 const dead = Condition.silent("down")

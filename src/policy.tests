@@ -2,7 +2,9 @@ import ./board { Entry }
 import ./features { Features }
 import ./fleet { Fleet }
 import ./gauge { Finding }
-import ./helpers { at_second, board_of, replica_named, service_named, shop_rows, table_of }
+import ./helpers {
+  Edit, at_second, board_of, one_series, replica_named, service_named, shop_rows, table_of,
+}
 import ./histogram { Counts }
 import ./probe { Answer, Probe }
 
@@ -271,7 +273,7 @@ test "a trial is held back just while pending replicas' last responses would be 
       answer: Answer = match turn {
         :missed => :silent("down")
         :no_histogram => :absent
-        else => :counted(Map.of_pairs([("", totals[at])]))
+        else => one_series(totals[at])
       }
 
       fleet.record(probes[at].replica, answer, now)
@@ -302,15 +304,6 @@ table Subject     | feature: Str {
   bundles         | "bundles"
   reviews         | "reviews"
   badges          | "stock-badges"
-}
-
-// Each is the shop's table, with one replacement.
-table Edit      | was: Str                    | now: Str {
-  undo          | "basket"                    | "basket"
-  remove        | "reviews,optional,5,,25,\n" | ""
-  add_load      | "5,,25,"                    | "5,,25,50"
-  add_need      | "5,,25,"                    | "5,stock-badges,25,"
-  make_required | "bundles,optional"          | "bundles,required"
 }
 
 type Polls = Int where 1 <= it <= 12
@@ -399,7 +392,7 @@ fn audited(history: History) -> Rig {
       }
       :pin(subject, is_on) => rig.board.pin(subject.feature, is_on, "") catch _ {}
       :unpin(subject) => rig.board.unpin(subject.feature, "") catch _ {}
-      :edit_table(change) => latest = table_of(shop_rows.replace(change.was, change.now))
+      :edit_table(change) => latest = table_of(change.rows())
       :restart => rig.seen = Observations()
     }
 

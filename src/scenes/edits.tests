@@ -2,6 +2,7 @@
 import server/scenarios {
   CommandResult, Peers, remove_file, run_command, start_command, wait, write_file,
 }
+import ../helpers { Edit, header }
 import ../main { in_shop }
 import ./shop { Shop, shop_table, trade_for, waiting_table }
 import ./shop_folder {
@@ -190,17 +191,8 @@ test "check fails for an edit that waits, and prints nothing else" {
 type Subject = recommendations | bundles | reviews
 type Pins = List<(Subject, Bool)> where it.size <= 3
 
-// Each is the shop's table, with one replacement.
-table Edit      | was: Str                    | now: Str {
-  revalue       | "optional,10"               | "optional,99"
-  remove        | "reviews,optional,5,,25,\n" | ""
-  add_need      | "5,,25,"                    | "5,bundles,25,"
-  make_required | "bundles,optional"          | "bundles,required"
-}
-
 test "status and check name pins just when the dimmer waits, and unpinning them ends that" (
   pins: Pins,
-  change: Edit,
 ) {
   in_shop(() => {
     _ = run_command("pin stock-badges on")
@@ -208,7 +200,7 @@ test "status and check name pins just when the dimmer waits, and unpinning them 
       _ = run_command("pin {subject.name} {if is_on { "on" } else { "off" }}")
     }
 
-    write_file("features.csv", shop_table.replace(change.was, change.now))
+    write_file("features.csv", header + each(Edit.all).rows())
     named = run_command("status").stdout.cut_text("features.csv is waiting: unpin ").1 else ""
     expect run_command("check").stderr.trim_prefix("dimmer: features.csv is waiting: unpin ")
       == named
