@@ -1,9 +1,11 @@
 // The switches, and every way that they can change. This module keeps the rules, whatever its
 // callers ask for. It reads no clock, and knows nothing of the services' health.
-import graph
 import json { Json }
 import time
 import ./features { Features }
+import ./needs {
+  essentials, has_dependents, is_essential, is_needed_by, with_dependents, with_missing_needs,
+}
 import ./problem { Problem }
 
 pub type Board {
@@ -170,24 +172,6 @@ spec fn is_explained(entries: [Entry], name: Str, position: Bool?) -> Bool {
   }
 
   any entry in entries { entry.subject == name and entry.event == event }
-}
-
-// Whether the feature is required, or a required one needs it, directly or not. That is, there's
-// no way to keep the required features and their needs without it.
-spec fn is_essential(table: Features, name: Str) -> Bool {
-  every kept: Set<Text> {
-    if keeps_required(table, kept) { kept.has(name) }
-  }
-}
-
-spec fn keeps_required(table: Features, kept: Set<Text>) -> Bool {
-  every name, feature in table {
-    if kept.has(name) {
-      every need in feature.needs { kept.has(need) }
-    } else {
-      not feature.is_required
-    }
-  }
 }
 
 spec fn has_run_out(board: Board, name: Str, now: Moment) -> Bool {
@@ -755,112 +739,6 @@ fn Board.require_meanwhile(edit self, table: Features, essential: Set<Text>) {
 
   @switches = switches
   @soon_required = essential
-}
-
-// Returns the required features, and all that they need.
-fn essentials(table: Features) -> Set<Text> {
-  proved require every _, feature in table {
-    every need in feature.needs { table.has(need) }
-  }
-
-  claim every name in result { is_essential(table, name) }
-  claim keeps_required(table, result)
-
-  required = table.keys().filter(name => table[name].is_required)
-  found = graph.reachable(required, name => table[name].needs)
-
-  // Each is required, or is needed by one that was found earlier.
-  spec trail = found.keys()
-  prove every name in required { table.get(name) is some(feature) and feature.is_required }
-  prove every name in trail { table.has(name) }
-  prove every at, name in trail {
-    required.has(name) or any earlier in 0..at { table[trail[earlier]].needs.has(name) }
-  }
-
-  prove every kept: Set<Text> {
-    if keeps_required(table, kept) {
-      every name in found.keys() { kept.has(name) }
-    }
-  }
-
-  found
-}
-
-// Returns these features, and all that need one of them, directly or not.
-fn with_dependents(features: Features, names: [Text]) -> Set<Text> {
-  claim every name in names { result.has(name) }
-  claim has_dependents(features, result)
-  claim if names.is_empty() { result.is_empty() }
-  claim every name in result { names.has(name) or needs_any(features, name, result) }
-
-  var found = Set.of(names)
-  loop {
-    invariant every name in found { names.has(name) or needs_any(features, name, found) }
-
-    var more = List<Text>()
-    for name, feature in features {
-      invariant every added in more { needs_any(features, added, found) }
-
-      if not found.has(name) and feature.needs.any(need => found.has(need)) { more.push(name) }
-    }
-
-    if more.is_empty() { return found }
-    found.extend(more)
-  }
-}
-
-// Returns these features, and all that's off and would have to come on with them.
-fn with_missing_needs(features: Features, switches: Map<Text, Bool>, names: [Text]) -> Set<Text> {
-  proved require every name in names { features.has(name) }
-  proved require every _, feature in features {
-    every need in feature.needs { features.has(need) }
-  }
-
-  claim every name in names { result.has(name) }
-  claim every name, feature in features {
-    if result.has(name) {
-      every need in feature.needs { result.has(need) or switches.get(need) == true }
-    }
-  }
-
-  claim every name in result {
-    names.has(name) or (switches.get(name) != true and is_needed_by(features, result, name))
-  }
-
-  // It can't lead into a set that has all that needs its members, unless it begins there.
-  claim every avoided: Set<Text> {
-    if has_dependents(features, avoided) and every name in names { not avoided.has(name) } {
-      every name in result.keys() { not avoided.has(name) }
-    }
-  }
-
-  found = graph.reachable(names, name => {
-    features[name].needs.filter(need => switches.get(need) != true)
-  })
-
-  spec trail = found.keys()
-  prove every name in trail { features.has(name) }
-  prove every at, name in trail {
-    names.has(name)
-      or (switches.get(name) != true
-        and any earlier in 0..at { features[trail[earlier]].needs.has(name) })
-  }
-
-  found
-}
-
-fn is_needed_by(features: Features, others: Set<Text>, name: Str) -> Bool {
-  any other, feature in features { others.has(other) and feature.needs.has(name) }
-}
-
-spec fn has_dependents(features: Features, names: Set<Text>) -> Bool {
-  every name, feature in features {
-    names.has(name) or every need in feature.needs { not names.has(need) }
-  }
-}
-
-spec fn needs_any(features: Features, name: Str, others: Set<Text>) -> Bool {
-  features.get(name) is some(feature) and any need in feature.needs { others.has(need) }
 }
 
 fn all_on(features: Features) -> Map<Text, Bool> {
