@@ -4,7 +4,7 @@ import json { Json }
 import time
 import ./features { Features }
 import ./needs {
-  essentials, has_dependents, is_essential, is_needed_by, with_dependents, with_missing_needs,
+  essentials, has_dependents, is_essential, is_needed_by, with_dependents, with_needs,
 }
 import ./problem { Problem }
 
@@ -541,7 +541,7 @@ fn Board.held_on(self) -> Set<Text> {
   claim every name in result { is_held_on(self, name) }
 
   protected = @features.keys().filter(name => @is_on(name) and @is_protected(name))
-  with_missing_needs(@features, Map(), protected)
+  with_needs(@features, protected)
 }
 
 // Takes up a new table. If that would move or remove a pinned switch it fails, having taken up only
@@ -713,7 +713,7 @@ fn Board.require_meanwhile(edit self, table: Features, essential: Set<Text>) {
   stuck_today = with_dependents(@features, pinned_off)
   stuck = with_dependents(table, stuck_today.keys())
   free = essential.keys().filter(name => @switches.get(name) == false and not stuck.has(name))
-  coming = with_missing_needs(@features, @switches, free)
+  coming = @with_missing_needs(free)
   prove every name in coming { not stuck_today.has(name) }
 
   switches = switched_on(@switches, coming)
@@ -739,6 +739,44 @@ fn Board.require_meanwhile(edit self, table: Features, essential: Set<Text>) {
 
   @switches = switches
   @soon_required = essential
+}
+
+// Returns these features, which are off, and all that would have to come on with them.
+fn Board.with_missing_needs(self, names: [Text]) -> Set<Text> {
+  proved require every name in names { @switches.get(name) == false }
+  claim every name in names { result.has(name) }
+  claim every name, feature in @features {
+    if result.has(name) {
+      every need in feature.needs { result.has(need) or @is_on(need) }
+    }
+  }
+
+  claim every name in result {
+    @switches.get(name) == false and (names.has(name) or is_needed_by(@features, result, name))
+  }
+
+  claim every avoided: Set<Text> {
+    if has_dependents(@features, avoided) and every name in names { not avoided.has(name) } {
+      every name in result.keys() { not avoided.has(name) }
+    }
+  }
+
+  wanted = with_needs(@features, names)
+  missing = Set.of(wanted.keys().filter(name => not @is_on(name)))
+
+  // What's on has all of its needs on, so whatever needs a missing feature is missing too.
+  prove every other, feature in @features {
+    if wanted.has(other) {
+      missing.has(other) or every need in feature.needs { @is_on(need) }
+    }
+  }
+
+  prove every name in missing { names.has(name) or is_needed_by(@features, missing, name) } by {
+    prove wanted.has(name) and not @is_on(name)
+    prove names.has(name) or is_needed_by(@features, wanted, name)
+  }
+
+  missing
 }
 
 fn all_on(features: Features) -> Map<Text, Bool> {

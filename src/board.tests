@@ -470,7 +470,7 @@ fn Desk.end_pins(edit self) {
 }
 
 // Returns these features, and all that they need by any of the tables.
-fn with_needs(names: [Text], tables: [Features]) -> Set<Text> {
+fn all_needed(names: [Text], tables: [Features]) -> Set<Text> {
   var found = Set.of(names)
   for _ in Subject.all {
     for table in tables {
@@ -484,7 +484,7 @@ fn with_needs(names: [Text], tables: [Features]) -> Set<Text> {
 }
 
 fn Desk.required(self) -> Set<Text> {
-  with_needs(@latest.keys().filter(name => @latest[name].is_required), [@latest])
+  all_needed(@latest.keys().filter(name => @latest[name].is_required), [@latest])
 }
 
 test "what the latest table requires never goes off, and only a pin keeps it off" (
@@ -508,7 +508,7 @@ test "what the latest table requires never goes off, and only a pin keeps it off
     for name in desk.required() {
       if board.switches.get(name) == false {
         expect not before.is_on(name)
-        expect with_needs([name], [desk.latest, board.features])
+        expect all_needed([name], [desk.latest, board.features])
           .any(need => board.pinned.has(need) and not board.is_on(need))
       }
     }
@@ -568,11 +568,11 @@ fn Diary.end_pins(edit self, desk: Desk) -> Set<Text> {
   @pins.retain((_, end) => end is not some(time) or desk.now < time)
   board = desk.board
   (table, on) = (board.features, board.features.keys().filter(name => board.is_on(name)))
-  required = with_needs(on.filter(name => table[name].is_required), [table]).union(desk.required())
-  held = with_needs(on.filter(name => required.has(name) or @pins.has(name)), [table])
+  required = all_needed(on.filter(name => table[name].is_required), [table]).union(desk.required())
+  held = all_needed(on.filter(name => required.has(name) or @pins.has(name)), [table])
   @going_back_off.retain(name => board.is_on(name) and (@pins.has(name) or not required.has(name)))
   going = @going_back_off.difference(held)
-  Set.of(on.filter(name => not with_needs([name], [table]).has_any(going)))
+  Set.of(on.filter(name => not all_needed([name], [table]).has_any(going)))
 }
 
 test "each pin lasts just its time, and then takes off only what it spared a trial" (

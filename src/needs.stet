@@ -11,46 +11,26 @@ pub fn essentials(table: Features) -> Set<Text> {
   claim every name in result { is_essential(table, name) }
   claim keeps_required(table, result)
 
-  required = table.keys().filter(name => table[name].is_required)
-  found = graph.reachable(required, name => table[name].needs)
-
-  // Each is required, or is needed by one that was found earlier.
-  spec trail = found.keys()
-  prove every name in required { table.get(name) is some(feature) and feature.is_required }
-  prove every name in trail { table.has(name) }
-  prove every at, name in trail {
-    required.has(name) or any earlier in 0..at { table[trail[earlier]].needs.has(name) }
-  }
-
-  prove every kept: Set<Text> {
-    if keeps_required(table, kept) {
-      every name in found.keys() { kept.has(name) }
-    }
-  }
-
-  found
+  with_needs(table, table.keys().filter(name => table[name].is_required))
 }
 
-// Returns these features, and all that's off and would have to come on with them.
-pub fn with_missing_needs(
-  features: Features,
-  switches: Map<Text, Bool>,
-  names: [Text],
-) -> Set<Text> {
+// Returns these features, and all that they need, directly or not.
+pub fn with_needs(features: Features, names: [Text]) -> Set<Text> {
   proved require every name in names { features.has(name) }
   proved require every _, feature in features {
     every need in feature.needs { features.has(need) }
   }
 
   claim every name in names { result.has(name) }
-  claim every name, feature in features {
-    if result.has(name) {
-      every need in feature.needs { result.has(need) or switches.get(need) == true }
-    }
-  }
+  claim every name in result { features.has(name) }
+  claim has_needs(features, result)
+  claim every name in result { names.has(name) or is_needed_by(features, result, name) }
 
-  claim every name in result {
-    names.has(name) or (switches.get(name) != true and is_needed_by(features, result, name))
+  // It can't lead out of a set that has all that its members need, if it begins there.
+  claim every kept: Set<Text> {
+    if has_needs(features, kept) and every name in names { kept.has(name) } {
+      every name in result.keys() { kept.has(name) }
+    }
   }
 
   // It can't lead into a set that has all that needs its members, unless it begins there.
@@ -60,16 +40,13 @@ pub fn with_missing_needs(
     }
   }
 
-  found = graph.reachable(names, name => {
-    features[name].needs.filter(need => switches.get(need) != true)
-  })
+  found = graph.reachable(names, name => features[name].needs)
 
+  // Each is one of these, or is needed by one that was found earlier.
   spec trail = found.keys()
   prove every name in trail { features.has(name) }
   prove every at, name in trail {
-    names.has(name)
-      or (switches.get(name) != true
-        and any earlier in 0..at { features[trail[earlier]].needs.has(name) })
+    names.has(name) or any earlier in 0..at { features[trail[earlier]].needs.has(name) }
   }
 
   found
@@ -117,6 +94,12 @@ spec fn keeps_required(table: Features, kept: Set<Text>) -> Bool {
     } else {
       not feature.is_required
     }
+  }
+}
+
+spec fn has_needs(features: Features, names: Set<Text>) -> Bool {
+  every name, feature in features {
+    not names.has(name) or every need in feature.needs { names.has(need) }
   }
 }
 
