@@ -2,11 +2,13 @@
 // callers ask for. It reads no clock, and knows nothing of the services' health.
 import json { Json }
 import time
+import ./entries { Entry, added, explain, is_explained, is_true, is_unpinning }
 import ./features { Features }
 import ./needs {
   essentials, has_dependents, is_essential, is_needed_by, with_dependents, with_needs,
 }
 import ./problem { Problem }
+import ./reasons
 
 pub type Board {
   pub readonly switches: Map<Text, Bool> = Map(),  // Checkout reads this one.
@@ -149,37 +151,8 @@ pub type Board {
 
 pub Board is Json { skip entries }
 
-pub data Entry { subject: Text, event: Event, reason: Text }
-pub type Event = on | off | removed | kept | pinned | unpinned
-
-spec fn added(before: [Entry], after: [Entry]) -> [Entry] { after[min(before.size, after.size)..] }
-
-spec fn is_true(entry: Entry, before: Map<Text, Bool>, after: Map<Text, Bool>) -> Bool {
-  (was, position) = (before.get(entry.subject), after.get(entry.subject))
-  match entry.event {
-    :on => position == true and was != true
-    :off => position == false and was != false
-    :removed => position is none and was is not none
-    :kept | :pinned | :unpinned => true
-  }
-}
-
-spec fn is_explained(entries: [Entry], name: Str, position: Bool?) -> Bool {
-  event: Event = match position {
-    some(true) => :on
-    some(false) => :off
-    none => :removed
-  }
-
-  any entry in entries { entry.subject == name and entry.event == event }
-}
-
 spec fn has_run_out(board: Board, name: Str, now: Moment) -> Bool {
   board.deadlines.get(name) is some(deadline) and now >= deadline
-}
-
-spec fn is_unpinning(entries: [Entry], name: Str) -> Bool {
-  any entry in entries { entry.subject == name and entry.event is :unpinned }
 }
 
 // Whether there's no way to switch the feature off, with all that needs it, that spares what's
@@ -258,7 +231,7 @@ pub fn Board.explain_replacing(self, other: Board, reason: Str) -> List<Entry> {
   explain(other.switches, @switches, _ => reason) + @pins_lost_from(other).map(name => Entry {
     subject: name,
     event: if @pinned.has(name) { :pinned } else { :unpinned },
-    reason: "its new pin is lost, since {reason}",
+    reason: reasons.pin_lost(reason),
   })
 }
 
@@ -305,7 +278,7 @@ pub fn Board.dim(edit self, names: [Text], reason: Str) {
   }
 
   @entries.append(explain(@switches, switches, name => {
-    if names.has(name) { reason } else { needs_reason(@features[name].needs, going) }
+    if names.has(name) { reason } else { reasons.lacks_needs(@features[name].needs, switches) }
   }))
 
   @switches = switches
@@ -348,7 +321,7 @@ pub fn Board.fail_trial(edit self, first_wait: Duration, reason: Str) {
   @trial = none
   @switches[tried] = false
   @waits[tried] = wait
-  @entries.push(Entry { subject: tried, event: :off, reason: "{reason}; its wait is now {wait}" })
+  @entries.push(Entry { subject: tried, event: :off, reason: reasons.with_new_wait(reason, wait) })
 }
 
 // Sets a switch for a person. Pinning a feature off takes all that needs it off too, but pinning
@@ -485,14 +458,12 @@ pub fn Board.end_pins(edit self, now: Moment) -> Bool {
   // One that has to wait for another pin is told of once, as its own is lifted.
   kept = loose.filter(name => essential.has(name) or (held.has(name) and lifted.has(name)))
   @entries.append(kept.map(name => {
-    Entry { subject: name, event: :kept, reason: untried_reason(essential.has(name)) }
+    Entry { subject: name, event: :kept, reason: reasons.untried_kept(essential.has(name)) }
   }))
 
   spec before = self
   @untried = @untried.difference(Set.of(excused))
-  @dim(going, "its pin has run out, and it hasn't passed a trial") catch e {
-    panic("nothing that has to stay on needs these: {e}")
-  }
+  @dim(going, reasons.untried_off) catch e { panic("nothing that has to stay on needs these: {e}") }
 
   prove every name in loose {
     if @is_on(name) { held.has(name) }
@@ -530,7 +501,7 @@ fn Board.lift_pins(edit self, now: Moment) -> Set<Text> {
   @pinned = @pinned.difference(lifted)
   @deadlines.retain((name, _) => not lifted.has(name))
   @entries.append(due.map(name => {
-    Entry { subject: name, event: :unpinned, reason: "its pin has run out" }
+    Entry { subject: name, event: :unpinned, reason: reasons.pin_ran_out }
   }))
 
   lifted
@@ -632,23 +603,10 @@ pub fn Board.adopt(edit self, table: Features) {
     fail Problem { message: "the new table would change {name}'s switch, so unpin that first" }
   }
 
-  @entries.append(explain(@switches, switches, name => {
-    feature = table.get(name) else return "it has left the table"
-    if @trial == name {
-      return "its trial is called off, since the table has changed"
-    }
-
-    if off.has(name) and @away.has(name) {
-      return "it's back in the table, and was off or on trial when it left"
-    }
-
-    if off.has(name) { return needs_reason(feature.needs, off) }
-    if not @switches.has(name) and not @away.has(name) { return "it's new in the table" }
-    required_reason(table, name)
-  }))
+  @entries.append(explain(@switches, switches, name => @edit_reason(name, table, switches)))
 
   if @trial is some(tried) and switches.get(tried) == true {
-    @entries.push(Entry { subject: tried, event: :kept, reason: kept_reason })
+    @entries.push(Entry { subject: tried, event: :kept, reason: reasons.trial_kept })
   }
 
   @away = @away_from(table)
@@ -657,6 +615,19 @@ pub fn Board.adopt(edit self, table: Features) {
   @trial = none
   @features = table
   @soon_required = Set()
+}
+
+// Returns why a feature's switch changes as this table, with these switches, is taken up.
+fn Board.edit_reason(self, name: Str, table: Features, switches: Map<Text, Bool>) -> Text {
+  feature = table.get(name) else return reasons.left
+  if @trial == name { return reasons.trial_off }
+  if switches.get(name) == false {
+    if @away.has(name) { return reasons.returned_off }
+    return reasons.lacks_needs(feature.needs, switches)
+  }
+
+  if not @switches.has(name) and not @away.has(name) { return reasons.joined }
+  reasons.required(table, name)
 }
 
 // Returns the pinned features whose switches this table would move or remove.
@@ -728,12 +699,10 @@ fn Board.require_meanwhile(edit self, table: Features, essential: Set<Text>) {
     prove essential.has(name) or is_needed_by(@features, coming, name)
   }
 
-  @entries.append(explain(@switches, switches, name => {
-    "{required_reason(table, name)}, though the rest of the edit has to wait"
-  }))
+  @entries.append(explain(@switches, switches, name => reasons.required_meanwhile(table, name)))
 
   if @trial is some(tried) and (essential.has(tried) or is_needed_by(@features, coming, tried)) {
-    @entries.push(Entry { subject: tried, event: :kept, reason: kept_reason })
+    @entries.push(Entry { subject: tried, event: :kept, reason: reasons.trial_kept })
     @trial = none
   }
 
@@ -805,71 +774,4 @@ fn switched_on(switches: Map<Text, Bool>, coming: Set<Text>) -> Map<Text, Bool> 
   var after = Map<Text, Bool>()
   for name, is_on in switches { after[name] = is_on or coming.has(name) }
   after
-}
-
-// Returns an entry for each switch that differs.
-fn explain(
-  before: Map<Text, Bool>,
-  after: Map<Text, Bool>,
-  reason: fn(Str) -> Text,
-) -> List<Entry> {
-  claim every name: Text {
-    after.get(name) == before.get(name) or is_explained(result, name, after.get(name))
-  }
-
-  claim every entry in result { is_true(entry, before, after) }
-
-  var entries = List<Entry>()
-  for name, is_on in after {
-    invariant every done, position in after {
-      _rest.has(done) or before.get(done) == position or is_explained(entries, done, position)
-    }
-
-    if before.get(name) != is_on {
-      entries.push(Entry {
-        subject: name,
-        event: if is_on { :on } else { :off },
-        reason: reason(name),
-      })
-    }
-  }
-
-  for name, _ in before {
-    invariant every done, position in after {
-      before.get(done) == position or is_explained(entries, done, position)
-    }
-
-    invariant every done, _ in before {
-      _rest.has(done) or after.has(done) or is_explained(entries, done, none)
-    }
-
-    if not after.has(name) {
-      entries.push(Entry { subject: name, event: :removed, reason: reason(name) })
-    }
-  }
-
-  entries
-}
-
-const kept_reason =
-  "its trial is called off, since the table now requires it, or something that needs it"
-
-fn required_reason(table: Features, name: Str) -> Str {
-  if table.get(name) is some(feature) and feature.is_required {
-    "the table now requires it"
-  } else {
-    "a required feature now needs it"
-  }
-}
-
-fn untried_reason(is_required: Bool) -> Str {
-  if is_required {
-    "it hasn't passed a trial, but the table now requires it, or something that needs it"
-  } else {
-    "it hasn't passed a trial, but can't go off yet, since a pinned or required feature needs it"
-  }
-}
-
-fn needs_reason(needs: [Text], off: Set<Text>) -> Text {
-  "it can't be on without {needs.filter(need => off.has(need)).join(" and ")}"
 }

@@ -395,7 +395,7 @@ test "a waiting table ends a trial only if it requires that feature" {
 
   expect board.adopt(table_of(each("a,required,,,,", "b,required,,,,"))) fails Problem { .. }
   expect board.trial is none and board.is_on("a")
-  expect told(edit board).last() == "a kept: {kept_reason}"
+  expect told(edit board).last() == "a kept: {reasons.trial_kept}"
 }
 
 // ## Whole histories

@@ -1,4 +1,4 @@
-import ./board { Entry }
+import ./entries { Entry }
 import ./features { Features }
 import ./fleet { Fleet }
 import ./gauge { Finding }

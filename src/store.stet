@@ -9,7 +9,8 @@ import json { Json }
 import printf
 import system
 import tasks
-import ./board { Board, Entry }
+import ./board { Board }
+import ./entries { Entry }
 import ./problem { Problem }
 
 data Saved {
