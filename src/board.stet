@@ -151,6 +151,13 @@ pub type Board {
 
 pub Board is Json { skip entries }
 
+// Whether a failed trial has lengthened the wait. A Duration stops growing at its largest value,
+// so this excuses a wait that's already longer than any that could matter.
+pub spec fn is_lengthened(was: Duration, wait: Duration) -> Bool {
+  thousand_years = 24h * 365_000
+  wait > was or was > thousand_years
+}
+
 spec fn has_run_out(board: Board, name: Str, now: Moment) -> Bool {
   board.deadlines.get(name) is some(deadline) and now >= deadline
 }
@@ -310,8 +317,8 @@ pub fn Board.pass_trial(edit self, reason: Str) {
 pub fn Board.fail_trial(edit self, first_wait: Duration, reason: Str) {
   require @trial is not none and first_wait > 0s
   claim if old @trial is some(tried) {
-    was = (old self).wait(tried, first_wait)
-    not @is_on(tried) and (@wait(tried, first_wait) > was or was > 24h * 365_000)
+    not @is_on(tried)
+      and is_lengthened((old self).wait(tried, first_wait), @wait(tried, first_wait))
   }
 
   claim if old @trial is some(tried) { @waits.get(tried) == (old self).wait(tried, first_wait) * 2 }
@@ -369,7 +376,7 @@ pub fn Board.pin(edit self, name: Str, is_on: Bool, reason: Str, deadline: Momen
     fail Problem { message: "{name} is required, so it's always on" }
   }
 
-  is_untried = is_on and deadline is not none and @owes_trial_after_pin(name)
+  is_untried = is_on and deadline is not none and @owes_trial_or_is_untried(name)
   if is_on {
     for need in feature.needs {
       if not @is_on(need) or @trial == need {
@@ -381,6 +388,8 @@ pub fn Board.pin(edit self, name: Str, is_on: Bool, reason: Str, deadline: Momen
     @switches[name] = true
     if @trial == name { @trial = none }
   } else {
+    // `dim` refuses a pinned feature, so any old pin has to go first. That's done on a copy, since
+    // `dim` may still refuse, and the old pin then has to stay.
     var released = copy self
     released.pinned.swap_remove(name)
     released.deadlines.swap_remove(name)
@@ -584,12 +593,12 @@ pub fn Board.adopt(edit self, table: Features) {
   }
 
   essential = essentials(table)
-  off = @left_off(table, essential)
+  switches = @switches_under(table, essential)
   for name, feature in table {
-    if feature.is_required and off.has(name) { panic("all that a required feature needs is on") }
+    if feature.is_required and switches.get(name) != true {
+      panic("all that a required feature needs is on")
+    }
   }
-
-  switches = switched_off(all_on(table), off)
 
   // The proof of what ends up off is slow without this.
   prove every name, feature in table {
@@ -636,35 +645,40 @@ pub fn Board.pins_in_way(self, table: Features) -> List<Text> {
     every need in feature.needs { table.has(need) }
   }
 
-  @pins_moved(switched_off(all_on(table), @left_off(table, essentials(table))))
+  @pins_moved(@switches_under(table, essentials(table)))
 }
 
 fn Board.pins_moved(self, switches: Map<Text, Bool>) -> List<Text> {
   @pinned.keys().filter(name => switches.get(name) != @switches.get(name))
 }
 
-// Returns the features that would be off if the table were taken up.
-fn Board.left_off(self, table: Features, essential: Set<Text>) -> Set<Text> {
-  with_dependents(table, table.keys().filter(name => @owes_trial(name) and not essential.has(name)))
+// Returns the switches as they'd be if the table, which has these essentials, were taken up.
+fn Board.switches_under(self, table: Features, essential: Set<Text>) -> Map<Text, Bool> {
+  owing = table.keys().filter(name => @owes_trial(name) and not essential.has(name))
+  switched_off(all_on(table), with_dependents(table, owing))
 }
 
 // Returns the features that would be away if the table were taken up.
 fn Board.away_from(self, table: Features) -> Set<Text> {
   claim every name: Text {
-    result.has(name) == (@owes_trial_after_pin(name) and not table.has(name))
+    result.has(name) == (@owes_trial_or_is_untried(name) and not table.has(name))
   }
 
   var away = @away.union(Set.of(@switches.keys()))
-  away.retain(name => @owes_trial_after_pin(name) and not table.has(name))
+  away.retain(name => @owes_trial_or_is_untried(name) and not table.has(name))
   away
 }
 
+// Returns whether the feature is off, on trial or away, so that it takes a trial to restore it.
 fn Board.owes_trial(self, name: Str) -> Bool {
   @switches.get(name) == false or @trial == name or @away.has(name)
 }
 
-// An untried feature owes one too, but an edit leaves it on, since a pin may still hold it.
-fn Board.owes_trial_after_pin(self, name: Str) -> Bool { @owes_trial(name) or @untried.has(name) }
+// An untried feature will owe one after its pin. An edit leaves it on meanwhile, but a new pin or
+// its leaving the table mustn't spare it the trial.
+fn Board.owes_trial_or_is_untried(self, name: Str) -> Bool {
+  @owes_trial(name) or @untried.has(name)
+}
 
 // Protects the essentials of a table that has to wait, and switches them on with the needs that
 // they have today. One that needs a feature that's pinned off, by either table, stays as it is.

@@ -1,5 +1,5 @@
 // Decides when to dim and when to restore. It's given the time, and uses no ports.
-import ./board { Board, lost_a_need, went_off }
+import ./board { Board, is_lengthened, lost_a_need, went_off }
 import ./config { Config, Service }
 import ./health { Reading, Verdict }
 import ./observations { Observations }
@@ -111,8 +111,7 @@ pub fn step(edit board: Board, seen: Observations, setup: Config, now: Monotonic
 }
 
 spec fn waits_longer(before: Board, after: Board, name: Str, setup: Config) -> Bool {
-  was = before.wait(name, setup.first_wait)
-  after.wait(name, setup.first_wait) > was or was > 24h * 365_000
+  is_lengthened(before.wait(name, setup.first_wait), after.wait(name, setup.first_wait))
 }
 
 // Each feature that went off leans on the service, or needs another that went off.
