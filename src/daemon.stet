@@ -2,13 +2,13 @@
 // no other. Two others watch the files for edits, and one more acts on what they all find.
 import error
 import settings
-import system
 import tasks
 import ./board { Board }
 import ./config { Config, Service }
 import ./features { Features }
 import ./fleet { Fleet }
 import ./health { Replica }
+import ./log
 import ./observations { Observations }
 import ./policy
 import ./probe { Answer, Lists, Probe, ReplicaId }
@@ -101,7 +101,7 @@ fn poll(service: Service, period: Duration) {
     _ = tasks.map(News.latest_probes(service.name), target => {
       answer = target.ask(service, period)
       if tasks.is_canceled() { return }
-      for line in News.post_answer(target.replica, answer, Clock.monotonic()) { log(line) }
+      for line in News.post_answer(target.replica, answer, Clock.monotonic()) { log.sentence(line) }
     })
 
     if tasks.sleep(max(next_poll - Clock.monotonic(), 0s)) is not :woke { return }
@@ -138,13 +138,13 @@ fn act_on_news(edit keeper: Keeper, setup: Config, posted: tasks.Notify) {
       some("{e}")
     }
 
-    if trouble != logged { log(trouble else "the trouble is over") }
+    if trouble != logged { log.sentence(trouble else "the trouble is over") }
     logged = trouble
   }
 
   // If the file has gone since the last poll, the next run would take that for a reset.
   trouble = as_cleanup(() => keeper.change((edit _) => {})?.message) catch e { some("{e}") }
-  if trouble is some(message) { log(message) }
+  if trouble is some(message) { log.sentence(message) }
 }
 
 // Takes every step that's due. Returns why the journal or the table has to wait, if one does.
@@ -187,5 +187,3 @@ fn catch_up(edit keeper: Keeper, setup: Config, edit seen: Observations) -> Text
 
   trouble?.message else refusal
 }
-
-fn log(message: Str) { Log.line("{Clock.now()} {system.unquoted_line(message)}") }

@@ -7,10 +7,10 @@ import format
 import io
 import json { Json }
 import printf
-import system
 import tasks
 import ./board { Board }
 import ./entries { Entry }
+import ./log
 import ./problem { Problem }
 
 data Saved {
@@ -123,7 +123,7 @@ fn Keeper.read_or_put_back(edit self) {
     }
   } else if @known is some(known) {
     save(@folder, known)
-    Log.line("{Clock.now()} state/switches.json was gone, so it has been written again")
+    log.line("state/switches.json was gone, so it has been written again")
   }
 }
 
@@ -137,9 +137,9 @@ fn put_back(folder: Path, take known: Saved, new: Saved) -> Saved {
   }
 
   save(folder, known)
-  Log.line("{now} {system.unquoted_line(reason)}")
+  log.sentence(reason)
   for name in known.board.value.pins_lost_from(new.board.value) {
-    Log.line("{now} the new pin on {name} is lost, so make it again")
+    log.line("the new pin on {name} is lost, so make it again")
   }
 
   known

@@ -4,7 +4,7 @@ import server/scenarios {
 }
 import sim
 import ../main { in_shop }
-import ./shop { Polls, Shop, set_up_twins, trade_for, twins }
+import ./shop { Polls, Shop, set_up_twins, shop_table, trade_for, twins }
 import ./shop_config { Settings, shop_settings, write_settings }
 import ./shop_folder {
   EarlierBoard, Loss, delete, events, expect_no_room_for_a_dimmer, journal, log_of, lose_switches,
@@ -144,6 +144,19 @@ test "deleting state/ and run.lock, and pinning at once, undoes no earlier pin" 
       "bundles off: {reason}",
       "reviews unpinned: its new pin is lost, since {reason}",
     ]
+  })
+}
+
+test "the log quotes a lost pin's feature if its name isn't a plain word" {
+  in_shop(() => {
+    write_file("features.csv", shop_table + "\ntips&tricks,optional,1,,,")
+    dimmer = start_command("run")
+    wait(1s)
+    delete("state")
+    delete("run.lock")
+    _ = run_command("pin 'tips&tricks' on")
+    trade_for(10s)
+    expect log_of(dimmer).last() == `the new pin on "tips&tricks" is lost, so make it again`
   })
 }
 
