@@ -8,12 +8,13 @@ import ./config { Config, Service }
 import ./features { Features }
 import ./fleet { Fleet }
 import ./health { Replica }
+import ./locks { AnotherDimmer }
 import ./log
 import ./observations { Observations }
 import ./policy
 import ./probe { Answer, Lists, Probe, ReplicaId }
 import ./problem { Problem }
-import ./store { AnotherDimmer, Keeper }
+import ./store { Keeper }
 
 // Only the latest news is kept, so the pollers never wait, and a late step doesn't act on old news.
 type Noticeboard {

@@ -1,15 +1,15 @@
-// Keeps the board in state/switches.json, and the journal in state/journal.log.
+// Keeps the board in state/switches.json. Every change to it, or to the journal, goes through here.
 //
 // A change is saved along with its lines for the journal, which are copied over afterward. So after
 // a crash no switch lacks its explanation, and the journal tells of none that didn't happen.
-import file_details
 import format
 import io
 import json { Json }
-import printf
 import tasks
 import ./board { Board }
-import ./entries { Entry }
+import ./journal
+import ./layout
+import ./locks { RunLocks }
 import ./log
 import ./problem { Problem }
 
@@ -54,15 +54,15 @@ const patience = 15s
 pub fn change(folder: Path, edit_board: fn(edit Board) fails Problem | io.Error) {
   deadline = Clock.monotonic() + patience
   loop {
-    turn = take_turn(folder)
+    turn = locks.take_turn(folder)
     var found = load(folder)
-    if found is not none or not is_dimmer_running(folder) {
+    if found is not none or not locks.is_dimmer_running(folder) {
       if apply(folder, edit found, edit_board) is some(trouble) { fail trouble }
       return
     }
 
     _ = take turn  // The dimmer needs a turn, to write the file.
-    while not io.exists("{folder}/state/switches.json") {
+    while not io.exists(layout.switches(folder)) {
       if Clock.monotonic() >= deadline or tasks.sleep(100ms) is not :woke {
         fail Problem {
           message: "state/switches.json is gone, so try again once the dimmer has written it",
@@ -73,27 +73,13 @@ pub fn change(folder: Path, edit_board: fn(edit Board) fails Problem | io.Error)
 }
 
 // The running dimmer's hold on its folder, and the file as it last read or saved it.
-//
-// It has a lock beside state/, which outlasts the loss of that folder, and one inside, which is
-// the only one if it can't write anywhere else.
-pub type Keeper {
-  folder: Path,
-  known: Saved?,
-  inner_lock: io.Lock? = none,
-  outer_lock: io.Lock? = none,
-}
-
-pub type AnotherDimmer {}
-
-pub AnotherDimmer is Shown {
-  fn text(self) -> LogLine { "another dimmer is running in this folder" }
-}
+pub type Keeper { folder: Path, known: Saved?, run_locks: RunLocks }
 
 // Fails if another dimmer is running, or the file is damaged.
 pub fn Keeper.new(folder: Path) -> Keeper {
-  _turn = take_turn(folder)
-  var keeper = Keeper { folder, known: none }
-  keeper.lock_folder()
+  _turn = locks.take_turn(folder)
+  var keeper = Keeper { folder, known: none, run_locks: RunLocks() }
+  keeper.run_locks.renew(folder)
   keeper.known = load(folder)
   keeper
 }
@@ -101,11 +87,11 @@ pub fn Keeper.new(folder: Path) -> Keeper {
 // Makes the dimmer's change, having first put back its file and its locks if they're gone. Returns
 // any trouble that didn't stop it.
 pub fn Keeper.change(edit self, edit_board: fn(edit Board) fails Problem | io.Error) -> Problem? {
-  _turn = take_turn(@folder)
+  _turn = locks.take_turn(@folder)
   @read_or_put_back()  // This comes first, so that a dimmer that has taken the locks gets the pins.
 
   var lock_trouble: Problem? = none
-  @lock_folder() catch io.Error(e) {
+  @run_locks.renew(@folder) catch io.Error(e) {
     lock_trouble = Problem { message: "a lock file can't be made again: {e}" }
   }
 
@@ -133,7 +119,7 @@ fn put_back(folder: Path, take known: Saved, new: Saved) -> Saved {
   reason = "state/switches.json was gone and begun afresh, so it has been written again as it was"
   if new.unjournaled is some(due) { known.add_lines(due.lines) }
   for entry in known.board.value.explain_replacing(new.board.value, reason) {
-    known.add_lines(line(entry, now))
+    known.add_lines(journal.line(entry, now))
   }
 
   save(folder, known)
@@ -143,49 +129,6 @@ fn put_back(folder: Path, take known: Saved, new: Saved) -> Saved {
   }
 
   known
-}
-
-fn Keeper.lock_folder(edit self) {
-  {
-    hold("{@folder}/state/run.lock", edit @inner_lock)
-    hold("{@folder}/run.lock", edit @outer_lock) catch io.Error {
-      reason: :denied | :read_only | :full,
-      ..,
-    } {}
-  } catch io.Error { reason: :busy, .. } {
-    // Two dimmers with a lock each would keep each other out for good.
-    @inner_lock = none
-    @outer_lock = none
-    fail AnotherDimmer {}
-  }
-}
-
-// A lock on a file that has been deleted or replaced keeps nobody out.
-fn hold(path: Path, edit lock: io.Lock?) {
-  if lock is some(held)
-      and file_details.metadata(path, follow: true) is some(named)
-      and named.is_same_file(file_details.metadata_of(held.file)) {
-    return
-  }
-
-  lock = none
-  lock = io.lock(path, 0s)
-}
-
-// Only ask during a turn, or the asking could keep a dimmer from starting.
-fn is_dimmer_running(folder: Path) -> Bool {
-  is_held("{folder}/state/run.lock") or is_held("{folder}/run.lock")
-}
-
-fn is_held(path: Path) -> Bool {
-  if not io.exists(path) { return false }
-  _probe = io.lock(path, 0s) catch io.Error { reason: :busy, .. } { return true }
-  false
-}
-
-fn take_turn(folder: Path) -> io.Lock {
-  io.make_folders("{folder}/state")
-  io.lock("{folder}/state/")
 }
 
 // Every change goes through here, during a turn. `known` is what the file has, before and after.
@@ -200,11 +143,11 @@ fn apply(
   edit_board(edit saved.board.value)
 
   now = Clock.now()
-  for entry in saved.board.value.take_entries() { saved.add_lines(line(entry, now)) }
+  for entry in saved.board.value.take_entries() { saved.add_lines(journal.line(entry, now)) }
 
   var trouble: io.Error? = none
   if edit saved.unjournaled is some(due) and due.offset is none {
-    { due.offset = journal_size(folder) } catch e { trouble = e }
+    { due.offset = journal.size(folder) } catch e { trouble = e }
   }
 
   // Lines that were left over are saved again too, since that run's save may not have been synced.
@@ -215,7 +158,7 @@ fn apply(
 
   due = try saved.unjournaled.take()
   if due.offset is some(offset) {
-    add_to_journal(folder, due.lines, offset) catch e { trouble = e }
+    journal.add(folder, due.lines, offset) catch e { trouble = e }
   }
 
   if trouble is some(e) {
@@ -227,13 +170,8 @@ fn apply(
   none
 }
 
-fn line(entry: Entry, now: Moment) -> Text {
-  reason = printf.replace_control_chars(entry.reason.words().list().join(" "))
-  "{now} {entry.subject} {entry.event.name}: {reason}\n"
-}
-
 fn load(folder: Path) -> Saved? {
-  contents = io.read("{folder}/state/switches.json") catch io.Error { reason: :missing, .. } {
+  contents = io.read(layout.switches(folder)) catch io.Error { reason: :missing, .. } {
     return none
   }
 
@@ -243,26 +181,5 @@ fn load(folder: Path) -> Saved? {
 }
 
 fn save(folder: Path, saved: Saved) {
-  io.save("{folder}/state/switches.json", json.pretty(json.encode(saved)) + "\n")
-}
-
-fn journal_size(folder: Path) -> Size {
-  if io.stat("{folder}/state/journal.log") is some(file) { file.size } else { 0 }
-}
-
-fn add_to_journal(folder: Path, lines: Str, offset: Size) {
-  // Waiting for another program's lock on it would hold up every switch.
-  var journal = io.open_appender("{folder}/state/journal.log", wait: 0s)
-
-  // An interrupted try may have left some of the lines, with zeros where a power cut tore them.
-  // Anything else there isn't ours to erase.
-  added = journal.size - offset
-  if 0 < added <= lines.size
-      and journal.file.read_exact(offset, added) is some(found)
-      and every at in 0..added { found[at] == lines[at] or found[at] == 0 } {
-    journal.cut_to(offset)
-  }
-
-  journal.add(lines)
-  journal.sync()
+  io.save(layout.switches(folder), json.pretty(json.encode(saved)) + "\n")
 }
