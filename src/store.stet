@@ -7,6 +7,7 @@ import io
 import json { Json }
 import tasks
 import ./board { Board }
+import ./entries { Entry }
 import ./journal
 import ./layout
 import ./locks { RunLocks }
@@ -39,6 +40,11 @@ fn Saved.add_lines(edit self, lines: Str) {
   var due = @unjournaled.take() else Unjournaled { lines: "" }
   due.lines.add(lines)
   @unjournaled = due
+}
+
+fn Saved.add_entries(edit self, entries: [Entry]) {
+  now = Clock.now()
+  for entry in entries { @add_lines(journal.line(entry, now)) }
 }
 
 // Returns an empty board if none has been saved.
@@ -115,12 +121,9 @@ fn Keeper.read_or_put_back(edit self) {
 
 // Saves the known board over the new one, with lines that tell what that changes.
 fn put_back(folder: Path, take known: Saved, new: Saved) -> Saved {
-  now = Clock.now()
   reason = "state/switches.json was gone and begun afresh, so it has been written again as it was"
   if new.unjournaled is some(due) { known.add_lines(due.lines) }
-  for entry in known.board.value.explain_replacing(new.board.value, reason) {
-    known.add_lines(journal.line(entry, now))
-  }
+  known.add_entries(known.board.value.explain_replacing(new.board.value, reason))
 
   save(folder, known)
   log.sentence(reason)
@@ -141,33 +144,42 @@ fn apply(
   was = known else Saved.new()
   var saved = copy was
   edit_board(edit saved.board.value)
-
-  now = Clock.now()
-  for entry in saved.board.value.take_entries() { saved.add_lines(journal.line(entry, now)) }
-
-  var trouble: io.Error? = none
-  if edit saved.unjournaled is some(due) and due.offset is none {
-    { due.offset = journal.size(folder) } catch e { trouble = e }
-  }
+  saved.add_entries(saved.board.value.take_entries())
 
   // Lines that were left over are saved again too, since that run's save may not have been synced.
-  if saved != was or saved.unjournaled is not none {
-    save(folder, saved)
-    known = copy saved
+  if saved.unjournaled.take() is some(due) {
+    return save_with_lines(folder, edit known, saved, due)
   }
 
-  due = try saved.unjournaled.take()
-  if due.offset is some(offset) {
-    journal.add(folder, due.lines, offset) catch e { trouble = e }
+  if saved != was { commit(folder, edit known, saved) }
+  none
+}
+
+// Saves the board with its lines, copies those to the journal, and saves it again without them.
+fn save_with_lines(
+  folder: Path,
+  edit known: Saved?,
+  take saved: Saved,
+  due: Unjournaled,
+) -> Problem? {
+  offset = (due.offset else journal.size(folder)) catch e {
+    commit(folder, edit known, Saved { ..saved, unjournaled: due })
+    return journal_trouble(e)
   }
 
-  if trouble is some(e) {
-    return Problem { message: "the switches are saved, but the journal has to catch up later: {e}" }
-  }
+  commit(folder, edit known, Saved { ..saved, unjournaled: Unjournaled { ..due, offset } })
+  journal.add(folder, due.lines, offset) catch e { return journal_trouble(e) }
+  commit(folder, edit known, saved)
+  none
+}
 
+fn journal_trouble(e: io.Error) -> Problem {
+  Problem { message: "the switches are saved, but the journal has to catch up later: {e}" }
+}
+
+fn commit(folder: Path, edit known: Saved?, take saved: Saved) {
   save(folder, saved)
   known = saved
-  none
 }
 
 fn load(folder: Path) -> Saved? {
