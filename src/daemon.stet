@@ -148,7 +148,8 @@ fn act_on_news(edit keeper: Keeper, setup: Config, posted: tasks.Notify) {
   if trouble is some(message) { log.sentence(message) }
 }
 
-// Takes every step that's due. Returns why the journal or the table has to wait, if one does.
+// Takes every step that's due. Returns any trouble that didn't stop the last round, as when the
+// journal or the table has to wait.
 fn catch_up(edit keeper: Keeper, setup: Config, edit seen: Observations) -> Text? {
   // Switches are timed, and steps are decided, by the clock, and with no switch still to be saved.
   claim before Observations.note_switches(_, board, now) {
@@ -160,31 +161,48 @@ fn catch_up(edit keeper: Keeper, setup: Config, edit seen: Observations) -> Text
   // A pin's time goes by the date alone, so it doesn't matter when this run began.
   claim before Board.end_pins(_, now) { last Clock.now returned date and now == date }
 
-  var trouble: Problem? = none, refusal: Text? = none, has_acted = true
-  while has_acted and not tasks.is_canceled() {
-    // A signal lets the step finish, so that the journal is complete when the dimmer exits.
-    trouble = as_cleanup(() => keeper.change((edit board) => {
-      refusal = none
-      board.adopt(News.latest_table()) catch e { refusal = e.message }
-
-      // A switch is only timed once it's saved, so if the table made any, go round again.
-      if not board.entries.is_empty() { return }
-
-      now = Clock.monotonic()
-      for service in setup.services {
-        replicas = News.latest_replicas(service.name)
-        seen.note_reading(service.name, health.judge(service, replicas))
-        seen.note_replicas(service.name, replicas)
-      }
-
-      seen.note_measured(board)
-      seen.note_switches(board, now)
-
-      // A pin's own switch has been noted by now, however short the pin. Going round again lets a
-      // table that was waiting for it be taken up before the next step.
-      has_acted = board.end_pins(Clock.now()) or policy.step(edit board, seen, setup, now)
-    }))
+  var trouble: Text? = none
+  while not tasks.is_canceled() {
+    // A signal lets the round finish, so that the journal is complete when the dimmer exits.
+    round = as_cleanup(() => play_round(edit keeper, setup, edit seen))
+    trouble = round.trouble
+    if not round.has_changed_board { break }
   }
 
-  trouble?.message else refusal
+  trouble
+}
+
+// After a change there may be more to do, so another round follows.
+data Round { has_changed_board: Bool = false, trouble: Text? = none }
+
+// Takes up the latest table, or else takes one step, and saves that.
+fn play_round(edit keeper: Keeper, setup: Config, edit seen: Observations) -> Round {
+  var round = Round {}
+  store_trouble = keeper.change((edit board) => {
+    board.adopt(News.latest_table()) catch e { round.trouble = e.message }
+
+    // A switch is only timed once it's saved, so any that the table made get a round to themselves.
+    round.has_changed_board =
+      not board.entries.is_empty() or take_step(edit board, setup, edit seen)
+  })
+
+  if store_trouble is some(problem) { round.trouble = problem.message }
+  round
+}
+
+// Notes the latest news, and does the most urgent thing that's due. Returns false if there's none.
+fn take_step(edit board: Board, setup: Config, edit seen: Observations) -> Bool {
+  now = Clock.monotonic()
+  for service in setup.services {
+    replicas = News.latest_replicas(service.name)
+    seen.note_reading(service.name, health.judge(service, replicas))
+    seen.note_replicas(service.name, replicas)
+  }
+
+  seen.note_measured(board)
+  seen.note_switches(board, now)
+
+  // A pin's own switch has been noted by now, however short the pin. Ending the round with its end
+  // lets a table that was waiting for it be taken up before the next step.
+  board.end_pins(Clock.now()) or policy.step(edit board, seen, setup, now)
 }
