@@ -20,16 +20,15 @@ pub type Gauge {
   window: Duration,
   latest: Sample? = none,
   intervals: Deque<Interval> = Deque(),
-  // When the polls began to get no counts, and no histogram, if they still do.
-  failing_since: MonotonicTime? = none,
-  absent_since: MonotonicTime? = none,
-  misses: Deque<Miss> = Deque(),  // The latest window's polls that got no counts.
+  // The polls since the last counts, back to the latest one that's a whole window old.
+  outage: Deque<Miss> = Deque(),
 }
 
 data Sample { at: MonotonicTime, totals: Series }
 
-// A poll that got no counts, and why the replica didn't answer it, if it didn't.
-data Miss { at: MonotonicTime, silence: Text? }
+// A poll that got no counts.
+data Miss { at: MonotonicTime, kind: MissKind, why: Text }
+type MissKind = silent | absent | unreadable
 
 // The responses between two samples, and how much of that time they're known for.
 data Interval { start: MonotonicTime, counts: Counts = Counts {}, known: Duration = 0s }
@@ -49,7 +48,6 @@ pub fn Gauge.record(edit self, metric: Str, answer: Answer, now: MonotonicTime) 
     }
   }
 
-  @absent_since = if answer is :absent { @absent_since else now } else { none }
   match answer {
     :counted(totals) => {
       window = try @add_sample(totals, now)
@@ -60,15 +58,15 @@ pub fn Gauge.record(edit self, metric: Str, answer: Answer, now: MonotonicTime) 
       }
     }
     // The counts may be back at the next poll, so a page without them doesn't say that they're 0.
-    :absent => @add_failure("it has no histogram named {metric}", now, is_silent: false)
-    :unreadable(why) => @add_failure(why, now, is_silent: false)
-    :silent(why) => @add_failure(why, now, is_silent: true)
+    :absent => @add_miss(:absent, "it has no histogram named {metric}", now)
+    :unreadable(why) => @add_miss(:unreadable, why, now)
+    :silent(why) => @add_miss(:silent, why, now)
   }
 }
 
 // Returns the latest window, once there is one.
 fn Gauge.add_sample(edit self, totals: Series, now: MonotonicTime) -> Interval? {
-  @failing_since = none
+  @outage.clear()
   sample = Sample { at: now, totals }
   previous = try replace(edit @latest, sample)
   @intervals.push_back(between(previous, sample))
@@ -85,23 +83,25 @@ fn Gauge.add_sample(edit self, totals: Series, now: MonotonicTime) -> Interval? 
   window
 }
 
-fn Gauge.add_failure(edit self, why: Str, now: MonotonicTime, is_silent: Bool) -> Finding? {
-  @misses.push_back(Miss { at: now, silence: if is_silent { why } else { none } })
-  @misses.retain(miss => now - miss.at < @window)
-
-  began = @failing_since else now
-  @failing_since = began
-  if now - began < @window { return none }
+fn Gauge.add_miss(edit self, kind: MissKind, why: Str, now: MonotonicTime) -> Finding? {
+  @outage.push_back(Miss { at: now, kind, why })
+  while @outage.size > 1 and now - @outage[1].at >= @window { _ = @outage.pop_front() }
+  if now - @outage[0].at < @window { return none }
 
   // The next counts would be compared with ones from before the outage.
   @latest = none
   @intervals.clear()
 
-  // A replica in a crash loop gives some other answer now and then, as it starts.
-  silences = @misses.filter_map(miss => miss.silence)
-  condition: Condition = if silences.last() is some(latest) and silences.size * 2 >= @misses.size {
+  // The first poll only marks when the window began. Half of the rest are enough for silence, since
+  // a replica in a crash loop gives some other answer now and then, as it starts.
+  silences = @outage.filter_map(miss => {
+    if miss.kind is :silent and now - miss.at < @window { miss.why } else { none }
+  })
+
+  condition: Condition = if silences.last() is some(latest)
+      and silences.size * 2 >= @outage.size - 1 {
     :silent(latest)
-  } else if @absent_since is some(at) and now - at >= @window {
+  } else if @outage.all(miss => miss.kind is :absent) {
     :absent
   } else {
     :unreadable(why)

@@ -159,7 +159,17 @@ test "after a whole window with no counts, a replica is silent just if half of i
     } else if unanswered * 2 >= window.size {
       expect finding?.condition == :silent("down")
     } else {
-      expect finding?.condition is some(:absent | :unreadable(_))
+      // The histogram has been lacking since a poll that's at least a window old.
+      lacking = failures.filter(((at, _)) => {
+        failures.all(((later, given)) => later < at or given is :no_histogram)
+      })
+
+      if lacking.any(((at, _)) => second - at >= 20) {
+        expect finding?.condition == :absent
+      } else {
+        why = if reply is :no_histogram { "it has no histogram named seconds" } else { "404" }
+        expect finding?.condition == :unreadable(if reply is :nothing { "down" } else { why })
+      }
     }
   }
 }
