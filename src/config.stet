@@ -40,6 +40,9 @@ pub data Service {
 
 pub Service is Json
 
+// Says what's wrong with a page that lacks the service's histogram.
+pub fn Service.absence(self) -> Text { "it has no histogram named {@metric}" }
+
 pub data Listing { name: Text, url: Setting }
 
 pub Listing is Json

@@ -67,7 +67,7 @@ pub fn Fleet.record(edit self, id: ReplicaId, answer: Answer, now: MonotonicTime
   }
 
   edit member = @members.get(id) else return  // It left the list while it was being asked.
-  member.finding = member.gauge.record(@service.metric, answer, now)
+  member.finding = member.gauge.record(answer, now)
   if member.finding?.counts() is some(counts) { member.last_added = counts }
 }
 

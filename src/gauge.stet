@@ -36,14 +36,14 @@ data Interval { start: MonotonicTime, counts: Counts = Counts {}, known: Duratio
 pub fn Gauge.new(window: Duration) -> Gauge { Gauge { window } }
 
 // Returns none until the counts, or the failures to get them, have gone on for a whole window.
-pub fn Gauge.record(edit self, metric: Str, answer: Answer, now: MonotonicTime) -> Finding? {
+pub fn Gauge.record(edit self, answer: Answer, now: MonotonicTime) -> Finding? {
   claim @window == old @window
 
   // A finding covers a whole window, and only a replica that answered has counts.
   claim if result is some(finding) {
     now - finding.since >= old @window and match finding.condition {
       :measured(_) | :patchy(_) => answer is :counted(_)
-      :absent => answer is :absent
+      :absent => answer is :absent(_)
       :silent(_) | :unreadable(_) => answer is not :counted(_)
     }
   }
@@ -58,7 +58,7 @@ pub fn Gauge.record(edit self, metric: Str, answer: Answer, now: MonotonicTime) 
       }
     }
     // The counts may be back at the next poll, so a page without them doesn't say that they're 0.
-    :absent => @add_miss(:absent, "it has no histogram named {metric}", now)
+    :absent(why) => @add_miss(:absent, why, now)
     :unreadable(why) => @add_miss(:unreadable, why, now)
     :silent(why) => @add_miss(:silent, why, now)
   }

@@ -1,10 +1,10 @@
 import ./config { Service }
 import ./health { Reading, Verdict }
-import ./helpers { at_second, one_series, replica_named, service_named, tally_of }
+import ./helpers { at_second, no_histogram, one_series, replica_named, service_named, tally_of }
 
 // Returns the reading of a service whose only replica has this gauge.
 fn Gauge.read_alone(edit self, service: Service, answer: Answer, now: MonotonicTime) -> Reading? {
-  health.judge(service, [replica_named("a", @record(service.metric, answer, now))])
+  health.judge(service, [replica_named("a", @record(answer, now))])
 }
 
 fn counted(total: Int, slow: Int) -> Answer { one_series(tally_of(total, slow)) }
@@ -61,7 +61,7 @@ test "a service is only silent after a whole window with no counts, half of it w
   expect verdict_after([silent, silent]) is none
   expect verdict_after([silent, silent, silent]) == :silent("down")
   expect verdict_after([unreadable, unreadable, silent]) == :silent("down")
-  expect verdict_after([silent, silent, :absent]) == :silent("down")
+  expect verdict_after([silent, silent, no_histogram]) == :silent("down")
   expect verdict_after([silent, unreadable, unreadable]) is some(:unreadable(_))
   expect verdict_after([silent, silent, counted(0, 0), silent]) is none
 }
@@ -72,7 +72,7 @@ test "measuring starts again after an outage" {
 }
 
 test "a histogram that appears is measured from then on" {
-  unused: List<Answer> = [:absent, :absent, :absent]
+  unused: List<Answer> = [no_histogram, no_histogram, no_histogram]
   expect verdict_after(unused) == :absent
   expect verdict_after(unused + [counted(100, 50)]) is none
   expect verdict_after(unused + [counted(100, 50), counted(100, 50), counted(200, 100)])
@@ -80,13 +80,13 @@ test "a histogram that appears is measured from then on" {
 }
 
 test "a page that lacks the histogram once neither makes up a struggle nor hides one" {
-  expect verdict_after([counted(9000, 900), :absent, counted(9100, 900)])
+  expect verdict_after([counted(9000, 900), no_histogram, counted(9100, 900)])
     == :healthy(Counts { total: 100.0, slow: 0.0 })
-  expect verdict_after([counted(9000, 0), :absent, counted(9100, 90)])
+  expect verdict_after([counted(9000, 0), no_histogram, counted(9100, 90)])
     == :slow(Counts { total: 100.0, slow: 90.0 })
 
   // The verdict `:absent` would let a trial begin.
-  expect verdict_after([counted(0, 0), counted(100, 90), :absent]) is none
+  expect verdict_after([counted(0, 0), counted(100, 90), no_histogram]) is none
 }
 
 type Few = Int where 0 <= it <= 20
@@ -100,7 +100,7 @@ fn Reply.answer(self, total: Int, slow: Int) -> Answer {
     :counts | :more_counts => counted(total, slow)
     :nothing => :silent("down")
     :nonsense => :unreadable("404")
-    :no_histogram => :absent
+    :no_histogram => no_histogram
   }
 }
 
@@ -145,7 +145,7 @@ test "after a whole window with no counts, a replica is silent just if half of i
   var gauge = Gauge(20s), second = 0, failures = List<(Int, Reply)>()
   for (seconds, reply) in polls {
     second += seconds / 2 + 1
-    finding = gauge.record("seconds", reply.answer(0, 0), at_second(second))
+    finding = gauge.record(reply.answer(0, 0), at_second(second))
     if reply is :counts | :more_counts {
       failures.clear()
       continue
@@ -204,7 +204,7 @@ fn listing(workers: [(Str, Int, Int)]) -> Answer {
     page.add("seconds_bucket\{worker=\"{name}\",le=\"+Inf\"} {total}\n")
   }
 
-  if histogram.read(page, "seconds", 0.25) is some(found) { :counted(found) } else { :absent }
+  if histogram.read(page, "seconds", 0.25) is some(found) { :counted(found) } else { no_histogram }
 }
 
 test "a series that's missing for one poll doesn't bring its past into the window" {
@@ -304,11 +304,11 @@ test "whichever series restart, each adds just what it would on a page of its ow
     now = at_second(10 * poll)
     var sum = Counts {}
     for at, worker in workers {
-      alone = apart[at].record("seconds", listing([worker]), now)
+      alone = apart[at].record(listing([worker]), now)
       sum.add(alone?.counts() else Counts {})
     }
 
-    whole = together.record("seconds", listing(workers), now)
+    whole = together.record(listing(workers), now)
     expect (whole?.counts() else Counts {}) == sum
   }
 }
@@ -319,7 +319,7 @@ test "the time between two polls is unknown just if half of the series that chan
   var gauge = Gauge(10s)
   pages = pages_through(polls)
   for poll, workers in pages {
-    finding = gauge.record("seconds", listing(workers), at_second(10 * poll))
+    finding = gauge.record(listing(workers), at_second(10 * poll))
     if poll == 0 { continue }
 
     var changed = 0, down = 0

@@ -40,7 +40,7 @@ pub fn Verdict.describe(self, service: Service, replicas: [Replica]) -> Text {
     :slow(counts) => "{service.name} is struggling ({tally(counts, service)})"
     :uncounted => "{service.name} can't be measured (its counts began again, as at a restart)"
     :silent(why) => "{service.name} has stopped answering ({why})"
-    :absent => "{service.name} can't be measured (it has no histogram named {service.metric})"
+    :absent => "{service.name} can't be measured ({service.absence()})"
     :unreadable(why) => "{service.name} can't be measured ({why})"
   }
 
@@ -73,12 +73,12 @@ pub fn Replica.is_pending(self) -> Bool { @finding is none }
 fn Replica.lacks_histogram(self) -> Bool { @finding?.condition is some(:absent) }
 
 // Says how the replica has gone a whole window without giving counts, if it has.
-pub fn Replica.outage(self, metric: Str) -> Text? {
+pub fn Replica.outage(self, service: Service) -> Text? {
   lapse = "gave no counts for a whole window"
   match try @finding?.condition {
     :measured(_) | :patchy(_) => none
     :silent(why) => "fell silent ({why})"
-    :absent => "{lapse} (it has no histogram named {metric})"
+    :absent => "{lapse} ({service.absence()})"
     :unreadable(why) => "{lapse} ({why})"
   }
 }

@@ -60,4 +60,6 @@ pub fn tally_of(total: Int, slow: Int) -> Counts { Counts { total: F64(total), s
 // Returns the answer for a page whose histogram has just one series, with these counts.
 pub fn one_series(counts: Counts) -> Answer { :counted(Map.of_pairs([("", counts)])) }
 
+pub const no_histogram = Answer.absent("it has no histogram named seconds")
+
 pub fn at_second(second: Int) -> MonotonicTime { MonotonicTime.distant_past() + 1s * second }

@@ -7,7 +7,7 @@ import settings
 import sockets
 import tasks
 import ./board { Board }
-import ./config { Config, Service }
+import ./config { Config }
 import ./daemon
 import ./features { Features }
 import ./histogram
@@ -116,7 +116,7 @@ fn check(folder: Path) {
 
   for at, service in setup.services {
     for place, target in probes[service.name] {
-      Console.print("{target.replica.label()}: {describe(answers[at][place], service)}")
+      Console.print("{target.replica.label()}: {describe(answers[at][place])}")
     }
   }
 
@@ -125,13 +125,13 @@ fn check(folder: Path) {
   }
 }
 
-fn describe(answer: Answer, service: Service) -> Text {
+fn describe(answer: Answer) -> Text {
   match answer {
     :counted(series) => {
       counts = histogram.sum(series)
       "{counts.slow} of {counts.total} responses have been slow"
     }
-    :absent => "it has no histogram named {service.metric}"
+    :absent(why) => why
     :silent(why) => "it doesn't answer: {why}"
     :unreadable(why) => "its counts can't be read: {why}"
   }

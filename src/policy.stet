@@ -344,7 +344,7 @@ fn lost_replica(board: Board, tried: Str, seen: Observations, setup: Config) -> 
 
     replicas = seen.replicas_of(service.name)
     for replica in replicas {
-      if seen.measured.has(replica.id) and replica.outage(service.metric) is some(outage) {
+      if seen.measured.has(replica.id) and replica.outage(service) is some(outage) {
         left = health.census(service, replicas)
         return "{replica.id.label()} {outage}, leaving {service.name} with {left}"
       }

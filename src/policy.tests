@@ -272,7 +272,7 @@ test "a trial is held back just while pending replicas' last responses would be 
       totals[at].add(Counts { total: 100.0, slow: turn.slow })
       answer: Answer = match turn {
         :missed => :silent("down")
-        :no_histogram => :absent
+        :no_histogram => helpers.no_histogram
         else => one_series(totals[at])
       }
 

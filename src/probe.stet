@@ -23,7 +23,7 @@ pub fn ReplicaId.label(self) -> Text {
 pub type Answer =
   | counted(Series)
   // Many services don't list a histogram until they've had a request.
-  | absent
+  | absent(Text)
   // The service may be too busy to answer.
   | silent(Text)
   // The fault is in a setting or in the page, and says nothing of the service's load.
@@ -96,5 +96,5 @@ fn read(response: web.Response, service: Service) -> Answer {
     return :unreadable(e.message)
   }
 
-  if series is some(found) { :counted(found) } else { :absent }
+  if series is some(found) { :counted(found) } else { :absent(service.absence()) }
 }
