@@ -1,6 +1,6 @@
 // A service's listed replicas, each with a gauge of its own.
 import ./config { Service }
-import ./gauge { Finding, Gauge }
+import ./gauge { Gauge }
 import ./health { Replica }
 import ./histogram { Counts }
 import ./probe { Answer, Probe, ReplicaId }
@@ -11,14 +11,9 @@ pub type Fleet {
   members: Map<ReplicaId, Member> = Map(),
   logged: health.Kind? = none,
 }
+  claim every id, member in @members { member.replica.id == id }
 
-data Member {
-  probe: Probe,
-  gauge: Gauge,
-  finding: Finding? = none,
-  last_added: Counts = Counts {},
-  is_logged_silent: Bool = false,
-}
+data Member { replica: Replica, probe: Probe, gauge: Gauge, is_logged_silent: Bool = false }
 
 pub fn Fleet.new(service: Service, window: Duration, probes: [Probe]) -> Fleet {
   var fleet = Fleet { service, window }
@@ -36,15 +31,15 @@ pub fn Fleet.relist(edit self, probes: [Probe]) {
       identical(member, was)
     } else {
       identical(member.gauge, Gauge(@window))
-        and member.finding is none
-        and member.last_added == Counts {}
+        and member.replica.finding is none
+        and member.replica.last_added == Counts {}
     }
   }
 
   var members = Map<ReplicaId, Member>()
   for probe in probes {
     members[probe.replica] = @members.get(probe.replica)
-      else Member { probe, gauge: Gauge(@window) }
+      else Member { replica: Replica { id: probe.replica }, probe, gauge: Gauge(@window) }
   }
 
   @members = members
@@ -52,13 +47,7 @@ pub fn Fleet.relist(edit self, probes: [Probe]) {
 
 pub fn Fleet.probes(self) -> List<Probe> { @members.map((_, member) => member.probe) }
 
-pub fn Fleet.replicas(self) -> List<Replica> {
-  @members.map((id, member) => Replica {
-    id,
-    finding: member.finding,
-    last_added: member.last_added,
-  })
-}
+pub fn Fleet.replicas(self) -> List<Replica> { @members.map((_, member) => member.replica) }
 
 pub fn Fleet.record(edit self, id: ReplicaId, answer: Answer, now: MonotonicTime) {
   // An answer is only compared with its own replica's, and counts for no other.
@@ -67,8 +56,7 @@ pub fn Fleet.record(edit self, id: ReplicaId, answer: Answer, now: MonotonicTime
   }
 
   edit member = @members.get(id) else return  // It left the list while it was being asked.
-  member.finding = member.gauge.record(answer, now)
-  if member.finding?.counts() is some(counts) { member.last_added = counts }
+  member.replica.note(member.gauge.record(answer, now))
 }
 
 // Returns a line for each change in health since the last call.
@@ -76,7 +64,7 @@ pub fn Fleet.take_changes(edit self) -> List<Text> {
   var lines = List<Text>()
   for id, edit member in @members {
     if id.name is none { continue }  // The service's own line says it all.
-    match member.finding?.condition {
+    match member.replica.finding?.condition {
       some(:silent(why)) if not member.is_logged_silent =>
         lines.push("{id.label()} has fallen silent ({why})")
       some(:measured(_)) if member.is_logged_silent => lines.push("{id.label()} is measured again")

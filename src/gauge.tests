@@ -47,7 +47,7 @@ test "a restart of the service neither hides a struggle nor makes one up" {
 test "a service that keeps crashing isn't healthy for want of counts" {
   down = Answer.silent("down")
   expect verdict_after([counted(9000, 0), each(down, counted(1000, 900)), counted(100, 90)])
-    == :uncounted
+    == :patchy
 }
 
 test "a missed poll gives no verdict, and loses no counts" {
@@ -128,7 +128,7 @@ test "a reading tells of all that happened from its start on, and of nothing bef
     match verdict {
       :healthy(told) => expect told == counts and (slow <= fast or slow <= 15)
       :slow(told) => expect told == counts and slow > fast and slow > 15
-      :uncounted => panic("the counts never go down")
+      :patchy => panic("the counts never go down")
       :silent(_) => {
         expect within.all(p => p.reply is not :counts | :more_counts)
         expect within.count(p => p.reply is :nothing) * 2 >= within.size

@@ -6,14 +6,19 @@ import ./probe { ReplicaId }
 
 pub data Replica {
   id: ReplicaId,
-  finding: Finding?,               // One that has none is pending.
+  finding: Finding? = none,        // One that has none is pending.
   last_added: Counts = Counts {},  // The responses in the latest finding that had counts.
+}
+
+pub fn Replica.note(edit self, take finding: Finding?) {
+  @finding = finding
+  if @counts() is some(counts) { @last_added = counts }
 }
 
 pub type Verdict =
   | healthy(Counts)
   | slow(Counts)
-  | uncounted  // Most of the window's responses are unknown, and the rest show no struggle.
+  | patchy  // Too few are measured, one is `Condition.patchy`, and the counts show no struggle.
   | silent(Text)
   | absent
   | unreadable(Text)
@@ -30,7 +35,7 @@ pub fn Verdict.kind(self) -> Kind {
     :healthy(_) => :healthy
     :slow(_) => :slow
     :silent(_) => :silent
-    :uncounted | :absent | :unreadable(_) => :unmeasured
+    :patchy | :absent | :unreadable(_) => :unmeasured
   }
 }
 
@@ -38,7 +43,7 @@ pub fn Verdict.describe(self, service: Service, replicas: [Replica]) -> Text {
   summary: Text = match self {
     :healthy(counts) => "{service.name} is healthy ({tally(counts, service)})"
     :slow(counts) => "{service.name} is struggling ({tally(counts, service)})"
-    :uncounted => "{service.name} can't be measured (its counts began again, as at a restart)"
+    :patchy => "{service.name} can't be measured (its counts began again, as at a restart)"
     :silent(why) => "{service.name} has stopped answering ({why})"
     :absent => "{service.name} can't be measured ({service.absence()})"
     :unreadable(why) => "{service.name} can't be measured ({why})"
@@ -133,7 +138,7 @@ spec fn is_first_that_applies(verdict: Verdict?, service: Service, replicas: [Re
   if measured * 2 >= replicas.size { return verdict is some(:healthy(_)) }
   if (measured + pending) * 2 >= replicas.size { return verdict is none }
   if (measured + absent) * 2 >= replicas.size { return verdict is some(:absent) }
-  verdict is some(:uncounted | :unreadable(_))
+  verdict is some(:patchy | :unreadable(_))
 }
 
 spec fn has_slow_responses(replica: Replica) -> Bool {
@@ -164,7 +169,7 @@ fn first_verdict(service: Service, replicas: [Replica]) -> Verdict? {
   if (measured + absent) * 2 >= replicas.size { return :absent }
 
   for replica in replicas {
-    if replica.finding?.condition is some(:patchy(_)) { return :uncounted }
+    if replica.finding?.condition is some(:patchy(_)) { return :patchy }
     if replica.finding?.condition is some(:unreadable(why)) { return :unreadable(why) }
   }
 
@@ -203,6 +208,6 @@ fn Verdict.rests_on(self, replica: Replica) -> Bool {
   match self {
     :healthy(_) | :slow(_) => replica.counts() is not none
     :silent(_) => replica.is_silent()
-    :uncounted | :absent | :unreadable(_) => not replica.is_pending()
+    :patchy | :absent | :unreadable(_) => not replica.is_pending()
   }
 }

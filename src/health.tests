@@ -40,7 +40,7 @@ test "short of half measured, the pending replicas come first, and then those wi
   expect verdict_of([sound, none, :absent]) is none
   expect verdict_of([sound, dead, :absent]) == :absent
   expect verdict_of([sound, dead, :unreadable("404")]) == :unreadable("404")
-  expect verdict_of([sound, dead, :patchy(tally_of(10, 0))]) == :uncounted
+  expect verdict_of([sound, dead, :patchy(tally_of(10, 0))]) == :patchy
   expect verdict_of([none, dead, :absent]) == :unreadable("too few of its replicas give counts")
 }
 

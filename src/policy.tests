@@ -60,7 +60,7 @@ fn Rig.run(edit self, end: Int, catalog: Verdict, stock: Verdict = healthy) -> T
 
 test "healthy services, and those that can't be measured, cost no features" {
   var rig = Rig([])
-  expect rig.run(600, each(healthy, :uncounted, :absent, :unreadable("404"))) == ""
+  expect rig.run(600, each(healthy, :patchy, :absent, :unreadable("404"))) == ""
 }
 
 test "each step is measured before the next, until nothing is left" {
@@ -127,9 +127,9 @@ test "a struggle elsewhere neither delays nor fails a trial" {
 
 test "no trial begins or passes without counts" {
   var rig = Rig(["reviews"])
-  expect rig.run(100, each(Verdict.uncounted, :unreadable("404"))) == ""
+  expect rig.run(100, each(Verdict.patchy, :unreadable("404"))) == ""
   expect rig.run(105, :absent) == "105 reviews on"
-  expect rig.run(300, each(Verdict.absent, :uncounted, :unreadable("404"))) == "225 reviews off"
+  expect rig.run(300, each(Verdict.absent, :patchy, :unreadable("404"))) == "225 reviews off"
 }
 
 test "a person's switch is measured too" {
