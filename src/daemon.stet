@@ -199,7 +199,7 @@ fn take_step(edit board: Board, setup: Config, edit seen: Observations) -> Bool 
     seen.note_replicas(service.name, replicas)
   }
 
-  seen.note_measured(board)
+  seen.note_watched(board)
   seen.note_switches(board, now)
 
   // A pin's own switch has been noted by now, however short the pin. Ending the round with its end

@@ -10,8 +10,9 @@ import ./probe { ReplicaId }
 pub type Observations {
   pub readonly readings: Map<Text, Reading> = Map(),
   pub readonly replicas: Map<Text, List<Replica>> = Map(),
-  // The replicas that have been measured during the trial, or are as the next one may begin.
-  pub readonly measured: Set<ReplicaId> = Set(),
+  // The replicas that the trial watches, which are those that have been measured during it. Between
+  // trials, these are the ones that are measured as the next may begin.
+  pub readonly watched: Set<ReplicaId> = Set(),
   pub readonly switches: Map<Text, Sighting> = Map(),
   // When a feature that leans on each service was last switched.
   pub readonly disturbed: Map<Text, MonotonicTime> = Map(),
@@ -26,7 +27,7 @@ pub type Observations {
     every service, at in old @disturbed { is_disturbed_since(@disturbed, service, at) }
   }
 
-  claim every method except [note_measured] { identical(@measured, old @measured) }
+  claim every method except [note_watched] { identical(@watched, old @watched) }
 
   claim every method except [note_switches] {
     identical(@switches, old @switches) and identical(@disturbed, old @disturbed)
@@ -82,17 +83,17 @@ pub fn Observations.note_replicas(edit self, service: Str, take replicas: List<R
 
 pub fn Observations.replicas_of(self, service: Str) -> [Replica] { @replicas.get(service) else [] }
 
-pub fn Observations.note_measured(edit self, board: Board) {
+pub fn Observations.note_watched(edit self, board: Board) {
   claim identical(@readings, old @readings) and identical(@replicas, old @replicas)
 
   // A trial forgets no replica that it has seen measured, and inherits none from an earlier one.
   claim every id: ReplicaId {
-    @measured.has(id)
-      == ((board.trial is not none and (old @measured).has(id)) or is_measured_now(@replicas, id))
+    @watched.has(id)
+      == ((board.trial is not none and (old @watched).has(id)) or is_measured_now(@replicas, id))
   }
 
   latest = measured_now(@replicas)
-  @measured = if board.trial is none { latest } else { @measured.union(latest) }
+  @watched = if board.trial is none { latest } else { @watched.union(latest) }
 }
 
 fn measured_now(listed: Map<Text, List<Replica>>) -> Set<ReplicaId> {

@@ -152,7 +152,7 @@ spec fn is_leaning_on_struggle(board: Board, name: Str, seen: Observations, setu
 spec fn has_lost_replica(board: Board, name: Str, seen: Observations, setup: Config) -> Bool {
   board.features.get(name) is some(feature) and any service in setup.services {
     feature.loads.has(service.name) and any replica in seen.replicas_of(service.name) {
-      seen.measured.has(replica.id)
+      seen.watched.has(replica.id)
         and replica.finding?.condition is some(:silent(_) | :absent | :unreadable(_))
     }
   }
@@ -162,14 +162,14 @@ spec fn has_lost_replica(board: Board, name: Str, seen: Observations, setup: Con
 spec fn awaits_replica(board: Board, name: Str, seen: Observations, setup: Config) -> Bool {
   board.features.get(name) is some(feature) and any service in setup.services {
     feature.loads.has(service.name) and any replica in seen.replicas_of(service.name) {
-      seen.measured.has(replica.id) and replica.finding is none
+      seen.watched.has(replica.id) and replica.finding is none
     }
   }
 }
 
 spec fn still_gives_counts(seen: Observations, service: Str) -> Bool {
   every replica in seen.replicas_of(service) {
-    if seen.measured.has(replica.id) {
+    if seen.watched.has(replica.id) {
       replica.finding?.condition is some(:measured(_) | :patchy(_))
     }
   }
@@ -344,7 +344,7 @@ fn lost_replica(board: Board, tried: Str, seen: Observations, setup: Config) -> 
 
     replicas = seen.replicas_of(service.name)
     for replica in replicas {
-      if seen.measured.has(replica.id) and replica.outage(service) is some(outage) {
+      if seen.watched.has(replica.id) and replica.outage(service) is some(outage) {
         left = health.census(service, replicas)
         return "{replica.id.label()} {outage}, leaving {service.name} with {left}"
       }
@@ -354,14 +354,14 @@ fn lost_replica(board: Board, tried: Str, seen: Observations, setup: Config) -> 
   none
 }
 
-// One that has been measured during the trial may have stopped giving counts.
+// A watched replica that's pending may have stopped giving counts.
 fn has_pending_replica(board: Board, tried: Str, seen: Observations, setup: Config) -> Bool {
   claim result == awaits_replica(board, tried, seen, setup)
 
   board.features.get(tried) is some(feature) and setup.services.any(service => {
     feature.loads.has(service.name)
       and seen.replicas_of(service.name)
-        .any(replica => seen.measured.has(replica.id) and replica.is_pending())
+        .any(replica => seen.watched.has(replica.id) and replica.is_pending())
   })
 }
 

@@ -39,7 +39,7 @@ fn Rig.poll(edit self, catalog: Verdict, stock: Verdict) -> List<Entry> {
   @seen.note_reading("catalog", Reading { verdict: catalog, since: now - @setup.window })
   @seen.note_reading("stock", Reading { verdict: stock, since: now - @setup.window })
   loop {
-    @seen.note_measured(@board)
+    @seen.note_watched(@board)
     @seen.note_switches(@board, now)
     if not step(edit @board, @seen, @setup, now) { return @board.take_entries() }
   }
