@@ -2,6 +2,7 @@ import ./entries { Entry }
 import ./features { Features }
 import ./fleet { Fleet }
 import ./gauge { Finding }
+import ./health { Reading }
 import ./helpers {
   Edit, at_second, board_of, one_series, replica_named, service_named, shop_rows, table_of,
 }
