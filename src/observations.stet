@@ -3,8 +3,9 @@
 // None of it is saved, so a new run measures afresh and begins each wait again, and a jump in the
 // date changes nothing.
 import ./board { Board }
+import ./config { Service }
 import ./features { Load }
-import ./health { Reading, Replica }
+import ./health { Reading, Replica, Verdict }
 import ./probe { ReplicaId }
 
 pub type Observations {
@@ -82,6 +83,11 @@ pub fn Observations.note_replicas(edit self, service: Str, take replicas: List<R
 }
 
 pub fn Observations.replicas_of(self, service: Str) -> [Replica] { @replicas.get(service) else [] }
+
+// Words a verdict on the service, with what's known of its replicas.
+pub fn Observations.describe(self, verdict: Verdict, service: Service) -> Text {
+  verdict.describe(service, @replicas_of(service.name))
+}
 
 pub fn Observations.note_watched(edit self, board: Board) {
   claim identical(@readings, old @readings) and identical(@replicas, old @replicas)

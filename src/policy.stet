@@ -1,14 +1,14 @@
 // Decides when to dim and when to restore. It's given the time, and uses no ports.
 import ./board { Board, went_off }
 import ./config { Config, Service }
-import ./health { Verdict }
+import ./health
 import ./observations { Observations }
 import ./policy_rules {
-  all_lean_on, awaits_replica, has_earned_failure, has_earned_pass, has_lost_replica, is_doing_harm,
-  is_due, is_first_due, is_in_doubt, is_measured_healthy, is_measured_struggling, is_relief,
-  still_gives_counts, waits_longer,
+  all_lean_on, has_earned_failure, has_earned_pass, is_doing_harm, is_due, is_first_due,
+  is_in_doubt, is_measured_struggling, is_relief, still_gives_counts, waits_longer,
 }
 import ./relief { Relief }
+import ./trial
 
 // Does the most urgent thing that's due, and returns false if there's none.
 pub fn step(edit board: Board, seen: Observations, setup: Config, now: MonotonicTime) -> Bool {
@@ -86,10 +86,10 @@ pub fn step(edit board: Board, seen: Observations, setup: Config, now: Monotonic
         })
   }
 
-  if judge_trial(board, seen, setup, now) is some(outcome) {
+  if trial.judge(board, seen, setup, now) is some(outcome) {
     match outcome {
-      :passed(reason) => board.pass_trial(reason)
-      :failed(reason) => board.fail_trial(setup.first_wait, reason)
+      :passed(services) => board.pass_trial(trial.pass_reason(services, seen))
+      :failed(failure) => board.fail_trial(setup.first_wait, failure.reason(seen))
     }
   } else if plan_dimming(board, seen, setup) is some(dimming) {
     board.dim(dimming.names, dimming.reason) catch e { panic("relief broke a rule: {e}") }
@@ -115,103 +115,6 @@ pub fn step(edit board: Board, seen: Observations, setup: Config, now: Monotonic
   true
 }
 
-type Outcome = passed(Text) | failed(Text)
-
-// A trial fails at the first sign of a struggle. It passes only on a healthy reading of its effect.
-fn judge_trial(board: Board, seen: Observations, setup: Config, now: MonotonicTime) -> Outcome? {
-  proved require seen.has_noted(board)
-  claim if board.trial is none { result is none }
-  claim if board.trial is some(tried) {
-    (result is some(:passed(_))) == has_earned_pass(board, tried, seen, setup, now)
-      and if result is some(:failed(_)) { has_earned_failure(board, tried, seen, setup, now) }
-  }
-
-  claim if board.trial is some(tried) and is_doing_harm(board, tried, seen, setup) {
-    result is some(:failed(_))
-  }
-
-  tried = try board.trial
-  services = setup.services.filter(service => board.features[tried].loads.has(service.name))
-  for service in services {
-    if seen.readings.get(service.name) is some(reading) and reading.verdict.is_struggling() {
-      return :failed("its trial failed, since {describe(reading.verdict, service, seen)}")
-    }
-  }
-
-  if lost_replica(board, tried, seen, setup) is some(loss) {
-    return :failed("its trial failed, since {loss}")
-  }
-
-  if not seen.has_stood(tried, setup.trial, now) { return none }
-
-  // The table may be an earlier run's, if a pin is holding up the new one.
-  for name, _ in board.features[tried].loads {
-    if not setup.services.any(service => service.name == name) {
-      return :failed("its trial failed, since {name} isn't in dimmer.json")
-    }
-  }
-
-  var reason = "it passed its trial"
-  for at, service in services {
-    invariant every done in services[..at] { is_measured_healthy(seen, done.name, setup.settle) }
-
-    verdict = (try seen.settled_reading(service.name, setup.settle)).verdict
-    if verdict is not :healthy(_) {
-      return :failed("its trial failed, since {describe(verdict, service, seen)}")
-    }
-
-    reason.add("; {describe(verdict, service, seen)}")
-  }
-
-  if has_pending_replica(board, tried, seen, setup) { return none }
-
-  prove every name, _ in board.features[tried].loads {
-    is_measured_healthy(seen, name, setup.settle)
-  }
-
-  prove seen.switches.get(tried) is some(sighting)
-    and every name, _ in board.features[tried].loads {
-      observations.is_disturbed_since(seen.disturbed, name, sighting.since)
-    }
-
-  :passed(reason)
-}
-
-// A feature may knock over one replica while the rest look fine. Returns what there is to tell.
-fn lost_replica(board: Board, tried: Str, seen: Observations, setup: Config) -> Text? {
-  claim (result is not none) == has_lost_replica(board, tried, seen, setup)
-
-  feature = try board.features.get(tried)
-  for service in setup.services {
-    if not feature.loads.has(service.name) { continue }
-
-    replicas = seen.replicas_of(service.name)
-    for replica in replicas {
-      if seen.watched.has(replica.id) and replica.outage(service) is some(outage) {
-        left = health.census(service, replicas)
-        return "{replica.id.label()} {outage}, leaving {service.name} with {left}"
-      }
-    }
-  }
-
-  none
-}
-
-// A watched replica that's pending may have stopped giving counts.
-fn has_pending_replica(board: Board, tried: Str, seen: Observations, setup: Config) -> Bool {
-  claim result == awaits_replica(board, tried, seen, setup)
-
-  board.features.get(tried) is some(feature) and setup.services.any(service => {
-    feature.loads.has(service.name)
-      and seen.replicas_of(service.name)
-        .any(replica => seen.watched.has(replica.id) and replica.is_pending())
-  })
-}
-
-fn describe(verdict: Verdict, service: Service, seen: Observations) -> Text {
-  verdict.describe(service, seen.replicas_of(service.name))
-}
-
 data Dimming { names: List<Text>, reason: Text }
 
 fn plan_dimming(board: Board, seen: Observations, setup: Config) -> Dimming? {
@@ -227,7 +130,7 @@ fn plan_dimming(board: Board, seen: Observations, setup: Config) -> Dimming? {
     if not reading.verdict.is_struggling() { continue }
 
     chosen = relief.choose(board, service.name, service.relief_percent) else continue
-    reason = "{describe(reading.verdict, service, seen)}; {justify(chosen, service)}"
+    reason = "{seen.describe(reading.verdict, service)}; {justify(chosen, service)}"
     return Dimming { names: chosen.names, reason }
   }
 

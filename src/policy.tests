@@ -2,7 +2,7 @@ import ./entries { Entry }
 import ./features { Features }
 import ./fleet { Fleet }
 import ./gauge { Finding }
-import ./health { Reading }
+import ./health { Reading, Verdict }
 import ./helpers {
   Edit, at_second, board_of, one_series, replica_named, service_named, shop_rows, table_of,
 }
@@ -168,6 +168,7 @@ test "a trial fails if it leans on a service that's no longer polled" {
   expect rig.run(60, healthy) == "60 reviews on"
   rig.setup.services = [service_named("stock")]
   expect rig.run(180, healthy) == "180 reviews off"
+  expect rig.reasons[1].starts_with("its trial failed, since catalog isn't in dimmer.json; ")
 }
 
 // ## A trial's replicas

@@ -1,5 +1,5 @@
-// The terms in which policy.stet states its claims. None of this runs. It says again what that code
-// does, in its own words, so that one slip can't change both.
+// The terms in which policy.stet and trial.stet state their claims. None of this runs. It says
+// again what that code does, in its own words, so that one slip can't change both.
 import ./board { Board, is_lengthened, lost_a_need, went_off }
 import ./config { Config }
 import ./health { Reading }
@@ -34,7 +34,12 @@ spec fn is_settled(seen: Observations, service: Str, reading: Reading, settle: D
   if seen.disturbed.get(service) is some(at) { reading.since - at >= settle }
 }
 
-spec fn is_leaning_on_struggle(board: Board, name: Str, seen: Observations, setup: Config) -> Bool {
+pub spec fn is_leaning_on_struggle(
+  board: Board,
+  name: Str,
+  seen: Observations,
+  setup: Config,
+) -> Bool {
   board.features.get(name) is some(feature) and any service in setup.services {
     feature.loads.has(service.name)
       and seen.readings.get(service.name) is some(reading)
