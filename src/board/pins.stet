@@ -161,6 +161,10 @@ pub fn Board.end_pins(edit self, now: Moment) -> Bool {
     if @is_on(name) and not @untried.has(name) { excused.has(name) }
   }
 
+  prove every name in excused {
+    not @pinned.has(name) and (is_essential(@features, name) or @soon_required.has(name))
+  }
+
   true
 }
 
