@@ -202,7 +202,7 @@ fn take_step(edit board: Board, setup: Config, edit seen: Observations) -> Bool 
   seen.note_watched(board)
   seen.note_switches(board, now)
 
-  // A pin's own switch has been noted by now, however short the pin. Ending the round with its end
-  // lets a table that was waiting for it be taken up before the next step.
+  // A pin's own switch has been noted by now, however short the pin. Lifting it ends the round, so
+  // that a table that was waiting for it is taken up before the next step.
   board.end_pins(Clock.now()) or policy.step(edit board, seen, setup, now)
 }

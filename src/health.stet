@@ -18,7 +18,7 @@ pub fn Replica.note(edit self, take finding: Finding?) {
 pub type Verdict =
   | healthy(Counts)
   | slow(Counts)
-  | patchy  // Too few are measured, one is `Condition.patchy`, and the counts show no struggle.
+  | patchy  // Too few replicas are measured, and one of the others is `Condition.patchy`.
   | silent(Text)
   | absent
   | unreadable(Text)

@@ -21,7 +21,7 @@ pub AnotherDimmer is Shown {
 
 pub fn RunLocks.new() -> RunLocks { RunLocks {} }
 
-// Takes each lock that isn't held yet, or any longer. Fails if another dimmer has one.
+// Takes each lock that this dimmer doesn't hold. Fails if another dimmer has one.
 pub fn RunLocks.renew(edit self, folder: Path) {
   {
     hold(layout.inner_lock(folder), edit @inner)

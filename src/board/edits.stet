@@ -84,7 +84,7 @@ pub fn Board.adopt(edit self, table: Features) {
     }
   }
 
-  // Nor is the proof about the trial quick without this.
+  // The proof of what becomes of the trial is slow without this.
   prove every name: Text {
     if switches.get(name) == true and @owes_trial(name) { is_essential(table, name) }
   }
