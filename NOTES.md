@@ -31,6 +31,9 @@ There are none.
 
 ## Other rules
 ### Measuring
+- A service's verdict is the first that applies: struggling by its responses; struggling by silence;
+  healthy; none yet, if the pending replicas would make up the measured half; lacking its histogram,
+  if those that lack it would; and otherwise, that it can't be measured.
 - A window with no counts is timed from the first poll that got none. Its polls are those that ended
   less than `window_seconds` ago, so a window of 1 s has four polls of 0.25 s.
 - A replica whose page can't be understood, or is over 16 MiB, is neither measured nor silent. One
@@ -41,50 +44,52 @@ There are none.
   changed went down. A replica that's unmeasured for that reason still adds what was counted.
 - A reading that's slow or healthy rests on the replicas that gave counts, one that's silent on the
   silent ones, and any other on all that aren't pending.
-- The responses that a pending replica last added are those of its latest window with counts, even
-  if an outage came between. One that has just joined or returned to the list has added none.
-- Two addresses are the same if they differ only in spelling, such as the host's case or a default
-  port. Two names for one host aren't noticed.
-- A replica that joins is first asked at its service's next poll.
-- A mistake anywhere in dimmer.json holds up all of its lists. A service that's taken out of it keeps
-  its last list until a restart.
+- A pending replica adds no responses to a verdict. Its last responses, which can hold back a trial,
+  are those of its latest window with counts since it joined, even if an outage came between.
+- A replica is known by its name and address together. An address may be spelled in other ways, as
+  with the host's case or a default port, but two names for one host aren't noticed.
+- A replica that joins is first asked at its service's next poll. Counts are dated as they arrive.
+- A mistake anywhere in dimmer.json is logged, and all the last good lists stay in use. A service
+  that's taken out of it keeps its last list until a restart.
+- `run` logs when a replica falls silent, and when it's measured again. The journal says how many
+  were measured and which were silent, except as a trial begins, when it names no service.
 
 ### Dimming and trials
 - A feature costs its own value and that of everything on that needs it, since those go with it. Of
   two choices of equal value, the one with fewer features goes.
 - Whatever a required or pinned-on feature needs stays on too. If all that may go is less than a
   step's relief, all of it goes.
-- A service with a `url` is struggling if that's silent, so a fault between the dimmer and a sound
-  service costs features too.
 - Of two ready features of equal value, the first by name is tried first. A struggle in a service
   that a feature doesn't lean on doesn't delay its trial.
-- The reason for beginning a trial names no service, so it gives no counts or replicas.
 - A trial also watches a replica that's measured as it begins. It does so until it ends, even if the
   replica leaves the list and returns.
-- A trial fails at its end if one of its services has left dimmer.json.
-- Passing a trial resets a feature's wait.
+- A jump in the date doesn't move the end of a wait or a trial.
+- A trial fails at its end if one of its services has left dimmer.json. Passing resets the wait.
 - Stopping the dimmer leaves the switches as they are. A new run keeps the pins, the trial and the
-  lengthened waits, but times each wait and the trial from its own start.
+  lengthened waits, but times each wait and the trial from its own start. So does a dimmer that has
+  stood by for another.
 
 ### Pins
 - Pins go by the table that the dimmer last took up, and work whether or not it's running.
 - Pinning a feature off is refused if one that needs it is required or pinned on. Pinning one on is
-  refused while a need is off or on trial. Unpinning doesn't move the switch.
-- A pin's time begins as it's saved. A jump in the date doesn't move the end of a wait or a trial.
-- A feature that goes off as its pin runs out has its wait timed from then.
-- While only another's pin holds an untried feature on, `status` lists it as optional. It stays
-  untried through a new timed pin on, and takes along even a feature that you've just unpinned.
+  refused while a need is off or on trial.
+- A new pin replaces the old one, and its time begins as it's saved. The journal gives its length.
+- An untried feature stays so through a new timed pin on, but `unpin`, or a pin with no time, accepts
+  it as it stands. Its wait is timed from when it goes off.
+- The journal says why an untried feature is left on. While only another's pin holds it, `status`
+  lists it as optional, and it takes along even a feature that you've just unpinned.
 - `status` lists a required feature as required, even if it has a pin with a time.
 
 ### Edits to the table
 - A feature that's new in the table starts on, unless a need is off. So does one that left while it
   was on, and one that's renamed. One that becomes required comes on with its needs, without a trial.
+- A feature that returns off has its wait timed from its return.
 - An edit calls off the trial. Its feature goes off, unless something required now needs it, and
   the journal says which.
 - A table with a mistake, such as needs in a circle, stops the dimmer from starting. While it runs,
   the mistake is logged and the last good table stays in use.
-- A table that waits for a pin is logged. It calls off the trial only if it requires that feature,
-  which then stays on.
+- A table that waits for a pin is logged, and fails `check`. It calls off the trial only if it
+  requires that feature, which then stays on. If it's withdrawn, what it required is left on.
 - Once `run` has read a waiting table, a feature that it requires can't be pinned off, though
   `status` still lists it as optional. If it's off and needs one that's pinned off, by either table
   and however indirectly, it waits with the rest.
@@ -94,6 +99,13 @@ There are none.
 - If `check` can't read switches.json, it says so, and goes on to the services.
 - If the switches can't be saved, or state/run.lock can't be made again, the dimmer logs that, goes
   on, and tries again at each poll.
+- If the journal can't be written, is locked or is a link out of state/, its lines wait in
+  switches.json. `run` logs that, and `pin` and `unpin` make their change and exit with 1.
 - If the dimmer is killed as it writes the journal, and the journal is then moved away, the new one
   repeats those lines.
-- Only one dimmer works a folder's switches at a time.
+- The dimmer writes a lost switches.json again as it last knew it, at its next poll or as it stops,
+  and logs that. So long as a lock file is left, a pin waits up to 15 seconds for that, and then
+  fails. Until then `status` and `unpin` find no switches.
+- If the dimmer puts its file back over a new one, the journal tells of each switch and lost pin.
+- Only one dimmer works a folder's switches at a time, and one that stands by logs that. A dimmer
+  that may only write in state/ does without run.lock.
